@@ -1,0 +1,24 @@
+# Notes
+
+## Open questions
+SPEC.md is silent on these. Where a wrong guess could hurt, the answer is the one that asks for more
+study, since it's worse to be told "current" wrongly than to take a course too many.
+
+- **Can carried hours meet a subject minimum?** No. They count only toward the total.
+- **Does a cycle that ended short carry anything forward?** No, even if its total was ample and the
+  missing subject was made up later.
+- **Whose format caps bind make-up hours?** The old cycle's. They use up none of the new cycle's.
+- **Does a lapse cost extra hours, or become final?** No. Cycles keep running through it, each can
+  leave a shortfall of its own, and the credential is current again once all are made up.
+- **What does a course with several subjects mean?** That each of its hours may go to any one of
+  them. A course with fixed hours for each subject is logged as one row for each part.
+
+## Rules that must always hold
+1. No hour of a course counts twice within one credential.
+2. Hours that make up an old shortfall never count toward the new cycle.
+3. No surplus in the total excuses a missing subject minimum.
+4. No cycle counts more hours in a format than its cap, or carries more than is allowed.
+5. I'm told that a credential is current only if every cycle that has ended is paid in full. If one
+   isn't, I'm in grace through the last day of its grace period, and lapsed from the next.
+6. The hours that I'm told I need are enough, and no fewer would do for that cycle.
+7. One credential never takes hours from another, and the order of my log changes nothing.
