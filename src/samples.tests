@@ -1,0 +1,25 @@
+// Short ways to write the tests' inputs.
+import time { Date }
+import ./requirements { Credential }
+import ./units { Hours, Name }
+
+pub fn day(text: Str) -> Date { Date.read(text) else panic("not a date") }
+
+// A credential whose cycles are the calendar years from 2020, with 31 days of grace.
+pub fn yearly(
+  hours: Hours,
+  minimums: List<(Name, Hours)> = [],
+  caps: List<(Name, Hours)> = [],
+  carryover: Hours = 0,
+) -> Credential {
+  Credential {
+    name: "CPA",
+    start: day("2020-01-01"),
+    cycle_months: 12,
+    hours,
+    minimums: Map.of_pairs(minimums),
+    caps: Map.of_pairs(caps),
+    carryover,
+    grace_days: 31,
+  }
+}

@@ -1,0 +1,28 @@
+// The values that requirements and courses are both written in.
+import unicode
+
+// A number of hours, exact to the hundredth.
+pub type Amount = Decimal(2)
+
+// The hours of one course or one requirement. A million is over a century without sleep, and the
+// bound keeps hundredths within the 32 bits that allocation.stet has for them.
+pub type Hours = Amount where 0 <= it <= 1_000_000
+
+// The name of a credential, a course, a subject or a format, as it was typed.
+pub type Name = Text where not unicode.trim(it).is_empty(), "can't be blank"
+
+// Two names mean the same thing if their keys are equal, so "Ethics " is "ethics".
+pub fn key(name: Str) -> Text { unicode.name_key(name) }
+
+// Returns the first name that means the same as an earlier one.
+pub fn first_repeat(names: [Name]) -> Name? {
+  var seen = Set<Text>()
+  for name in names {
+    if not seen.add(key(name)) { return name }
+  }
+
+  none
+}
+
+expect first_repeat(["Law", "ethics"]) is none
+expect first_repeat(["Law", "ethics", " LAW"]) == " LAW"
