@@ -1,5 +1,6 @@
 // Short ways to write the tests' inputs.
 import time { Date }
+import ./courses { Course }
 import ./requirements { Credential }
 import ./units { Hours, Name }
 
@@ -21,5 +22,16 @@ pub fn yearly(
     caps: Map.of_pairs(caps),
     carryover,
     grace_days: 31,
+  }
+}
+
+// A course whose title is made from its other fields. `subjects` is separated by spaces.
+pub fn course(date: Str, hours: Hours, subjects: Str = "", format: Name = "live") -> Course {
+  Course {
+    date: day(date),
+    title: "{format} {subjects}",
+    hours,
+    format,
+    subjects: subjects.words().map(subject => Name.of(Text(subject)) else panic("it's a word")),
   }
 }
