@@ -1,0 +1,58 @@
+// Hours that count toward a cycle, and what the cycle still needs after them.
+import ./requirements { Rules }
+import ./units { Amount, Hours, Name }
+
+// Hours of one course that count toward one cycle.
+pub data Credit {
+  course: Size,    // its position in the log
+  subject: Name?,  // the minimum that they meet, or none if they only add to the total
+  hours: Hours,
+}
+
+// Hours that are missing in a subject, or with none, in any subject that the credential accepts.
+pub data Need { subject: Name?, hours: Hours }
+
+pub spec fn hours_of(credits: [Credit], course: Int) -> Amount {
+  credits.sum(credit => if credit.course == course { credit.hours } else { 0 })
+}
+
+pub spec fn hours_in(credits: [Credit], subject: Name) -> Amount {
+  credits.sum(credit => if credit.subject == subject { credit.hours } else { 0 })
+}
+
+pub spec fn satisfies(credits: [Credit], rules: Rules) -> Bool {
+  credits.sum(credit => credit.hours) >= rules.total
+    and every minimum in rules.minimums { hours_in(credits, minimum.subject) >= minimum.hours }
+}
+
+// Takes the credits' hours from their courses. It panics if a course hasn't that many left.
+pub fn spend(edit unspent: List<Hours>, credits: [Credit]) {
+  claim unspent.size == (old unspent).size
+  claim every course in 0..unspent.size {
+    unspent[course] + hours_of(credits, course) == (old unspent)[course]
+  }
+
+  for credit in credits { unspent[credit.course] -= credit.hours }
+}
+
+// Returns what's missing: the minimums in order, and then the rest of the total.
+pub fn needs(rules: Rules, credits: [Credit]) -> List<Need> {
+  claim result.is_empty() == satisfies(credits, rules)
+
+  var found = List<Need>()
+  for minimum in rules.minimums {
+    earned: Amount =
+      credits.sum(credit => if credit.subject == minimum.subject { credit.hours } else { 0 })
+    if earned < minimum.hours {
+      found.push(Need { subject: minimum.subject, hours: minimum.hours - earned })
+    }
+  }
+
+  // Hours that are missing in a subject will also add to the total once they're taken.
+  covered: Amount = credits.sum(credit => credit.hours) + found.sum(need => need.hours)
+  if covered < rules.total {
+    found.push(Need { subject: none, hours: rules.total - covered })
+  }
+
+  found
+}
