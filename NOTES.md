@@ -22,3 +22,7 @@ study, since it's worse to be told "current" wrongly than to take a course too m
    isn't, I'm in grace through the last day of its grace period, and lapsed from the next.
 6. The hours that I'm told I need are enough, and no fewer would do for that cycle.
 7. One credential never takes hours from another, and the order of my log changes nothing.
+
+## Other rules
+- A cycle uses the hours carried into it first, so its own hours may then be a surplus in turn.
+- Carried hours use up the caps of the cycle that earned them, and not those of the next.

@@ -1,12 +1,17 @@
 // Hours that count toward a cycle, and what the cycle still needs after them.
-import ./requirements { Rules }
-import ./units { Amount, Hours, Name }
+import ./courses { CourseLog }
+import ./requirements { Cap, Rules }
+import ./units { Amount, Hours, Name, key }
+
+// Whether the course was taken during the cycle, or in the one before.
+pub type Basis = earned | carried
 
 // Hours of one course that count toward one cycle.
 pub data Credit {
   course: Size,    // its position in the log
   subject: Name?,  // the minimum that they meet, or none if they only add to the total
   hours: Hours,
+  basis: Basis,
 }
 
 // Hours that are missing in a subject, or with none, in any subject that the credential accepts.
@@ -55,4 +60,18 @@ pub fn needs(rules: Rules, credits: [Credit]) -> List<Need> {
   }
 
   found
+}
+
+// Returns the hours that are left under each cap. It panics if the credits exceed one. Carried
+// hours don't count here, since they were held to the caps of the cycle that earned them.
+pub fn room_under_caps(rules: Rules, log: CourseLog, credits: [Credit]) -> List<Cap> {
+  var room = copy rules.caps
+  format_keys = rules.caps.map(cap => key(cap.format))
+  for credit in credits {
+    if credit.basis is :carried { continue }
+    cap = format_keys.find(key(log.courses[credit.course].format)) else continue
+    room[cap].hours -= credit.hours
+  }
+
+  room
 }

@@ -1,7 +1,7 @@
 import ./samples { yearly }
 
 fn credit(course: Size, subject: Name?, hours: Hours) -> Credit {
-  Credit { course, subject, hours }
+  Credit { course, subject, hours, basis: :earned }
 }
 
 test "what's needed is listed by subject, and adds up to what the total lacks" {

@@ -2,8 +2,14 @@
 import time { Date }
 import ./calendar { Period }
 import ./credits { Credit, Need }
+import ./requirements { Cap }
 
-pub data Cycle { period: Period, credits: List<Credit>, needs: List<Need> }
+pub data Cycle {
+  period: Period,
+  credits: List<Credit>,
+  needs: List<Need>,
+  room: List<Cap>,  // the hours that are left under each cap
+}
 
 pub type Standing = current | in_grace | lapsed
 

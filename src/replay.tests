@@ -43,3 +43,43 @@ test "each cycle has its own caps" {
   ]
   expect replayed(yearly(10, caps: [("web", 4)]), taken, "2021-06-01").needs() == ["", "6.00 any"]
 }
+
+test "surplus is carried up to the limit" {
+  credential = yearly(10, carryover: 4)
+  expect replayed(credential, [course("2020-05-01", 13)], "2021-06-01").needs() == ["", "7.00 any"]
+  expect replayed(credential, [course("2020-05-01", 30)], "2021-06-01").needs() == ["", "6.00 any"]
+  expect replayed(credential, [course("2020-05-01", 13)], "2020-06-01").carrying
+    == [Credit { course: 0, subject: none, hours: 3, basis: :carried }]
+}
+
+test "surplus is carried for one cycle only" {
+  found = replayed(yearly(10, carryover: 50), [course("2020-05-01", 60)], "2022-06-01")
+  expect found.needs() == ["", "", "10.00 any"]
+}
+
+test "carried hours are used first, so the cycle's own can be carried in turn" {
+  taken = [course("2020-05-01", 14), course("2021-05-01", 9)]
+  expect replayed(yearly(10, carryover: 4), taken, "2022-06-01").needs() == ["", "", "7.00 any"]
+}
+
+test "carried hours meet no minimum" {
+  found = replayed(
+    yearly(10, [("ethics", 2)], carryover: 10),
+    [course("2020-05-01", 20, "ethics")],
+    "2021-06-01",
+  )
+  expect found.needs() == ["", "2.00 ethics"]
+}
+
+test "a cycle that ends short carries nothing" {
+  found =
+    replayed(yearly(10, [("ethics", 2)], carryover: 5), [course("2020-05-01", 20)], "2021-06-01")
+  expect found.needs() == ["2.00 ethics", "2.00 ethics, 8.00 any"]
+}
+
+test "hours over a cap aren't carried, and carried hours leave the next cap free" {
+  taken = [course("2020-05-01", 10), course("2020-06-01", 9, "", "web")]
+  found = replayed(yearly(10, caps: [("web", 3)], carryover: 8), taken, "2021-06-01")
+  expect found.needs() == ["", "7.00 any"]
+  expect found.cycles[1].room[0].hours == 3
+}
