@@ -26,3 +26,10 @@ study, since it's worse to be told "current" wrongly than to take a course too m
 ## Other rules
 - A cycle uses the hours carried into it first, so its own hours may then be a surplus in turn.
 - Carried hours use up the caps of the cycle that earned them, and not those of the next.
+- A short cycle is made up on the first day that its own courses and later ones can meet it. It takes
+  the fewest later hours that do, and the earliest of those, even ones whose subject the new cycle
+  needs. So take what the oldest cycle needs first.
+- Until a short cycle is made up, a new course may change which later hours it holds. Afterward,
+  no later course does.
+- A make-up course in a required subject may push general hours out from under a full cap. Those then
+  have to be made up too.

@@ -6,6 +6,7 @@
 //
 //     source -> format (its cap) -> course (its hours) -> minimum or elective (its hours) -> sink
 import graph
+import time { Date }
 import ./eligibility { Candidate }
 import ./requirements { Rules }
 import ./units { Amount, Hours }
@@ -18,10 +19,20 @@ pub data Problem {
   rules: read Rules,
   elective: Hours,  // the elective hours that are left to fill
   pool: [Candidate],
+  last_day: Date,    // courses after this are make-up
   unspent: [Hours],  // by position in the log
 }
 
-// Counts as many hours as possible, and as many of those as possible toward minimums.
+// The number of courses times the number of caps is over four billion.
+pub data TooLarge {}
+
+pub fn can_meet(problem: Problem) -> Bool {
+  wanted: Amount = problem.rules.minimums.sum(minimum => minimum.hours) + problem.elective
+  Network(problem).max_flow().total == wanted.units
+}
+
+// Counts as many hours as possible, and as many of those as possible toward minimums. Within that,
+// it takes the fewest make-up hours, and then those that come earliest in the pool.
 pub fn allocate(problem: Problem) -> List<Share> {
   var network = Network(problem)
   most = network.max_flow().total
@@ -30,7 +41,25 @@ pub fn allocate(problem: Problem) -> List<Share> {
 
   // With no more elective room than that, every largest flow also does its best for the minimums.
   network.limit_elective(most - toward_minimums)
-  network.shares(network.max_flow())
+
+  var costs = List.filled(network.edges.size, u32(0))
+  for outlet in network.outlets {
+    if problem.pool[outlet.position].date <= problem.last_day { continue }
+    costs[outlet.edge] = make_up_cost(outlet.position, problem.pool.size, problem.rules.caps.size)
+  }
+
+  flow = network.graph().min_cost_flow(source, sink, network.capacities, costs, most)
+  network.outlets.filter(outlet => flow.edge_flows[outlet.edge] > 0).map(outlet => Share {
+    course: problem.pool[outlet.position].course,
+    minimum: outlet.minimum,
+    hours: Amount.units(flow.edge_flows[outlet.edge]),
+  })
+}
+
+// Later courses cost more. Saving a make-up hour can mean trading an early hour for a later one
+// once for each cap, so the base cost is above what all those trades could add.
+fn make_up_cost(position: Size, pool_size: Size, cap_count: Size) -> u32 {
+  u32.of(i128(pool_size) * cap_count + 1 + position) else fail TooLarge {}
 }
 
 const source = 0
@@ -45,8 +74,8 @@ type Network {
   outlets: List<Outlet> = [],
 }
 
-// An edge that leaves a course.
-type Outlet { edge: Size, course: Size, minimum: Size? }
+// An edge that leaves the course at that position in the pool.
+type Outlet { edge: Size, position: Size, minimum: Size? }
 
 fn Network.new(problem: Problem) -> Network {
   var network = Network {}
@@ -65,19 +94,18 @@ fn Network.new(problem: Problem) -> Network {
     cap_nodes.push(node)
   }
 
-  for candidate in problem.pool {
-    course = candidate.course
-    hours = problem.unspent[course]
+  for position, candidate in problem.pool {
+    hours = problem.unspent[candidate.course]
     if hours == 0 { continue }
 
     node = network.add_node()
     network.add_edge(if candidate.cap is some(cap) { cap_nodes[cap] } else { source }, node, hours)
     for minimum in candidate.minimums {
-      network.outlets.push(Outlet { edge: network.edges.size, course, minimum })
+      network.outlets.push(Outlet { edge: network.edges.size, position, minimum })
       network.add_edge(node, minimum_nodes[minimum], hours)
     }
 
-    network.outlets.push(Outlet { edge: network.edges.size, course, minimum: none })
+    network.outlets.push(Outlet { edge: network.edges.size, position, minimum: none })
     network.add_edge(node, elective_node, hours)
   }
 
@@ -103,11 +131,3 @@ fn Network.graph(self) -> graph.Network {
 }
 
 fn Network.max_flow(self) -> graph.Flow { @graph().max_flow(source, sink, @capacities) }
-
-fn Network.shares(self, flow: graph.Flow) -> List<Share> {
-  @outlets.filter(outlet => flow.edge_flows[outlet.edge] > 0).map(outlet => Share {
-    course: outlet.course,
-    minimum: outlet.minimum,
-    hours: Amount.units(flow.edge_flows[outlet.edge]),
-  })
-}

@@ -3,8 +3,8 @@ import ./courses { CourseLog }
 import ./requirements { Cap, Rules }
 import ./units { Amount, Hours, Name, key }
 
-// Whether the course was taken during the cycle, or in the one before.
-pub type Basis = earned | carried
+// Whether the course was taken during the cycle, in the one before, or after it ended short.
+pub type Basis = earned | carried | make_up
 
 // Hours of one course that count toward one cycle.
 pub data Credit {

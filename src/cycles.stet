@@ -8,7 +8,8 @@ pub data Cycle {
   period: Period,
   credits: List<Credit>,
   needs: List<Need>,
-  room: List<Cap>,  // the hours that are left under each cap
+  room: List<Cap>,    // the hours that are left under each cap
+  made_up_on: Date?,  // when it was paid in full, if that was after its last day
 }
 
 pub type Standing = current | in_grace | lapsed

@@ -25,21 +25,25 @@ pub fn statement(credential: Credential, log: CourseLog, today: Date) -> Stateme
   var unspent = log.courses.map(course => course.hours)
   var history = List<Cycle>(), carrying = List<Credit>()
   for period in calendar.periods(credential, today) {
-    first = candidates.partition_point(candidate => candidate.date < period.first_day)
-    end = candidates.partition_point(candidate => candidate.date <= period.last_day)
-    own = candidates[first..end]
-
+    // A cycle spends its make-up hours before the next one is looked at, so old debts come first.
+    pool = candidates[candidates.partition_point(candidate => candidate.date < period.first_day)..]
     carried: Amount = carrying.sum(credit => credit.hours)
-    chosen =
-      choose_credits(Problem { rules, elective: rules.elective - carried, pool: own, unspent })
+    elective: Hours = rules.elective - carried
+    (chosen, made_up_on) =
+      settle(Problem { rules, elective, pool, last_day: period.last_day, unspent }, log)
     credits.spend(edit unspent, chosen)
+
     credited = carrying + chosen
     needs = credits.needs(rules, credited)
     room = credits.room_under_caps(rules, log, credited)
+    carrying = if needs.is_empty() and made_up_on is none {
+      carryover.surplus(rules, through(pool, period.last_day), unspent, room)
+    } else {
+      []
+    }
 
-    carrying = if needs.is_empty() { carryover.surplus(rules, own, unspent, room) } else { [] }
     credits.spend(edit unspent, carrying)
-    history.push(Cycle { period, credits: credited, needs, room })
+    history.push(Cycle { period, credits: credited, needs, room, made_up_on })
   }
 
   Statement {
@@ -51,11 +55,32 @@ pub fn statement(credential: Credential, log: CourseLog, today: Date) -> Stateme
   }
 }
 
-fn choose_credits(problem: Problem) -> List<Credit> {
+// Chooses a cycle's credits, and gives the date if make-up completed it. It looks no further than
+// the first day on which the cycle could be met, so later courses never reopen a settled cycle.
+fn settle(problem: Problem, log: CourseLog) -> (List<Credit>, Date?) {
+  on_time = until(problem, problem.last_day)
+  if allocation.can_meet(on_time) { return (choose_credits(on_time, log), none) }
+
+  later = problem.pool[on_time.pool.size..]
+  too_early =
+    later.partition_point(candidate => not allocation.can_meet(until(problem, candidate.date)))
+  completing = later.get(too_early) else return (choose_credits(problem, log), none)
+  (choose_credits(until(problem, completing.date), log), completing.date)
+}
+
+fn through(pool: [Candidate], date: Date) -> [Candidate] {
+  pool[..pool.partition_point(candidate => candidate.date <= date)]
+}
+
+fn until(problem: Problem, date: Date) -> Problem {
+  Problem { ..problem, pool: through(problem.pool, date) }
+}
+
+fn choose_credits(problem: Problem, log: CourseLog) -> List<Credit> {
   allocation.allocate(problem).map(share => Credit {
     course: share.course,
     subject: share.minimum.map(at => problem.rules.minimums[at].subject),
     hours: share.hours,
-    basis: :earned,
+    basis: if log.courses[share.course].date > problem.last_day { :make_up } else { :earned },
   })
 }

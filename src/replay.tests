@@ -83,3 +83,65 @@ test "hours over a cap aren't carried, and carried hours leave the next cap free
   expect found.needs() == ["", "7.00 any"]
   expect found.cycles[1].room[0].hours == 3
 }
+
+test "make-up pays the old cycle first, and isn't counted in the new one" {
+  taken = [course("2020-05-01", 7), course("2021-01-10", 5)]
+  expect replayed(yearly(10), taken, "2021-01-09").standing == :in_grace
+
+  found = replayed(yearly(10), taken, "2021-01-10")
+  expect found.standing == :current
+  expect found.needs() == ["", "8.00 any"]
+  expect found.cycles[0].made_up_on == day("2021-01-10")
+  expect found.cycles[0].credits[1]
+    == Credit { course: 1, subject: none, hours: 3, basis: :make_up }
+}
+
+test "after a lapse, shortfalls are paid oldest first, until the credential is current" {
+  taken = [course("2022-03-01", 14), course("2022-04-01", 7)]
+  expect replayed(yearly(10), taken, "2022-03-01").needs() == ["", "6.00 any", "10.00 any"]
+  expect replayed(yearly(10), taken, "2022-03-31").standing == :lapsed
+  expect replayed(yearly(10), taken, "2022-04-01").needs() == ["", "", "9.00 any"]
+  expect replayed(yearly(10), taken, "2022-04-01").standing == :current
+}
+
+test "paying an old lapse leaves a newer shortfall in grace" {
+  expect replayed(yearly(10), [course("2022-01-05", 12)], "2022-01-05").standing == :in_grace
+}
+
+test "a missing subject is made up only in that subject" {
+  taken = [course("2020-05-01", 20), course("2021-03-01", 8), course("2021-04-01", 3, "ethics")]
+  credential = yearly(10, [("ethics", 2)], carryover: 5)
+  expect replayed(credential, taken, "2021-03-01").needs() == ["2.00 ethics", "2.00 ethics"]
+  expect replayed(credential, taken, "2021-04-01").needs() == ["", "1.00 ethics"]
+}
+
+test "a cycle that was made up carries nothing" {
+  taken = [course("2020-05-01", 20), course("2021-04-01", 2, "ethics")]
+  expect replayed(yearly(10, [("ethics", 2)], carryover: 5), taken, "2021-04-01").needs()
+    == ["", "2.00 ethics, 8.00 any"]
+}
+
+test "make-up is held to the old cycle's cap, and leaves the new one's free" {
+  taken = [course("2020-05-01", 3, "", "web"), course("2021-01-10", 9, "", "web")]
+  expect replayed(yearly(10, caps: [("web", 4)]), taken, "2021-01-10").needs()
+    == ["6.00 any", "6.00 any"]
+}
+
+test "a required subject can be made up in a format whose cap general hours had filled" {
+  taken = [
+    course("2020-05-01", 8, "", "web"),
+    course("2021-01-05", 2),
+    course("2021-01-10", 2, "ethics", "web"),
+  ]
+  found = replayed(yearly(10, [("ethics", 2)], [("web", 8)]), taken, "2021-01-10")
+  expect found.needs() == ["", "2.00 ethics, 8.00 any"]
+}
+
+test "make-up takes the earlier course, but on one day spares a subject that's still required" {
+  credential = yearly(10, [("ethics", 2)])
+  taken = [course("2020-05-01", 8, "ethics"), course("2021-01-10", 2, "ethics")]
+  expect replayed(credential, taken + [course("2021-01-10", 2, "tax")], "2021-02-01").needs()
+    == ["", "8.00 any"]
+  expect replayed(credential, taken + [course("2021-01-11", 2, "tax")], "2021-02-01").needs()
+    == ["", "2.00 ethics, 6.00 any"]
+}
