@@ -12,6 +12,9 @@ study, since it's worse to be told "current" wrongly than to take a course too m
   leave a shortfall of its own, and the credential is current again once all are made up.
 - **What does a course with several subjects mean?** That each of its hours may go to any one of
   them. A course with fixed hours for each subject is logged as one row for each part.
+- **May I choose which course pays an old shortfall?** No. The oldest cycle takes the earliest hours
+  that it can use, and doesn't look ahead to what newer cycles need. A choice made with hindsight
+  could sometimes leave less to study.
 
 ## Rules that must always hold
 1. No hour of a course counts twice within one credential.
@@ -20,7 +23,8 @@ study, since it's worse to be told "current" wrongly than to take a course too m
 4. No cycle counts more hours in a format than its cap, or carries more than is allowed.
 5. I'm told that a credential is current only if every cycle that has ended is paid in full. If one
    isn't, I'm in grace through the last day of its grace period, and lapsed from the next.
-6. The hours that I'm told I need are enough, and no fewer would do for that cycle.
+6. If I go on to take the hours that my oldest short cycle is said to need, in a format with no cap,
+   it's paid in full. No fewer would do.
 7. One credential never takes hours from another, and the order of my log changes nothing.
 
 ## Other rules
