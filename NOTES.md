@@ -37,3 +37,4 @@ study, since it's worse to be told "current" wrongly than to take a course too m
   no later course does.
 - A make-up course in a required subject may push general hours out from under a full cap. Those then
   have to be made up too.
+- Among courses of one day, make-up spares those that serve more minimums, and then those with no cap.

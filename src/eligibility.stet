@@ -35,7 +35,8 @@ pub fn exclusion(credential: Credential, course: Course, today: Date) -> Exclusi
 }
 
 // Returns the accepted courses in the order that make-up draws on them. That's by date, and within
-// a day, those that serve fewer minimums come first, so that the others stay for the new cycle.
+// a day, the most useful come last, so that they stay for the new cycle: those that serve more
+// minimums, and then those with no cap.
 pub fn candidates(
   credential: Credential,
   rules: Rules,
@@ -55,7 +56,7 @@ pub fn candidates(
     found.push(Candidate { course: position, date: course.date, cap, minimums })
   }
 
-  found.sort_by(candidate => (candidate.date, candidate.minimums.size))
+  found.sort_by(candidate => (candidate.date, candidate.minimums.size, candidate.cap is none))
   found
 }
 

@@ -145,3 +145,13 @@ test "make-up takes the earlier course, but on one day spares a subject that's s
   expect replayed(credential, taken + [course("2021-01-11", 2, "tax")], "2021-02-01").needs()
     == ["", "2.00 ethics, 6.00 any"]
 }
+
+test "of two courses on one day, make-up spares the one that no cap limits" {
+  taken = [
+    course("2020-05-01", 2),
+    course("2021-01-10", 2),
+    course("2021-01-10", 2, "", "web"),
+    course("2021-02-01", 2, "", "web"),
+  ]
+  expect replayed(yearly(4, caps: [("web", 2)]), taken, "2021-02-01").needs() == ["", ""]
+}
