@@ -1,0 +1,51 @@
+// The library's entry point: where each of a person's credentials stands on a given day.
+import time { Date }
+import ./allocation
+import ./calendar
+import ./courses { CourseLog }
+import ./replay { Statement }
+import ./requirements { Contradiction, Credential }
+import ./units { Name }
+
+// A credential that can't be replayed.
+pub data Refusal { credential: Name, reason: Reason }
+pub type Reason = repeated_name | contradiction(Contradiction) | past_calendar | too_large
+
+Refusal is Shown {
+  fn text(self) -> Text {
+    why = match @reason {
+      :repeated_name => "it's listed twice"
+      :contradiction(:minimums_above_total) => "its minimums add up to more than its hours"
+      :contradiction(:repeated_subject(subject)) => "it has two minimums for {subject}"
+      :contradiction(:repeated_format(format)) => "it has two caps for {format}"
+      :past_calendar => "a cycle or its grace period runs to the end of the year 9999"
+      :too_large => "its caps times its courses are over four billion"
+    }
+
+    "{@credential}: {why}"
+  }
+}
+
+// Returns a statement for each credential, in order. Each has all of the log's hours to draw on.
+pub fn statements(credentials: [Credential], log: CourseLog, today: Date) -> List<Statement> {
+  if units.first_repeat(credentials.map(credential => credential.name)) is some(name) {
+    fail Refusal { credential: name, reason: :repeated_name }
+  }
+
+  var found = List<Statement>()
+  for credential in credentials {
+    statement = replay.statement(credential, log, today) catch e {
+      reason: Reason = match e {
+        Contradiction(contradiction) => :contradiction(contradiction)
+        calendar.PastCalendar(_) => :past_calendar
+        allocation.TooLarge(_) => :too_large
+      }
+
+      fail Refusal { credential: credential.name, reason }
+    }
+
+    found.push(statement)
+  }
+
+  found
+}

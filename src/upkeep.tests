@@ -1,0 +1,44 @@
+import ./courses { Course }
+import ./samples { course, day, yearly }
+
+test "a course serves each credential that it's approved for, in full" {
+  bar = Credential { ..yearly(12), name: "Bar", cycle_months: 6 }
+  log = CourseLog([
+    course("2020-03-01", 10),
+    Course { ..course("2020-04-01", 2), credentials: ["Bar"] },
+  ])
+  found = statements([yearly(11), bar], log, day("2020-12-31"))
+  expect found.map(statement => statement.cycles[0].credits.sum(credit => credit.hours)) == [10, 12]
+  expect found[1..] == statements([bar], log, day("2020-12-31"))
+}
+
+test "a refusal names its credential" {
+  log = CourseLog([])
+  today = day("2020-06-01")
+  expect statements(
+    [yearly(1), Credential { ..yearly(2), name: "cpa" }],
+    log,
+    today,
+  ) fails Refusal { credential: "cpa", reason: :repeated_name }
+  expect statements([yearly(1, [("law", 2)])], log, today) fails Refusal {
+    credential: "CPA",
+    reason: :contradiction(:minimums_above_total),
+  }
+
+  expect statements([yearly(1)], log, day("9999-12-31")) fails Refusal {
+    credential: "CPA",
+    reason: :past_calendar,
+  }
+}
+
+test "any input gets statements or a refusal" (
+  credentials: List<Credential>,
+  taken: List<Course>,
+  age: u8,
+) {
+  log = CourseLog(taken) catch _ { return }
+  for credential in credentials {
+    today = credential.start.plus_months(age) else credential.start
+    _ = statements([credential], log, today) catch Refusal(_) { continue }
+  }
+}
