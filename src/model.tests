@@ -208,6 +208,9 @@ test "every cycle is filled lawfully, and as well as it can be" {
   }
 
   expect carried_hours(found.carrying) == carried and found.standing == standing
+  for credit in found.carrying { left[credit.course] -= whole(credit.hours) }
+  for rest in found.uncounted { left[rest.course] -= whole(rest.hours) }
+  expect left.all(hours => hours == 0)
 }
 
 test "the worlds reach each standing, carryover and make-up" {

@@ -6,7 +6,7 @@ import ./carryover
 import ./courses { CourseLog }
 import ./credits { Credit }
 import ./cycles { Cycle, Standing }
-import ./eligibility { Candidate }
+import ./eligibility { Candidate, Exclusion }
 import ./requirements { Credential, Rules }
 import ./units { Amount, Hours, Name }
 
@@ -17,7 +17,12 @@ pub data Statement {
   rules: Rules,
   cycles: List<Cycle>,     // oldest first, through the one that's running
   carrying: List<Credit>,  // what the running cycle has in hand for the next
+  uncounted: List<Uncounted>,
 }
+
+// Hours of a course that no cycle has. With no exclusion, the course was accepted, but they were
+// over a cap, or a surplus that couldn't be carried.
+pub data Uncounted { course: Size, hours: Hours, exclusion: Exclusion? }
 
 pub fn statement(credential: Credential, log: CourseLog, today: Date) -> Statement {
   rules = Rules(credential)
@@ -52,7 +57,24 @@ pub fn statement(credential: Credential, log: CourseLog, today: Date) -> Stateme
     rules,
     cycles: history,
     carrying,
+    uncounted: uncounted(credential, log, today, unspent),
   }
+}
+
+fn uncounted(
+  credential: Credential,
+  log: CourseLog,
+  today: Date,
+  unspent: [Hours],
+) -> List<Uncounted> {
+  var found = List<Uncounted>()
+  for course, hours in unspent {
+    if hours == 0 { continue }
+    exclusion = eligibility.exclusion(credential, log.courses[course], today)
+    found.push(Uncounted { course, hours, exclusion })
+  }
+
+  found
 }
 
 // Chooses a cycle's credits, and gives the date if make-up completed it. It looks no further than

@@ -155,3 +155,12 @@ test "of two courses on one day, make-up spares the one that no cap limits" {
   ]
   expect replayed(yearly(4, caps: [("web", 2)]), taken, "2021-02-01").needs() == ["", ""]
 }
+
+test "hours that count nowhere are listed, with the reason" {
+  taken = [course("2019-05-01", 1), course("2020-05-01", 15), course("2020-07-01", 3)]
+  expect replayed(yearly(10, carryover: 2), taken, "2020-06-01").uncounted == [
+    Uncounted { course: 0, hours: 1, exclusion: :before_first_cycle },
+    Uncounted { course: 1, hours: 3, exclusion: none },
+    Uncounted { course: 2, hours: 3, exclusion: :in_the_future },
+  ]
+}
