@@ -16,6 +16,10 @@ pub type CourseLog { pub readonly courses: List<Course> }
 
 pub data RepeatedCourse { title: Name, date: Date }
 
+RepeatedCourse is Shown {
+  fn text(self) -> Text { "{@title} is logged twice on {@date}" }
+}
+
 // Fails if a title appears twice on one date, since a pasted row would count its hours twice.
 pub fn CourseLog.new(take courses: List<Course>) -> CourseLog {
   courses.sort_by(course => (course.date, units.key(course.title)))

@@ -1,4 +1,5 @@
 // What a credential demands in each of its cycles.
+import json { Json }
 import time { Date }
 import ./units { Amount, Hours, Name }
 
@@ -17,6 +18,8 @@ pub data Credential {
   grace_days: Days = 0,
   subjects: List<Name>? = none,  // if given, only these and the minimums' subjects count
 }
+
+Credential is Json
 
 pub data Minimum { subject: Name, hours: Hours }
 pub data Cap { format: Name, hours: Hours }

@@ -1,0 +1,60 @@
+import ./samples { day, yearly }
+
+const header = "date,title,hours,format,subjects,credentials\n"
+
+// A list of one credential, with the required fields and then `more`.
+fn credential_json(more: Str) -> Text {
+  `[{"name": "CPA", "start": "2020-01-01", "cycle_months": 12, "hours": 10` + more + `}]`
+}
+
+test "requirements are read, with their defaults" {
+  expect read_credentials(credential_json("")) == [Credential { ..yearly(10), grace_days: 0 }]
+  more = `, "minimums": {"law": 1.5}, "caps": {"web": 4}, "carryover": 2, "grace_days": 31`
+  expect read_credentials(credential_json(more)) == [yearly(10, [("law", 1.5)], [("web", 4)], 2)]
+}
+
+test "a mistake in the requirements is refused" {
+  more = each(
+    `, "minimum": {"law": 1}`,
+    `, "minimums": {"law": 1, "law": 2}`,
+    `, "minimums": {" ": 1}`,
+    `, "caps": {"web": -1}`,
+    `, "carryover": 0.125`,
+    `, "grace_days": -1`,
+  )
+  expect read_credentials(credential_json(more)) fails json.Error { .. }
+}
+
+test "a log is read as a spreadsheet writes it" {
+  text = "Title,Date,Notes,Hours,Format,Subjects,Credentials\r\n"
+    + "\"Tax, again\", 2020-03-01 ,dull,1.5,web,tax; ethics;,\r\n,,,,,,\r\n"
+  expect read_log(text).courses == [
+    Course {
+      date: day("2020-03-01"),
+      title: "Tax, again",
+      hours: 1.5,
+      format: "web",
+      subjects: ["tax", "ethics"],
+    },
+  ]
+}
+
+expect read_log(header).courses.is_empty()
+
+test "a bad cell is refused, with its line and column" {
+  hours = each("-1", "", "two", "0.125", "1000000.01")
+  expect read_log("{header}2020-03-01,Tax,{hours},web,,\n") fails csv.RecordError {
+    column: "hours",
+    line: 2,
+    ..,
+  }
+
+  expect read_log("{header}2021-02-29,Tax,1,web,,\n") fails csv.RecordError { column: "date", .. }
+  expect read_log("{header}2020-03-01,Tax,1,,,\n") fails csv.RecordError { column: "format", .. }
+}
+
+test "a misspelled column is refused" {
+  expect read_log(
+    "date,title,hours,format,subjects,credential\n2020-03-01,Tax,1,web,,Bar\n"
+  ) fails csv.RecordError { column: "credentials", .. }
+}
