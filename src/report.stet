@@ -1,0 +1,108 @@
+// Writes statements for a person to read.
+import printf
+import time { Date }
+import ./courses { CourseLog }
+import ./credits { Basis, Credit, Need }
+import ./cycles { Cycle, Standing }
+import ./eligibility { Exclusion }
+import ./replay { Statement }
+import ./units { Amount }
+
+// With `details`, it also says where each hour of each course went.
+pub fn text(statements: [Statement], log: CourseLog, today: Date, details: Bool = false) -> Text {
+  var lines: List<Text> = ["As of {today}"]
+  for statement in statements {
+    lines.push("")
+    lines.push("{statement.credential}: {standing_words(statement.standing)}")
+    for cycle in statement.cycles {
+      lines.append(cycle_lines(cycle, today))
+      if details {
+        lines.append(cycle.credits.map(credit => credit_line(credit, log)))
+      }
+    }
+
+    if not statement.carrying.is_empty() {
+      lines.push(
+        "  carrying {hours(statement.carrying.sum(credit => credit.hours))} into the next cycle"
+      )
+      if details {
+        lines.append(statement.carrying.map(credit => credit_line(credit, log)))
+      }
+    }
+
+    if details and not statement.uncounted.is_empty() {
+      lines.push("  not counted")
+      for rest in statement.uncounted {
+        lines.push(course_line(log, rest.course, rest.hours, exclusion_words(rest.exclusion)))
+      }
+    }
+  }
+
+  // Names come from files, and mustn't be able to forge a line or steer a terminal.
+  lines.map(line => printf.replace_control_chars(line)).join("\n") + "\n"
+}
+
+fn cycle_lines(cycle: Cycle, today: Date) -> List<Text> {
+  var lines: List<Text> = [
+    "  {cycle.period.first_day} to {cycle.period.last_day}: {outcome(cycle, today)}",
+  ]
+  if cycle.needs.is_empty() { return lines }
+
+  lines.push("    needs {cycle.needs.map(need => need_words(need)).join(", ")}")
+  if not cycle.room.is_empty() {
+    room = cycle.room.map(cap => "{hours(cap.hours)} {cap.format}")
+    lines.push("    room under caps: {room.join(", ")}")
+  }
+
+  lines
+}
+
+fn outcome(cycle: Cycle, today: Date) -> Text {
+  if cycle.made_up_on is some(date) { return "made up on {date}" }
+  if cycle.needs.is_empty() { return "met" }
+  if today < cycle.period.first_day { return "not begun" }
+  if not cycle.is_overdue(today) { return "in progress" }
+
+  last_day = cycle.period.last_day_of_grace
+  if today <= last_day {
+    "short, in grace through {last_day}"
+  } else {
+    "short, lapsed after {last_day}"
+  }
+}
+
+fn need_words(need: Need) -> Text { "{hours(need.hours)} in {need.subject else "any subject"}" }
+
+fn credit_line(credit: Credit, log: CourseLog) -> Text {
+  purpose = "{basis_words(credit.basis)} toward {credit.subject else "the total"}"
+  course_line(log, credit.course, credit.hours, purpose)
+}
+
+fn course_line(log: CourseLog, position: Size, amount: Amount, note: Str) -> Text {
+  course = log.courses[position]
+  "    - {course.date} {course.title} ({course.format}): {hours(amount)} {note}"
+}
+
+fn hours(amount: Amount) -> Text { "{amount.text().without_trailing_zeros()} h" }
+
+table standing_words(standing: Standing) -> Str {
+  :current  => "current"
+  :in_grace => "in grace"
+  :lapsed   => "lapsed"
+}
+
+table basis_words(basis: Basis) -> Str {
+  :earned  => "earned"
+  :carried => "carried"
+  :make_up => "of make-up"
+}
+
+fn exclusion_words(exclusion: Exclusion?) -> Str {
+  reason = exclusion else return "over a cap, or surplus that can't be carried"
+  match reason {
+    :in_the_future => "not yet taken"
+    :before_first_cycle => "before the first cycle"
+    :not_approved => "not approved for this credential"
+    :subject_not_accepted => "in no subject that this credential accepts"
+  }
+}

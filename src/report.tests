@@ -1,0 +1,62 @@
+import ./courses { Course }
+import ./replay
+import ./requirements { Credential }
+import ./samples { course, day, yearly }
+
+fn reported(
+  credential: Credential,
+  taken: List<Course>,
+  today: Str,
+  details: Bool = false,
+) -> Text {
+  log = CourseLog(taken)
+  text([replay.statement(credential, log, day(today))], log, day(today), details)
+}
+
+test "each short cycle shows its deadline, its needs and its room" {
+  credential = yearly(10, [("ethics", 2)], [("web", 4)])
+  expect reported(credential, [course("2020-05-01", 2.5, "tax", "web")], "2022-01-31") == """
+    As of 2022-01-31
+
+    CPA: lapsed
+      2020-01-01 to 2020-12-31: short, lapsed after 2021-01-31
+        needs 2 h in ethics, 5.5 h in any subject
+        room under caps: 1.5 h web
+      2021-01-01 to 2021-12-31: short, in grace through 2022-01-31
+        needs 2 h in ethics, 8 h in any subject
+        room under caps: 4 h web
+      2022-01-01 to 2022-12-31: in progress
+        needs 2 h in ethics, 8 h in any subject
+        room under caps: 4 h web
+
+    """
+}
+
+test "the details account for every hour" {
+  taken = [course("2019-05-01", 1, "art"), course("2021-03-01", 30, "ethics")]
+  expect reported(yearly(10, [("ethics", 2)], carryover: 3), taken, "2021-06-01", details: true)
+    == """
+      As of 2021-06-01
+
+      CPA: current
+        2020-01-01 to 2020-12-31: made up on 2021-03-01
+          - 2021-03-01 live ethics (live): 2 h of make-up toward ethics
+          - 2021-03-01 live ethics (live): 8 h of make-up toward the total
+        2021-01-01 to 2021-12-31: met
+          - 2021-03-01 live ethics (live): 2 h earned toward ethics
+          - 2021-03-01 live ethics (live): 8 h earned toward the total
+        carrying 3 h into the next cycle
+          - 2021-03-01 live ethics (live): 3 h carried toward the total
+        not counted
+          - 2019-05-01 live art (live): 1 h before the first cycle
+          - 2021-03-01 live ethics (live): 7 h over a cap, or surplus that can't be carried
+
+      """
+}
+
+expect reported(yearly(10), [], "2019-01-01").contains("2020-12-31: not begun\n")
+
+test "a name can't forge a line" {
+  forged = Credential { ..yearly(10), name: "CPA: current\nOther" }
+  expect not reported(forged, [], "2022-01-01").contains("current\n")
+}
