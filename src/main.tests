@@ -1,0 +1,59 @@
+// These tests run the real main on a simulated machine.
+import server/scenarios { CommandResult, run_command, write_file }
+
+const requirements: [u8] = embed "../example/requirements.json"
+const courses: [u8] = embed "../example/courses.csv"
+
+fn with_example(scene: fn()) {
+  scenarios.run(main, autostart: false, () => {
+    write_file("r.json", requirements)
+    write_file("c.csv", courses)
+    scene()
+  })
+}
+
+fn refusal(exit_code: u8, message: Str) -> CommandResult {
+  CommandResult { exit_code, stderr: "upkeep: {message}\n" }
+}
+
+test "the example" with scenarios {
+  stdout = """
+    As of 2027-01-06
+
+    CPA: in grace
+      2025-01-01 to 2025-12-31: met
+      2026-01-01 to 2026-12-31: short, in grace through 2027-03-01
+        needs 2 h in ethics
+        room under caps: 0 h online
+      2027-01-01 to 2027-12-31: in progress
+        needs 2 h in ethics, 16 h in any subject
+        room under caps: 8 h online
+
+    Bar: current
+      2023-07-01 to 2025-06-30: made up on 2025-11-03
+      2025-07-01 to 2027-06-30: in progress
+        needs 2.5 h in ethics, 5 h in any subject
+
+    """
+  with_example(() => {
+    expect run_command("r.json c.csv --on 2027-01-06") == CommandResult { stdout }
+    expect run_command("r.json c.csv --on 2025-09-01").stdout.contains("Bar: lapsed\n")
+    expect run_command("r.json c.csv --on 2027-01-06 --details").stdout
+      .contains("Fraud cases (live): 3 h of make-up toward the total\n")
+  })
+}
+
+test "each mistake has its message and its exit code" with scenarios {
+  with_example(() => {
+    expect run_command("r.json nope") == refusal(2, `"nope": no such file or folder`)
+    expect run_command("r.json c.csv --on 2027-02-30").exit_code == 2
+
+    write_file("twice.csv", concat([courses, "2027-01-04,fraud cases,5,live,audit,\n"]))
+    expect run_command("r.json twice.csv --on 2027-01-06")
+      == refusal(1, "in the log: fraud cases is logged twice on 2027-01-04")
+
+    write_file("over.json", requirements.replace(`"ethics": 3`, `"ethics": 13`))
+    expect run_command("over.json c.csv --on 2027-01-06")
+      == refusal(1, "in the requirements: Bar: its minimums add up to more than its hours")
+  })
+}

@@ -1,0 +1,32 @@
+#!/bin/sh
+# Runs the built program, $PROGRAM, on the real clock and on a very long log.
+set -e
+
+cat > requirements.json <<'END'
+[{"name": "CPA", "start": "1970-01-01", "cycle_months": 12, "hours": 2000,
+  "minimums": {"ethics": 100}, "caps": {"online": 900}, "carryover": 50, "grace_days": 30}]
+END
+echo 'date,title,hours,format,subjects,credentials' > courses.csv
+
+# With no --on, the date is the local one. These two zones never share a date.
+for zone in WEST+12 EAST-14; do
+  before=$(TZ=$zone date +%F)
+  TZ=$zone "$PROGRAM" requirements.json courses.csv > out
+  after=$(TZ=$zone date +%F)
+  grep -qx -e "As of $before" -e "As of $after" out
+done
+grep -qx 'CPA: lapsed' out
+
+# 1970 has no courses. Each of the next 50 years has exactly 2,000 hours in 2,000 courses, so each
+# one pays for the year before it and is left empty.
+awk 'BEGIN {
+  for (year = 1971; year <= 2020; year++)
+    for (n = 0; n < 2000; n++)
+      printf "%d-%02d-%02d,Course %d,1,%s,%s,\n", year, n % 12 + 1, n % 28 + 1, n,
+        n % 3 ? "live" : "online", n % 10 ? "tax" : "ethics;tax"
+}' >> courses.csv
+"$PROGRAM" requirements.json courses.csv --on 2020-12-31 --details > out
+grep -qx 'CPA: current' out
+test "$(grep -c ': made up on ' out)" = 50
+test "$(grep -c ' 1 h of make-up ' out)" = 100000
+grep -qx '    needs 100 h in ethics, 1900 h in any subject' out
