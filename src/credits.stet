@@ -25,6 +25,10 @@ pub spec fn hours_in(credits: [Credit], subject: Name) -> Amount {
   credits.sum(credit => if credit.subject == subject { credit.hours } else { 0 })
 }
 
+pub spec fn hours_carried(credits: [Credit]) -> Amount {
+  credits.sum(credit => if credit.basis is :carried { credit.hours } else { 0 })
+}
+
 pub spec fn satisfies(credits: [Credit], rules: Rules) -> Bool {
   credits.sum(credit => credit.hours) >= rules.total
     and every minimum in rules.minimums { hours_in(credits, minimum.subject) >= minimum.hours }

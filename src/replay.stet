@@ -24,12 +24,59 @@ pub data Statement {
 // over a cap, or a surplus that couldn't be carried.
 pub data Uncounted { course: Size, hours: Hours, exclusion: Exclusion? }
 
+spec fn hours_in_cycles(history: [Cycle], course: Int) -> Amount {
+  history.sum(cycle => credits.hours_of(cycle.credits, course))
+}
+
 pub fn statement(credential: Credential, log: CourseLog, today: Date) -> Statement {
+  // No hour counts twice, whether as earned, carried or make-up.
+  claim if succeeds {
+    every course in 0..log.courses.size {
+      hours_in_cycles(result.cycles, course) + credits.hours_of(result.carrying, course)
+        <= log.courses[course].hours
+    }
+  }
+
+  // A cycle needs nothing exactly when it has its total and each of its minimums.
+  claim if succeeds {
+    every cycle in result.cycles {
+      cycle.needs.is_empty() == credits.satisfies(cycle.credits, result.rules)
+    }
+  }
+
+  // Nobody is told that they're current while a cycle that has ended lacks any hours.
+  claim if succeeds and result.standing is :current {
+    every cycle in result.cycles {
+      today <= cycle.period.last_day or credits.satisfies(cycle.credits, result.rules)
+    }
+  }
+
+  // No cycle receives more than the credential lets the one before it carry.
+  claim if succeeds {
+    every cycle in result.cycles { credits.hours_carried(cycle.credits) <= credential.carryover }
+  }
+
+  claim if succeeds { result.standing == cycles.standing(result.cycles, today) }
+  claim if succeeds { requirements.are_rules_of(result.rules, credential) }
+
   rules = Rules(credential)
   candidates = eligibility.candidates(credential, rules, log, today)
   var unspent = log.courses.map(course => course.hours)
   var history = List<Cycle>(), carrying = List<Credit>()
   for period in calendar.periods(credential, today) {
+    invariant unspent.size == log.courses.size
+    invariant every course in 0..log.courses.size {
+      hours_in_cycles(history, course) + credits.hours_of(carrying, course) + unspent[course]
+        == log.courses[course].hours
+    }
+
+    invariant every cycle in history {
+      cycle.needs.is_empty() == credits.satisfies(cycle.credits, rules)
+    }
+
+    invariant every cycle in history { credits.hours_carried(cycle.credits) <= rules.carryover }
+    invariant credits.hours_carried(carrying) <= rules.carryover
+
     // A cycle spends its make-up hours before the next one is looked at, so old debts come first.
     pool = candidates[candidates.partition_point(candidate => candidate.date < period.first_day)..]
     carried: Amount = carrying.sum(credit => credit.hours)

@@ -36,7 +36,18 @@ pub type Rules {
 
 pub type Contradiction = minimums_above_total | repeated_subject(Name) | repeated_format(Name)
 
+// The rules ask for the credential's total and every one of its minimums.
+pub spec fn are_rules_of(rules: Rules, credential: Credential) -> Bool {
+  rules.total == credential.hours
+    and rules.carryover == credential.carryover
+    and every subject, hours in credential.minimums {
+      rules.minimums.has(Minimum { subject, hours })
+    }
+}
+
 pub fn Rules.new(credential: Credential) -> Rules {
+  claim if succeeds { are_rules_of(result, credential) }
+
   if units.first_repeat(credential.minimums.keys()) is some(subject) {
     fail Contradiction.repeated_subject(subject)
   }
