@@ -38,3 +38,11 @@ study, since it's worse to be told "current" wrongly than to take a course too m
 - A make-up course in a required subject may push general hours out from under a full cap. Those then
   have to be made up too.
 - Among courses of one day, make-up spares those that serve more minimums, and then those with no cap.
+- If a course could fill either of two minimums, the report names one way to finish. Others may exist.
+- Hours within the room shown under a cap always count. A required subject may count beyond it.
+- Courses before the first cycle, or after the day of the report, count for nothing.
+- Before its first cycle begins, a credential is current, and shows what that cycle will need.
+- A cycle that would start on a day that its month lacks starts on that month's last day.
+- The same title twice on one date is refused. On different dates, both count.
+- A course may name a credential that isn't in the requirements.
+- A credential is refused if a cycle or its grace period runs off the calendar, at the end of 9999.
