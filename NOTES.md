@@ -39,7 +39,8 @@ study, since it's worse to be told "current" wrongly than to take a course too m
   have to be made up too.
 - Among courses of one day, make-up spares those that serve more minimums, and then those with no cap.
 - If a course could fill either of two minimums, the report names one way to finish. Others may exist.
-- Hours within the room shown under a cap always count. A required subject may count beyond it.
+- Needed hours always count if they fit the room shown under their cap. A required subject may count
+  beyond it.
 - Courses before the first cycle, or after the day of the report, count for nothing.
 - Before its first cycle begins, a credential is current, and shows what that cycle will need.
 - A cycle that would start on a day that its month lacks starts on that month's last day.

@@ -1,7 +1,9 @@
-import ./samples { yearly }
+import sim
+import tasks
+import ./samples { course, yearly }
 
-fn credit(course: Size, subject: Name?, hours: Hours) -> Credit {
-  Credit { course, subject, hours, basis: :earned }
+fn credit(position: Size, subject: Name?, hours: Hours) -> Credit {
+  Credit { course: position, subject, hours, basis: :earned }
 }
 
 test "what's needed is listed by subject, and adds up to what the total lacks" {
@@ -20,4 +22,24 @@ test "spending takes hours from each course" {
   var unspent: List<Hours> = [5, 3]
   spend(edit unspent, [credit(0, "ethics", 2), credit(0, none, 2.5)])
   expect unspent == [0.5, 3]
+}
+
+test "spending an hour twice panics" {
+  sim.allow_panics(1)
+  expect tasks.isolated(() => {
+    var unspent: List<Hours> = [5]
+    spend(edit unspent, [credit(0, "ethics", 3), credit(0, none, 2.01)])
+    unspent
+  }) fails tasks.StopReport { .. }
+}
+
+test "credits over a cap panic" {
+  rules = Rules(yearly(10, caps: [("web", 4)]))
+  log = CourseLog([course("2020-05-01", 9, "tax", "Web")])
+  expect room_under_caps(rules, log, [credit(0, none, 4)]) == [Cap { format: "web", hours: 0 }]
+
+  sim.allow_panics(1)
+  expect tasks.isolated(() => room_under_caps(rules, log, [
+    credit(0, none, 4.01),
+  ])) fails tasks.StopReport { .. }
 }
