@@ -56,6 +56,11 @@ pub fn statement(credential: Credential, log: CourseLog, today: Date) -> Stateme
     every cycle in result.cycles { credits.hours_carried(cycle.credits) <= credential.carryover }
   }
 
+  // No cycle is left out, and each has the grace period that the credential gives it.
+  claim if succeeds {
+    calendar.are_periods_of(result.cycles.map(cycle => cycle.period), credential, today)
+  }
+
   claim if succeeds { result.standing == cycles.standing(result.cycles, today) }
   claim if succeeds { requirements.are_rules_of(result.rules, credential) }
 
@@ -63,7 +68,9 @@ pub fn statement(credential: Credential, log: CourseLog, today: Date) -> Stateme
   candidates = eligibility.candidates(credential, rules, log, today)
   var unspent = log.courses.map(course => course.hours)
   var history = List<Cycle>(), carrying = List<Credit>()
-  for period in calendar.periods(credential, today) {
+  periods = calendar.periods(credential, today)
+  for number, period in periods {
+    invariant history.map(cycle => cycle.period) == periods[..number]
     invariant unspent.size == log.courses.size
     invariant every course in 0..log.courses.size {
       hours_in_cycles(history, course) + credits.hours_of(carrying, course) + unspent[course]
