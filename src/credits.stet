@@ -29,6 +29,22 @@ pub spec fn hours_carried(credits: [Credit]) -> Amount {
   credits.sum(credit => if credit.basis is :carried { credit.hours } else { 0 })
 }
 
+pub spec fn carried(credits: [Credit]) -> [Credit] {
+  credits.filter(credit => credit.basis is :carried)
+}
+
+pub spec fn not_carried(credits: [Credit]) -> [Credit] {
+  credits.filter(credit => credit.basis is not :carried)
+}
+
+pub spec fn hours_in_format(credits: [Credit], log: CourseLog, format: Name) -> Amount {
+  credits.sum(credit => if is_in_format(credit, log, format) { credit.hours } else { 0 })
+}
+
+spec fn is_in_format(credit: Credit, log: CourseLog, format: Name) -> Bool {
+  log.courses.get(credit.course) is some(course) and key(course.format) == key(format)
+}
+
 pub spec fn satisfies(credits: [Credit], rules: Rules) -> Bool {
   credits.sum(credit => credit.hours) >= rules.total
     and every minimum in rules.minimums { hours_in(credits, minimum.subject) >= minimum.hours }
@@ -66,15 +82,32 @@ pub fn needs(rules: Rules, credits: [Credit]) -> List<Need> {
   found
 }
 
-// Returns the hours that are left under each cap. It panics if the credits exceed one. Carried
-// hours don't count here, since they were held to the caps of the cycle that earned them.
-pub fn room_under_caps(rules: Rules, log: CourseLog, credits: [Credit]) -> List<Cap> {
-  var room = copy rules.caps
-  format_keys = rules.caps.map(cap => key(cap.format))
-  for credit in credits {
-    if credit.basis is :carried { continue }
-    cap = format_keys.find(key(log.courses[credit.course].format)) else continue
-    room[cap].hours -= credit.hours
+// Returns the hours that the credits leave under each cap. It panics if they exceed one.
+pub fn room_under_caps(caps: [Cap], log: CourseLog, credits: [Credit]) -> List<Cap> {
+  claim result.size == caps.size
+  claim every at, cap in caps {
+    result[at].format == cap.format
+      and result[at].hours == cap.hours - hours_in_format(credits, log, cap.format)
+  }
+
+  formats = credits.map(credit => key(log.courses[credit.course].format))
+  var room = List<Cap>()
+  for done, cap in caps {
+    invariant room.size == done
+    invariant every at in 0..done {
+      room[at].format == caps[at].format
+        and room[at].hours == caps[at].hours - hours_in_format(credits, log, caps[at].format)
+    }
+
+    format = key(cap.format)
+    var left: Hours = cap.hours
+    for at, credit in credits {
+      invariant left == cap.hours - hours_in_format(credits[..at], log, cap.format)
+
+      if formats[at] == format { left -= credit.hours }
+    }
+
+    room.push(Cap { format: cap.format, hours: left })
   }
 
   room

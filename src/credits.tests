@@ -33,13 +33,13 @@ test "spending an hour twice panics" {
   }) fails tasks.StopReport { .. }
 }
 
-test "credits over a cap panic" {
-  rules = Rules(yearly(10, caps: [("web", 4)]))
+test "credits over a cap panic, even carried ones" {
+  caps = [Cap { format: "web", hours: 4 }]
   log = CourseLog([course("2020-05-01", 9, "tax", "Web")])
-  expect room_under_caps(rules, log, [credit(0, none, 4)]) == [Cap { format: "web", hours: 0 }]
+  fitting = Credit { ..credit(0, none, 4), basis: each(Basis.all) }
+  expect room_under_caps(caps, log, [fitting]) == [Cap { format: "web", hours: 0 }]
 
   sim.allow_panics(1)
-  expect tasks.isolated(() => room_under_caps(rules, log, [
-    credit(0, none, 4.01),
-  ])) fails tasks.StopReport { .. }
+  over = Credit { ..fitting, hours: 4.01 }
+  expect tasks.isolated(() => room_under_caps(caps, log, [over])) fails tasks.StopReport { .. }
 }

@@ -7,7 +7,7 @@ import ./courses { CourseLog }
 import ./credits { Credit }
 import ./cycles { Cycle, Standing }
 import ./eligibility { Candidate, Exclusion }
-import ./requirements { Credential, Rules }
+import ./requirements { Cap, Credential, Rules }
 import ./units { Amount, Hours, Name }
 
 // Where one credential stands.
@@ -26,6 +26,22 @@ pub data Uncounted { course: Size, hours: Hours, exclusion: Exclusion? }
 
 spec fn hours_in_cycles(history: [Cycle], course: Int) -> Amount {
   history.sum(cycle => credits.hours_of(cycle.credits, course))
+}
+
+// Returns what the cycle with that number passes to the next.
+spec fn carried_out(history: [Cycle], carrying: [Credit], number: Int) -> [Credit] {
+  if history.get(number + 1) is some(next) { credits.carried(next.credits) } else { carrying }
+}
+
+// A cycle's earned and make-up hours leave the room that it shows, and what it carries out fits
+// that.
+spec fn keeps_caps(cycle: Cycle, outgoing: [Credit], caps: [Cap], log: CourseLog) -> Bool {
+  cycle.room.size == caps.size and every at, cap in caps {
+    counted = credits.hours_in_format(credits.not_carried(cycle.credits), log, cap.format)
+    counted + credits.hours_in_format(outgoing, log, cap.format) <= cap.hours
+      and cycle.room[at].format == cap.format
+      and cycle.room[at].hours == cap.hours - counted
+  }
 }
 
 pub fn statement(credential: Credential, log: CourseLog, today: Date) -> Statement {
@@ -56,6 +72,12 @@ pub fn statement(credential: Credential, log: CourseLog, today: Date) -> Stateme
     every cycle in result.cycles { credits.hours_carried(cycle.credits) <= credential.carryover }
   }
 
+  claim if succeeds {
+    every number, cycle in result.cycles {
+      keeps_caps(cycle, carried_out(result.cycles, result.carrying, number), result.rules.caps, log)
+    }
+  }
+
   // No cycle is left out, and each has the grace period that the credential gives it.
   claim if succeeds {
     calendar.are_periods_of(result.cycles.map(cycle => cycle.period), credential, today)
@@ -83,26 +105,15 @@ pub fn statement(credential: Credential, log: CourseLog, today: Date) -> Stateme
 
     invariant every cycle in history { credits.hours_carried(cycle.credits) <= rules.carryover }
     invariant credits.hours_carried(carrying) <= rules.carryover
-
-    // A cycle spends its make-up hours before the next one is looked at, so old debts come first.
-    pool = candidates[candidates.partition_point(candidate => candidate.date < period.first_day)..]
-    carried: Amount = carrying.sum(credit => credit.hours)
-    elective: Hours = rules.elective - carried
-    (chosen, made_up_on) =
-      settle(Problem { rules, elective, pool, last_day: period.last_day, unspent }, log)
-    credits.spend(edit unspent, chosen)
-
-    credited = carrying + chosen
-    needs = credits.needs(rules, credited)
-    room = credits.room_under_caps(rules, log, credited)
-    carrying = if needs.is_empty() and made_up_on is none {
-      carryover.surplus(rules, through(pool, period.last_day), unspent, room)
-    } else {
-      []
+    invariant every credit in carrying { credit.basis is :carried }
+    invariant every at, cycle in history {
+      keeps_caps(cycle, carried_out(history, carrying, at), rules.caps, log)
     }
 
-    credits.spend(edit unspent, carrying)
-    history.push(Cycle { period, credits: credited, needs, room, made_up_on })
+    // A cycle spends its make-up hours before the next one is looked at, so old debts come first.
+    (cycle, outgoing) = replay_cycle(rules, log, candidates, period, carrying, edit unspent)
+    history.push(cycle)
+    carrying = outgoing
   }
 
   Statement {
@@ -113,6 +124,60 @@ pub fn statement(credential: Credential, log: CourseLog, today: Date) -> Stateme
     carrying,
     uncounted: uncounted(credential, log, today, unspent),
   }
+}
+
+// Returns the cycle, and what it carries into the next. `incoming` was carried into this one.
+fn replay_cycle(
+  rules: Rules,
+  log: CourseLog,
+  candidates: [Candidate],
+  period: Period,
+  incoming: List<Credit>,
+  edit unspent: List<Hours>,
+) -> (Cycle, List<Credit>) {
+  proved require every credit in incoming { credit.basis is :carried }
+
+  claim unspent.size == (old unspent).size
+  claim if succeeds {
+    (cycle, outgoing) = result
+    every course in 0..unspent.size {
+      credits.hours_of(cycle.credits, course) + credits.hours_of(outgoing, course) + unspent[course]
+        == credits.hours_of(incoming, course) + (old unspent)[course]
+    }
+  }
+
+  claim if succeeds {
+    (cycle, outgoing) = result
+    cycle.period == period
+      and cycle.needs.is_empty() == credits.satisfies(cycle.credits, rules)
+      and credits.carried(cycle.credits) == incoming
+      and credits.hours_carried(cycle.credits) == credits.hours_carried(incoming)
+      and credits.hours_carried(outgoing) <= rules.carryover
+      and keeps_caps(cycle, outgoing, rules.caps, log)
+      and every credit in outgoing { credit.basis is :carried }
+  }
+
+  pool = candidates[candidates.partition_point(candidate => candidate.date < period.first_day)..]
+  carried: Amount = incoming.sum(credit => credit.hours)
+  elective: Hours = rules.elective - carried
+  (chosen, made_up_on) =
+    settle(Problem { rules, elective, pool, last_day: period.last_day, unspent }, log)
+  credits.spend(edit unspent, chosen)
+
+  // Carried hours use up the caps of the cycle that earned them, and not those of the next.
+  credited = incoming + chosen
+  prove credits.carried(credited) == incoming, credits.not_carried(credited) == chosen
+  needs = credits.needs(rules, credited)
+  room = credits.room_under_caps(rules.caps, log, chosen)
+  outgoing = if needs.is_empty() and made_up_on is none {
+    carryover.surplus(rules, through(pool, period.last_day), unspent, room)
+  } else {
+    []
+  }
+
+  credits.spend(edit unspent, outgoing)
+  _ = credits.room_under_caps(room, log, outgoing)  // This panics if they don't fit.
+  (Cycle { period, credits: credited, needs, room, made_up_on }, outgoing)
 }
 
 fn uncounted(

@@ -36,13 +36,12 @@ pub type Rules {
 
 pub type Contradiction = minimums_above_total | repeated_subject(Name) | repeated_format(Name)
 
-// The rules ask for the credential's total and every one of its minimums.
+// The rules have the credential's total, carryover, minimums and caps, and no others.
 pub spec fn are_rules_of(rules: Rules, credential: Credential) -> Bool {
   rules.total == credential.hours
     and rules.carryover == credential.carryover
-    and every subject, hours in credential.minimums {
-      rules.minimums.has(Minimum { subject, hours })
-    }
+    and rules.minimums == credential.minimums.map((subject, hours) => Minimum { subject, hours })
+    and rules.caps == credential.caps.map((format, hours) => Cap { format, hours })
 }
 
 pub fn Rules.new(credential: Credential) -> Rules {
