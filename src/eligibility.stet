@@ -14,10 +14,49 @@ pub data Candidate {
   minimums: List<Size>,  // the positions of the minimums that it can serve
 }
 
-fn includes(names: [Name], name: Str) -> Bool { names.any(other => key(other) == key(name)) }
+// One of the names means the same as `name`.
+pub spec fn names(listed: [Name], name: Name) -> Bool {
+  any other in listed { key(other) == key(name) }
+}
+
+// The course has been taken since the first cycle began, is approved for the credential, and is in
+// a subject that it accepts.
+pub spec fn accepts(credential: Credential, course: Course, today: Date) -> Bool {
+  credential.start <= course.date <= today
+    and (course.credentials.is_empty() or names(course.credentials, credential.name))
+    and if credential.subjects is some(listed) {
+      any subject in course.subjects {
+        names(listed, subject) or names(credential.minimums.keys(), subject)
+      }
+    }
+}
+
+// The candidate stands for an accepted course, and lists only minimums in that course's subjects.
+pub spec fn is_candidate(
+  candidate: Candidate,
+  credential: Credential,
+  rules: Rules,
+  log: CourseLog,
+  today: Date,
+) -> Bool {
+  log.courses.get(candidate.course) is some(course)
+    and accepts(credential, course, today)
+    and candidate.date == course.date
+    and every at in candidate.minimums {
+      at < rules.minimums.size and names(course.subjects, rules.minimums[at].subject)
+    }
+}
+
+pub spec fn is_by_date(pool: [Candidate]) -> Bool {
+  every later in 0..pool.size, earlier in 0..later { pool[earlier].date <= pool[later].date }
+}
+
+fn includes(listed: [Name], name: Str) -> Bool { listed.any(other => key(other) == key(name)) }
 
 // Returns why the course can't serve the credential, or none if it can.
 pub fn exclusion(credential: Credential, course: Course, today: Date) -> Exclusion? {
+  claim (result is none) == accepts(credential, course, today)
+
   if course.date > today { return :in_the_future }
   if course.date < credential.start { return :before_first_cycle }
   if not course.credentials.is_empty() and not includes(course.credentials, credential.name) {
@@ -43,10 +82,15 @@ pub fn candidates(
   log: CourseLog,
   today: Date,
 ) -> List<Candidate> {
+  claim every candidate in result { is_candidate(candidate, credential, rules, log, today) }
+  claim is_by_date(result)
+
   subject_keys = rules.minimums.map(minimum => key(minimum.subject))
   format_keys = rules.caps.map(cap => key(cap.format))
   var found = List<Candidate>()
   for position, course in log.courses {
+    invariant every candidate in found { is_candidate(candidate, credential, rules, log, today) }
+
     if exclusion(credential, course, today) is not none { continue }
 
     var minimums = course.subjects.filter_map(subject => position_of(subject, subject_keys))
