@@ -26,6 +26,17 @@ pub data Problem {
 // The number of courses times the number of caps is over four billion.
 pub data TooLarge {}
 
+// The share is of a course in the pool, and goes to no minimum that the course can't serve.
+pub spec fn is_from(share: Share, pool: [Candidate]) -> Bool {
+  any candidate in pool {
+    candidate.course == share.course and can_serve(candidate, share.minimum)
+  }
+}
+
+spec fn can_serve(candidate: Candidate, minimum: Size?) -> Bool {
+  if minimum is some(at) { candidate.minimums.has(at) }
+}
+
 pub fn can_meet(problem: Problem) -> Bool {
   wanted: Amount = problem.rules.minimums.sum(minimum => minimum.hours) + problem.elective
   Network(problem).max_flow().total == wanted.units
@@ -34,6 +45,10 @@ pub fn can_meet(problem: Problem) -> Bool {
 // Counts as many hours as possible, and as many of those as possible toward minimums. Within that,
 // it takes the fewest make-up hours, and then those that come earliest in the pool.
 pub fn allocate(problem: Problem) -> List<Share> {
+  claim if succeeds {
+    every share in result { is_from(share, problem.pool) }
+  }
+
   var network = Network(problem)
   most = network.max_flow().total
   network.limit_elective(0)
@@ -77,7 +92,15 @@ type Network {
 // An edge that leaves the course at that position in the pool.
 type Outlet { edge: Size, position: Size, minimum: Size? }
 
+spec fn are_outlets_of(outlets: [Outlet], pool: [Candidate]) -> Bool {
+  every outlet in outlets {
+    outlet.position < pool.size and can_serve(pool[outlet.position], outlet.minimum)
+  }
+}
+
 fn Network.new(problem: Problem) -> Network {
+  claim are_outlets_of(result.outlets, problem.pool)
+
   var network = Network {}
   network.add_edge(elective_node, sink, problem.elective)
 

@@ -15,6 +15,9 @@ pub fn surplus(
   claim result.sum(credit => credit.hours) <= rules.carryover
   claim result.sum(credit => credit.hours) <= rules.elective
   claim every credit in result { credit.subject is none and credit.basis is :carried }
+  claim every credit in result {
+    any candidate in own { candidate.course == credit.course }
+  }
 
   // Carried hours meet no minimum, so the next cycle has no use for more than its elective hours.
   var allowed: Hours = min(rules.carryover, rules.elective), carried = List<Credit>()

@@ -4,7 +4,7 @@ import ./allocation { Problem }
 import ./calendar { Period }
 import ./carryover
 import ./courses { CourseLog }
-import ./credits { Credit }
+import ./credits { Basis, Credit }
 import ./cycles { Cycle, Standing }
 import ./eligibility { Candidate, Exclusion }
 import ./requirements { Cap, Credential, Rules }
@@ -44,6 +44,38 @@ spec fn keeps_caps(cycle: Cycle, outgoing: [Credit], caps: [Cap], log: CourseLog
   }
 }
 
+// The credit is of an accepted course, and meets a minimum only in one of that course's subjects.
+// `period` is the cycle that it counts toward, or for carried hours, the cycle that they come from.
+spec fn is_lawful(
+  credit: Credit,
+  period: Period,
+  credential: Credential,
+  log: CourseLog,
+  today: Date,
+) -> Bool {
+  log.courses.get(credit.course) is some(course)
+    and eligibility.accepts(credential, course, today)
+    and (if credit.subject is some(subject) { eligibility.names(course.subjects, subject) })
+    and match credit.basis {
+      :earned => period.first_day <= course.date <= period.last_day
+      :carried => period.first_day <= course.date <= period.last_day and credit.subject is none
+      :make_up => course.date > period.last_day
+    }
+}
+
+// That holds of the cycle's earned and make-up credits, and of those that it carries out.
+spec fn has_lawful_credits(
+  cycle: Cycle,
+  outgoing: [Credit],
+  credential: Credential,
+  log: CourseLog,
+  today: Date,
+) -> Bool {
+  every credit in credits.not_carried(cycle.credits) + outgoing {
+    is_lawful(credit, cycle.period, credential, log, today)
+  }
+}
+
 pub fn statement(credential: Credential, log: CourseLog, today: Date) -> Statement {
   // No hour counts twice, whether as earned, carried or make-up.
   claim if succeeds {
@@ -78,6 +110,15 @@ pub fn statement(credential: Credential, log: CourseLog, today: Date) -> Stateme
     }
   }
 
+  claim if succeeds {
+    every number, cycle in result.cycles {
+      outgoing = carried_out(result.cycles, result.carrying, number)
+      has_lawful_credits(cycle, outgoing, credential, log, today)
+    }
+  }
+
+  claim if succeeds { credits.carried(result.cycles[0].credits).is_empty() }
+
   // No cycle is left out, and each has the grace period that the credential gives it.
   claim if succeeds {
     calendar.are_periods_of(result.cycles.map(cycle => cycle.period), credential, today)
@@ -110,8 +151,15 @@ pub fn statement(credential: Credential, log: CourseLog, today: Date) -> Stateme
       keeps_caps(cycle, carried_out(history, carrying, at), rules.caps, log)
     }
 
+    invariant every at, cycle in history {
+      has_lawful_credits(cycle, carried_out(history, carrying, at), credential, log, today)
+    }
+
+    invariant carried_out(history, carrying, -1).is_empty()
+
     // A cycle spends its make-up hours before the next one is looked at, so old debts come first.
-    (cycle, outgoing) = replay_cycle(rules, log, candidates, period, carrying, edit unspent)
+    (cycle, outgoing) =
+      replay_cycle(credential, rules, log, today, candidates, period, carrying, edit unspent)
     history.push(cycle)
     carrying = outgoing
   }
@@ -127,15 +175,26 @@ pub fn statement(credential: Credential, log: CourseLog, today: Date) -> Stateme
 }
 
 // Returns the cycle, and what it carries into the next. `incoming` was carried into this one.
+// Only the claims read the credential and the day.
 fn replay_cycle(
+  _credential: Credential,
   rules: Rules,
   log: CourseLog,
+  _today: Date,
   candidates: [Candidate],
   period: Period,
   incoming: List<Credit>,
   edit unspent: List<Hours>,
 ) -> (Cycle, List<Credit>) {
   proved require every credit in incoming { credit.basis is :carried }
+  proved require eligibility.is_by_date(candidates)
+  proved require every candidate in candidates {
+    eligibility.is_candidate(candidate, _credential, rules, log, _today)
+  }
+
+  claim if succeeds {
+    has_lawful_credits(result.0, result.1, _credential, log, _today)
+  }
 
   claim unspent.size == (old unspent).size
   claim if succeeds {
@@ -158,10 +217,17 @@ fn replay_cycle(
   }
 
   pool = candidates[candidates.partition_point(candidate => candidate.date < period.first_day)..]
+  prove eligibility.is_by_date(pool)
+  prove every candidate in pool {
+    candidate.date >= period.first_day
+      and eligibility.is_candidate(candidate, _credential, rules, log, _today)
+  }
+
   carried: Amount = incoming.sum(credit => credit.hours)
   elective: Hours = rules.elective - carried
   (chosen, made_up_on) =
     settle(Problem { rules, elective, pool, last_day: period.last_day, unspent }, log)
+  prove every credit in chosen { is_lawful(credit, period, _credential, log, _today) }
   credits.spend(edit unspent, chosen)
 
   // Carried hours use up the caps of the cycle that earned them, and not those of the next.
@@ -175,6 +241,7 @@ fn replay_cycle(
     []
   }
 
+  prove every credit in outgoing { is_lawful(credit, period, _credential, log, _today) }
   credits.spend(edit unspent, outgoing)
   _ = credits.room_under_caps(room, log, outgoing)  // This panics if they don't fit.
   (Cycle { period, credits: credited, needs, room, made_up_on }, outgoing)
@@ -196,9 +263,25 @@ fn uncounted(
   found
 }
 
+// The credit is of a course in the pool, for a minimum that it can serve, and on its date's basis.
+spec fn is_chosen_from(credit: Credit, problem: Problem, log: CourseLog) -> Bool {
+  any candidate in problem.pool {
+    candidate.course == credit.course
+      and log.courses.get(credit.course) is some(course)
+      and credit.basis == (if course.date > problem.last_day { Basis.make_up } else { :earned })
+      and if credit.subject is some(subject) {
+        any at in candidate.minimums { problem.rules.minimums.get(at)?.subject == subject }
+      }
+  }
+}
+
 // Chooses a cycle's credits, and gives the date if make-up completed it. It looks no further than
 // the first day on which the cycle could be met, so later courses never reopen a settled cycle.
 fn settle(problem: Problem, log: CourseLog) -> (List<Credit>, Date?) {
+  claim if succeeds {
+    every credit in result.0 { is_chosen_from(credit, problem, log) }
+  }
+
   on_time = until(problem, problem.last_day)
   if allocation.can_meet(on_time) { return (choose_credits(on_time, log), none) }
 
@@ -210,6 +293,11 @@ fn settle(problem: Problem, log: CourseLog) -> (List<Credit>, Date?) {
 }
 
 fn through(pool: [Candidate], date: Date) -> [Candidate] {
+  claim result.is_prefix_of(pool)
+  claim if eligibility.is_by_date(pool) {
+    every candidate in result { candidate.date <= date }
+  }
+
   pool[..pool.partition_point(candidate => candidate.date <= date)]
 }
 
@@ -218,6 +306,10 @@ fn until(problem: Problem, date: Date) -> Problem {
 }
 
 fn choose_credits(problem: Problem, log: CourseLog) -> List<Credit> {
+  claim if succeeds {
+    every credit in result { is_chosen_from(credit, problem, log) }
+  }
+
   allocation.allocate(problem).map(share => Credit {
     course: share.course,
     subject: share.minimum.map(at => problem.rules.minimums[at].subject),
