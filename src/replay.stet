@@ -7,7 +7,8 @@ import ./courses { CourseLog }
 import ./credits { Basis, Credit }
 import ./cycles { Cycle, Standing }
 import ./eligibility { Candidate, Exclusion }
-import ./requirements { Cap, Credential, Rules }
+import ./promises { carried_out, has_lawful_credits, hours_in_cycles, keeps_caps, may_carry }
+import ./requirements { Credential, Rules }
 import ./units { Amount, Hours, Name }
 
 // Where one credential stands.
@@ -24,108 +25,8 @@ pub data Statement {
 // over a cap, or a surplus that couldn't be carried.
 pub data Uncounted { course: Size, hours: Hours, exclusion: Exclusion? }
 
-spec fn hours_in_cycles(history: [Cycle], course: Int) -> Amount {
-  history.sum(cycle => credits.hours_of(cycle.credits, course))
-}
-
-// Returns what the cycle with that number passes to the next.
-spec fn carried_out(history: [Cycle], carrying: [Credit], number: Int) -> [Credit] {
-  if history.get(number + 1) is some(next) { credits.carried(next.credits) } else { carrying }
-}
-
-// A cycle's earned and make-up hours leave the room that it shows, and what it carries out fits
-// that.
-spec fn keeps_caps(cycle: Cycle, outgoing: [Credit], caps: [Cap], log: CourseLog) -> Bool {
-  cycle.room.size == caps.size and every at, cap in caps {
-    counted = credits.hours_in_format(credits.not_carried(cycle.credits), log, cap.format)
-    counted + credits.hours_in_format(outgoing, log, cap.format) <= cap.hours
-      and cycle.room[at].format == cap.format
-      and cycle.room[at].hours == cap.hours - counted
-  }
-}
-
-// The credit is of an accepted course, and meets a minimum only in one of that course's subjects.
-// `period` is the cycle that it counts toward, or for carried hours, the cycle that they come from.
-spec fn is_lawful(
-  credit: Credit,
-  period: Period,
-  credential: Credential,
-  log: CourseLog,
-  today: Date,
-) -> Bool {
-  log.courses.get(credit.course) is some(course)
-    and eligibility.accepts(credential, course, today)
-    and (if credit.subject is some(subject) { eligibility.names(course.subjects, subject) })
-    and match credit.basis {
-      :earned => period.first_day <= course.date <= period.last_day
-      :carried => period.first_day <= course.date <= period.last_day and credit.subject is none
-      :make_up => course.date > period.last_day
-    }
-}
-
-// That holds of the cycle's earned and make-up credits, and of those that it carries out.
-spec fn has_lawful_credits(
-  cycle: Cycle,
-  outgoing: [Credit],
-  credential: Credential,
-  log: CourseLog,
-  today: Date,
-) -> Bool {
-  every credit in credits.not_carried(cycle.credits) + outgoing {
-    is_lawful(credit, cycle.period, credential, log, today)
-  }
-}
-
 pub fn statement(credential: Credential, log: CourseLog, today: Date) -> Statement {
-  // No hour counts twice, whether as earned, carried or make-up.
-  claim if succeeds {
-    every course in 0..log.courses.size {
-      hours_in_cycles(result.cycles, course) + credits.hours_of(result.carrying, course)
-        <= log.courses[course].hours
-    }
-  }
-
-  // A cycle needs nothing exactly when it has its total and each of its minimums.
-  claim if succeeds {
-    every cycle in result.cycles {
-      cycle.needs.is_empty() == credits.satisfies(cycle.credits, result.rules)
-    }
-  }
-
-  // Nobody is told that they're current while a cycle that has ended lacks any hours.
-  claim if succeeds and result.standing is :current {
-    every cycle in result.cycles {
-      today <= cycle.period.last_day or credits.satisfies(cycle.credits, result.rules)
-    }
-  }
-
-  // No cycle receives more than the credential lets the one before it carry.
-  claim if succeeds {
-    every cycle in result.cycles { credits.hours_carried(cycle.credits) <= credential.carryover }
-  }
-
-  claim if succeeds {
-    every number, cycle in result.cycles {
-      keeps_caps(cycle, carried_out(result.cycles, result.carrying, number), result.rules.caps, log)
-    }
-  }
-
-  claim if succeeds {
-    every number, cycle in result.cycles {
-      outgoing = carried_out(result.cycles, result.carrying, number)
-      has_lawful_credits(cycle, outgoing, credential, log, today)
-    }
-  }
-
-  claim if succeeds { credits.carried(result.cycles[0].credits).is_empty() }
-
-  // No cycle is left out, and each has the grace period that the credential gives it.
-  claim if succeeds {
-    calendar.are_periods_of(result.cycles.map(cycle => cycle.period), credential, today)
-  }
-
-  claim if succeeds { result.standing == cycles.standing(result.cycles, today) }
-  claim if succeeds { requirements.are_rules_of(result.rules, credential) }
+  claim if succeeds { promises.are_kept(result, credential, log, today) }
 
   rules = Rules(credential)
   candidates = eligibility.candidates(credential, rules, log, today)
@@ -146,6 +47,7 @@ pub fn statement(credential: Credential, log: CourseLog, today: Date) -> Stateme
 
     invariant every cycle in history { credits.hours_carried(cycle.credits) <= rules.carryover }
     invariant credits.hours_carried(carrying) <= rules.carryover
+    invariant every at, cycle in history { may_carry(cycle, carried_out(history, carrying, at)) }
     invariant every credit in carrying { credit.basis is :carried }
     invariant every at, cycle in history {
       keeps_caps(cycle, carried_out(history, carrying, at), rules.caps, log)
@@ -212,6 +114,7 @@ fn replay_cycle(
       and credits.carried(cycle.credits) == incoming
       and credits.hours_carried(cycle.credits) == credits.hours_carried(incoming)
       and credits.hours_carried(outgoing) <= rules.carryover
+      and may_carry(cycle, outgoing)
       and keeps_caps(cycle, outgoing, rules.caps, log)
       and every credit in outgoing { credit.basis is :carried }
   }
@@ -227,7 +130,7 @@ fn replay_cycle(
   elective: Hours = rules.elective - carried
   (chosen, made_up_on) =
     settle(Problem { rules, elective, pool, last_day: period.last_day, unspent }, log)
-  prove every credit in chosen { is_lawful(credit, period, _credential, log, _today) }
+  prove every credit in chosen { promises.is_lawful(credit, period, _credential, log, _today) }
   credits.spend(edit unspent, chosen)
 
   // Carried hours use up the caps of the cycle that earned them, and not those of the next.
@@ -241,7 +144,7 @@ fn replay_cycle(
     []
   }
 
-  prove every credit in outgoing { is_lawful(credit, period, _credential, log, _today) }
+  prove every credit in outgoing { promises.is_lawful(credit, period, _credential, log, _today) }
   credits.spend(edit unspent, outgoing)
   _ = credits.room_under_caps(room, log, outgoing)  // This panics if they don't fit.
   (Cycle { period, credits: credited, needs, room, made_up_on }, outgoing)

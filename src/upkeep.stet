@@ -3,6 +3,7 @@ import time { Date }
 import ./allocation
 import ./calendar
 import ./courses { CourseLog }
+import ./promises
 import ./replay { Statement }
 import ./requirements { Contradiction, Credential }
 import ./units { Name }
@@ -28,12 +29,30 @@ Refusal is Shown {
 
 // Returns a statement for each credential, in order. Each has all of the log's hours to draw on.
 pub fn statements(credentials: [Credential], log: CourseLog, today: Date) -> List<Statement> {
+  claim if succeeds { result.size == credentials.size }
+  claim if succeeds {
+    every at, credential in credentials { promises.are_kept(result[at], credential, log, today) }
+  }
+
+  // No credential affects another, since each gets the statement that it would get alone.
+  claim if succeeds {
+    every at, credential in credentials {
+      identical(result[at], replay.statement(credential, log, today))
+    }
+  }
+
   if units.first_repeat(credentials.map(credential => credential.name)) is some(name) {
     fail Refusal { credential: name, reason: :repeated_name }
   }
 
   var found = List<Statement>()
-  for credential in credentials {
+  for done, credential in credentials {
+    invariant found.size == done
+    invariant every at in 0..done { promises.are_kept(found[at], credentials[at], log, today) }
+    invariant every at in 0..done {
+      identical(found[at], replay.statement(credentials[at], log, today))
+    }
+
     statement = replay.statement(credential, log, today) catch e {
       reason: Reason = match e {
         Contradiction(contradiction) => :contradiction(contradiction)

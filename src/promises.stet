@@ -1,0 +1,122 @@
+// What every statement is proved to satisfy. None of this runs.
+import time { Date }
+import ./calendar { Period }
+import ./courses { CourseLog }
+import ./credits { Credit }
+import ./cycles { Cycle }
+import ./eligibility
+import ./replay { Statement }
+import ./requirements { Cap, Credential }
+import ./units { Amount }
+
+pub spec fn are_kept(
+  statement: Statement,
+  credential: Credential,
+  log: CourseLog,
+  today: Date,
+) -> Bool {
+  statement.credential == credential.name
+    and requirements.are_rules_of(statement.rules, credential)
+    and calendar.are_periods_of(statement.cycles.map(cycle => cycle.period), credential, today)
+    and counts_no_hour_twice(statement, log)
+    and has_true_standing(statement, today)
+    and carries_within_limit(statement, credential)
+    and every number, cycle in statement.cycles {
+      outgoing = carried_out(statement.cycles, statement.carrying, number)
+      cycle.needs.is_empty() == credits.satisfies(cycle.credits, statement.rules)
+        and has_lawful_credits(cycle, outgoing, credential, log, today)
+        and keeps_caps(cycle, outgoing, statement.rules.caps, log)
+        and may_carry(cycle, outgoing)
+    }
+}
+
+// That's whether it's earned, carried or make-up.
+spec fn counts_no_hour_twice(statement: Statement, log: CourseLog) -> Bool {
+  every course in 0..log.courses.size {
+    hours_in_cycles(statement.cycles, course) + credits.hours_of(statement.carrying, course)
+      <= log.courses[course].hours
+  }
+}
+
+// Current means that no cycle ended short, and lapsed that one which did is past its grace period.
+spec fn has_true_standing(statement: Statement, today: Date) -> Bool {
+  is_paid_up = every cycle in statement.cycles {
+    today <= cycle.period.last_day or credits.satisfies(cycle.credits, statement.rules)
+  }
+
+  is_past_grace = any cycle in statement.cycles {
+    today > cycle.period.last_day
+      and today > cycle.period.last_day_of_grace
+      and not credits.satisfies(cycle.credits, statement.rules)
+  }
+
+  (statement.standing is :current) == is_paid_up
+    and (statement.standing is :lapsed) == is_past_grace
+}
+
+// The first cycle receives nothing, and no later one receives more than the credential allows.
+spec fn carries_within_limit(statement: Statement, credential: Credential) -> Bool {
+  carried_out(statement.cycles, statement.carrying, -1).is_empty()
+    and credits.hours_carried(statement.carrying) <= credential.carryover
+    and (every credit in statement.carrying { credit.basis is :carried })
+    and every cycle in statement.cycles {
+      credits.hours_carried(cycle.credits) <= credential.carryover
+    }
+}
+
+// A cycle that's short, or that was made up, carries nothing.
+pub spec fn may_carry(cycle: Cycle, outgoing: [Credit]) -> Bool {
+  outgoing.is_empty() or cycle.needs.is_empty() and cycle.made_up_on is none
+}
+
+pub spec fn hours_in_cycles(history: [Cycle], course: Int) -> Amount {
+  history.sum(cycle => credits.hours_of(cycle.credits, course))
+}
+
+// Returns what the cycle with that number passes to the next.
+pub spec fn carried_out(history: [Cycle], carrying: [Credit], number: Int) -> [Credit] {
+  if history.get(number + 1) is some(next) { credits.carried(next.credits) } else { carrying }
+}
+
+// A cycle's earned and make-up hours leave the room that it shows, and what it carries out fits
+// that.
+pub spec fn keeps_caps(cycle: Cycle, outgoing: [Credit], caps: [Cap], log: CourseLog) -> Bool {
+  cycle.room.size == caps.size and every at, cap in caps {
+    counted = credits.hours_in_format(credits.not_carried(cycle.credits), log, cap.format)
+    counted + credits.hours_in_format(outgoing, log, cap.format) <= cap.hours
+      and cycle.room[at].format == cap.format
+      and cycle.room[at].hours == cap.hours - counted
+  }
+}
+
+// The credit is of an accepted course, and meets a minimum only in one of that course's subjects.
+// `period` is the cycle that it counts toward, or for carried hours, the cycle that they come from.
+pub spec fn is_lawful(
+  credit: Credit,
+  period: Period,
+  credential: Credential,
+  log: CourseLog,
+  today: Date,
+) -> Bool {
+  log.courses.get(credit.course) is some(course)
+    and eligibility.accepts(credential, course, today)
+    and (if credit.subject is some(subject) { eligibility.names(course.subjects, subject) })
+    and match credit.basis {
+      :earned => period.first_day <= course.date <= period.last_day
+      :carried => period.first_day <= course.date <= period.last_day and credit.subject is none
+      :make_up => course.date > period.last_day
+    }
+}
+
+// That holds of the cycle's earned and make-up credits, and of those that it carries out.
+pub spec fn has_lawful_credits(
+  cycle: Cycle,
+  outgoing: [Credit],
+  credential: Credential,
+  log: CourseLog,
+  today: Date,
+) -> Bool {
+  every credit in credits.not_carried(cycle.credits) + outgoing {
+    is_lawful(credit, cycle.period, credential, log, today)
+  }
+}
