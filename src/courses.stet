@@ -20,8 +20,21 @@ RepeatedCourse is Shown {
   fn text(self) -> Text { "{@title} is logged twice on {@date}" }
 }
 
+spec fn comes_before(a: Course, b: Course) -> Bool {
+  (a.date, units.key(a.title)) < (b.date, units.key(b.title))
+}
+
+spec fn is_in_order(courses: [Course]) -> Bool {
+  every later in 0..courses.size, earlier in 0..later {
+    comes_before(courses[earlier], courses[later])
+  }
+}
+
 // Fails if a title appears twice on one date, since a pasted row would count its hours twice.
 pub fn CourseLog.new(take courses: List<Course>) -> CourseLog {
+  claim if succeeds { is_permutation(result.courses, old courses) }
+  claim if succeeds { is_in_order(result.courses) }
+
   courses.sort_by(course => (course.date, units.key(course.title)))
   for i in 1..courses.size {
     earlier = courses[i - 1]
@@ -32,4 +45,16 @@ pub fn CourseLog.new(take courses: List<Course>) -> CourseLog {
   }
 
   CourseLog { courses }
+}
+
+// The order in which courses were entered makes no difference to a log, and so to any statement.
+pub proof fn order_is_ignored(entered: List<Course>, shuffled: List<Course>) {
+  require is_permutation(entered, shuffled)
+  claim if CourseLog(entered) returns log and CourseLog(shuffled) returns other {
+    identical(log, other)
+  }
+
+  if CourseLog(entered) returns log and CourseLog(shuffled) returns other {
+    permutation_sorted(log.courses, other.courses, comes_before)
+  }
 }

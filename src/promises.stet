@@ -6,7 +6,7 @@ import ./credits { Credit }
 import ./cycles { Cycle }
 import ./eligibility
 import ./replay { Statement }
-import ./requirements { Cap, Credential }
+import ./requirements { Cap, Credential, Minimum, Rules }
 import ./units { Amount }
 
 pub spec fn are_kept(
@@ -27,6 +27,83 @@ pub spec fn are_kept(
         and has_lawful_credits(cycle, outgoing, credential, log, today)
         and keeps_caps(cycle, outgoing, statement.rules.caps, log)
         and may_carry(cycle, outgoing)
+    }
+}
+
+// The harm to rule out is being told "current" while owing study. If that's the standing, any day
+// since the start is in a cycle that's still running, or that has all that the credential demands.
+pub proof fn current_is_safe(
+  statement: Statement,
+  credential: Credential,
+  log: CourseLog,
+  today: Date,
+  date: Date,
+) {
+  require are_kept(statement, credential, log, today), statement.standing is :current
+  require credential.start <= date <= today
+  claim any cycle in statement.cycles { cycle.period.first_day <= date <= cycle.period.last_day }
+  claim every cycle in statement.cycles {
+    today <= cycle.period.last_day or meets_demands(cycle.credits, credential, log)
+  }
+
+  prove every number, cycle in statement.cycles {
+    today <= cycle.period.last_day or meets_demands(cycle.credits, credential, log)
+  } by {
+    incoming = credits.carried(cycle.credits)
+    prove carried_out(statement.cycles, statement.carrying, number - 1) == incoming
+    if number > 0 {
+      prove has_lawful_credits(statement.cycles[number - 1], incoming, credential, log, today)
+    }
+
+    prove every credit in incoming { credit.subject is none }
+    outgoing = carried_out(statement.cycles, statement.carrying, number)
+    if today > cycle.period.last_day {
+      paid_cycle_meets_demands(cycle, outgoing, statement.rules, credential, log, today)
+    }
+  }
+
+  periods = statement.cycles.map(cycle => cycle.period)
+  calendar.covers_every_day(periods, credential, today, date)
+  holding = periods.find_where(period => period.first_day <= date <= period.last_day) else 0
+  prove statement.cycles[holding].period == periods[holding]
+  prove periods[holding].first_day <= date <= periods[holding].last_day
+}
+
+proof fn paid_cycle_meets_demands(
+  cycle: Cycle,
+  outgoing: [Credit],
+  rules: Rules,
+  credential: Credential,
+  log: CourseLog,
+  today: Date,
+) {
+  require requirements.are_rules_of(rules, credential), credits.satisfies(cycle.credits, rules)
+  require has_lawful_credits(cycle, outgoing, credential, log, today)
+  require every credit in credits.carried(cycle.credits) { credit.subject is none }
+  claim meets_demands(cycle.credits, credential, log)
+
+  prove every subject, hours in credential.minimums {
+    rules.minimums.has(Minimum { subject, hours })
+  }
+
+  prove every credit in credits.not_carried(cycle.credits) {
+    is_lawful(credit, cycle.period, credential, log, today)
+  }
+
+  prove every credit in cycle.credits {
+    credits.carried(cycle.credits).has(credit) or credits.not_carried(cycle.credits).has(credit)
+  }
+}
+
+// The credits reach the total, and each minimum from courses that really are in its subject.
+spec fn meets_demands(credited: [Credit], credential: Credential, log: CourseLog) -> Bool {
+  credited.sum(credit => credit.hours) >= credential.hours
+    and every subject, hours in credential.minimums { credits.hours_in(credited, subject) >= hours }
+    and every credit in credited {
+      if credit.subject is some(subject) {
+        log.courses.get(credit.course) is some(course)
+          and eligibility.names(course.subjects, subject)
+      }
     }
 }
 
