@@ -1,85 +1,95 @@
 // Judges whole replays of small random worlds by trying every use of every hour. The judge calls
 // none of the library's rules. Where several choices are equally good, it follows the library's.
-import random
 import time { Date }
 import ./courses { Course, CourseLog }
 import ./credits { Credit }
-import ./cycles { Standing }
+import ./cycles { Cycle, Standing }
+import ./eligibility { Exclusion }
 import ./replay { Statement }
 import ./requirements { Credential }
-import ./samples { day, yearly }
+import ./samples { day }
 import ./units { Amount, Hours, Name }
+import ./worlds { World, days_after, first_day, world_count }
 
-const world_count = 1500
-const subject_choices: List<List<Name>> = [[], ["tax"], ["ethics"], ["law"], ["ethics", "law"]]
-const formats: List<Name> = ["live", "web", "video"]
+// Judges one credential of a world. It counts hours in the world's unit.
+type Judge { credential: Credential, log: List<Course>, today: Date, unit: Int }
 
-// Cycles are calendar years, and all hours are whole.
-type World { credential: Credential, courses: List<Course>, today: Date }
+fn plain(name: Str) -> Text { name.trim().lower_ascii() }
 
-fn any_date(edit rng: random.Rng) -> Date {
-  ends = ["01-01", "01-31", "02-01", "12-31"]
-  day("{2020 + rng.below(3)}-{ends[rng.below(4)]}")
+fn mentions(names: [Name], name: Str) -> Bool { names.any(other => plain(other) == plain(name)) }
+
+fn Judge.count(self, hours: Amount) -> Int {
+  expect hours.units % @unit == 0
+  hours.units / @unit
 }
 
-fn any_hours(edit rng: random.Rng, below: Int) -> Hours { Amount(rng.below(below)) }
-
-fn World.new(seed: Int) -> World {
-  var rng = random.new(u64(seed)), taken = List<Course>()
-  ethics = any_hours(edit rng, 3)
-  law = any_hours(edit rng, 2)
-  credential = yearly(
-    ethics + law + any_hours(edit rng, 5),
-    [("ethics", ethics), ("law", law)],
-    [("web", any_hours(edit rng, 4)), ("video", any_hours(edit rng, 3))],
-    any_hours(edit rng, 4),
-  )
-
-  for number in 0..rng.below(16) {
-    taken.push(Course {
-      date: any_date(edit rng),
-      title: "course {number}",
-      hours: any_hours(edit rng, 5),
-      format: formats[rng.below(3)],
-      subjects: subject_choices[rng.below(5)],
-    })
+fn Judge.limit(self, limits: Map<Name, Hours>, wanted: Str) -> Int? {
+  for name, hours in limits {
+    if plain(name) == plain(wanted) { return @count(hours) }
   }
 
-  World { credential, courses: taken, today: any_date(edit rng) }
+  none
 }
 
-fn World.statement(self) -> Statement { replay.statement(@credential, CourseLog(@courses), @today) }
+fn Judge.minimum(self, subject: Str) -> Int { @limit(@credential.minimums, subject) else 0 }
+fn Judge.total(self) -> Int { @count(@credential.hours) }
+fn Judge.elective(self) -> Int { @total() - @minimum("ethics") - @minimum("law") }
 
-fn whole(hours: Amount) -> Int {
-  expect hours.units % 100 == 0
-  hours.units / 100
+// Returns the number of the cycle that the date is in, or -1 before the first.
+fn Judge.cycle_of(self, date: Date) -> Int {
+  var number = -1
+  while first_day(@credential, number + 1) <= date { number += 1 }
+  number
 }
 
-fn limit(limits: Map<Name, Hours>, name: Name) -> Int {
-  whole(limits.get(name) else panic("listed"))
+fn Judge.exclusion(self, course: Course) -> Exclusion? {
+  if course.date > @today { return :in_the_future }
+  if @cycle_of(course.date) < 0 { return :before_first_cycle }
+  if course.credentials.size > 0 and not mentions(course.credentials, @credential.name) {
+    return :not_approved
+  }
+
+  listed = @credential.subjects else return none
+  for subject in course.subjects {
+    if mentions(listed, subject) or @limit(@credential.minimums, subject) is not none {
+      return none
+    }
+  }
+
+  :subject_not_accepted
 }
 
 // The hours that one way of filling a cycle counts, by subject and by format.
 type Filling { ethics: Int = 0, law: Int = 0, other: Int = 0, web: Int = 0, video: Int = 0 }
 
-fn Filling.plus(self, subject: Name?, format: Str, hours: Int) -> Filling {
+// The subject is empty for hours that only add to the total.
+fn Filling.plus(self, subject: Str, format: Str, hours: Int) -> Filling {
   var next = copy self
   if subject == "ethics" { next.ethics += hours }
   if subject == "law" { next.law += hours }
-  if subject is none { next.other += hours }
+  if subject == "" { next.other += hours }
   if format == "web" { next.web += hours }
   if format == "video" { next.video += hours }
   next
 }
 
-fn Filling.is_allowed(self, credential: Credential) -> Bool {
-  ethics = limit(credential.minimums, "ethics")
-  law = limit(credential.minimums, "law")
-  @ethics <= ethics
-    and @law <= law
-    and @other <= whole(credential.hours) - ethics - law
-    and @web <= limit(credential.caps, "web")
-    and @video <= limit(credential.caps, "video")
+// The most that a cycle can count of each. No format can count for more than the total.
+fn Judge.fullest(self) -> Filling {
+  Filling {
+    ethics: @minimum("ethics"),
+    law: @minimum("law"),
+    other: @elective(),
+    web: @limit(@credential.caps, "web") else @total(),
+    video: @limit(@credential.caps, "video") else @total(),
+  }
+}
+
+fn Filling.is_within(self, most: Filling) -> Bool {
+  @ethics <= most.ethics
+    and @law <= most.law
+    and @other <= most.other
+    and @web <= most.web
+    and @video <= most.video
 }
 
 // Larger is better: hours counted, hours toward minimums, and then fewer make-up hours.
@@ -88,153 +98,185 @@ fn Filling.score(self, make_up: Int) -> (Int, Int, Int) {
 }
 
 // Adds each way to use one more hour. `ways` has the fewest make-up hours that reach each filling.
-fn try_one_hour(edit ways: Map<Filling, Int>, credential: Credential, course: Course, cost: Int) {
-  var uses: List<Name?> = [none]
-  for subject in course.subjects {
-    if subject != "tax" { uses.push(subject) }
-  }
-
+fn try_one_hour(edit ways: Map<Filling, Int>, most: Filling, course: Course, cost: Int) {
+  uses =
+    ["", "ethics", "law"].filter(subject => subject == "" or mentions(course.subjects, subject))
+  format = plain(course.format)
   for filling, make_up in copy ways {
     for subject in uses {
-      next = filling.plus(subject, course.format, 1)
-      if not next.is_allowed(credential) { continue }
+      next = filling.plus(subject, format, 1)
+      if not next.is_within(most) { continue }
       edit fewest = ways.get_or_insert(next, make_up + cost)
       fewest = min(fewest, make_up + cost)
     }
   }
 }
 
-// Returns the best score for the year's cycle, and the date if make-up completed it.
-fn World.best(
-  self,
-  log: [Course],
-  left: [Int],
-  year: Int,
-  carried: Int,
-) -> ((Int, Int, Int), Date?) {
+// Returns the best score for the cycle, and the date if make-up completed it.
+fn Judge.best(self, left: [Int], number: Int, carried: Int) -> ((Int, Int, Int), Date?) {
   var ways = Map.of_pairs([(Filling { other: carried }, 0)]), best = (carried, 0, 0)
   var completed: Date? = none
-  for at, course in log {
-    if course.date.year < year or course.date > @today { continue }
-    is_late = course.date.year > year
-    if is_late and best.0 == whole(@credential.hours) and completed != course.date { break }
+  most = @fullest()
+  for at, course in @log {
+    if @cycle_of(course.date) < number or @exclusion(course) is not none { continue }
+    is_late = @cycle_of(course.date) > number
+    if is_late and best.0 == @total() and completed != course.date { break }
 
     for _ in 0..left[at] {
-      try_one_hour(edit ways, @credential, course, if is_late { 1 } else { 0 })
+      try_one_hour(edit ways, most, course, if is_late { 1 } else { 0 })
     }
 
     best = ways.map((filling, make_up) => filling.score(make_up)).max() else panic("never empty")
-    if is_late and best.0 == whole(@credential.hours) { completed = course.date }
+    if is_late and best.0 == @total() { completed = course.date }
   }
 
   (best, completed)
 }
 
-// Returns the hours that the year's unused courses could still count within its caps.
-fn World.countable(self, log: [Course], left: [Int], year: Int) -> Int {
-  var by_format = Map<Name, Int>()
-  for at, course in log {
-    if course.date.year == year and course.date <= @today {
-      by_format.get_or_insert(course.format, 0) += left[at]
+// Returns the hours that the cycle's unused courses could still count within its caps.
+fn Judge.countable(self, left: [Int], number: Int) -> Int {
+  var by_format = Map<Text, Int>()
+  for at, course in @log {
+    if @cycle_of(course.date) == number and @exclusion(course) is none {
+      by_format.get_or_insert(plain(course.format), 0) += left[at]
     }
   }
 
-  by_format
-    .map((format, hours) => if format == "live" {
-      hours
-    } else {
-      min(hours, limit(@credential.caps, format))
-    })
-    .sum()
+  by_format.map((format, hours) => min(hours, @limit(@credential.caps, format) else hours)).sum()
 }
 
-fn carried_hours(credited: [Credit]) -> Int {
-  credited.sum(credit => if credit.basis is :carried { whole(credit.hours) } else { 0 })
+fn Judge.carried_hours(self, credited: [Credit]) -> Int {
+  credited.sum(credit => if credit.basis is :carried { @count(credit.hours) } else { 0 })
+}
+
+// Takes a lawful credit of the cycle with that number from what's left of its course.
+fn Judge.spend(self, edit left: List<Int>, credit: Credit, number: Int) {
+  course = @log[credit.course]
+  expect credit.hours > 0 and @exclusion(course) is none
+  if credit.subject is some(subject) { expect mentions(course.subjects, subject) }
+  match credit.basis {
+    :carried => expect @cycle_of(course.date) == number - 1 and credit.subject is none
+    :earned => expect @cycle_of(course.date) == number
+    :make_up => expect @cycle_of(course.date) > number
+  }
+
+  left[credit.course] -= @count(credit.hours)
+  expect left[credit.course] >= 0
+}
+
+// The cycle's needs and its room are what the filling leaves.
+fn Judge.check_remainders(self, cycle: Cycle, filling: Filling) {
+  most = @fullest()
+  var needed = Filling {}
+  for need in cycle.needs {
+    expect need.hours > 0
+    needed = needed.plus(plain(need.subject else ""), "", @count(need.hours))
+  }
+
+  expect needed == Filling {
+    ethics: most.ethics - filling.ethics,
+    law: most.law - filling.law,
+    other: most.other - filling.other,
+  }
+
+  expect cycle.room.map(cap => cap.format) == @credential.caps.keys()
+  for cap in cycle.room {
+    room = if plain(cap.format) == "web" {
+      most.web - filling.web
+    } else {
+      most.video - filling.video
+    }
+
+    expect @count(cap.hours) == room
+  }
+}
+
+fn Judge.check(self, found: Statement) {
+  var left = @log.map(course => @count(course.hours)), carried = 0, standing = Standing.current
+  expect found.credential == @credential.name
+  expect found.cycles.size == max(@cycle_of(@today), 0) + 1
+
+  for number, cycle in found.cycles {
+    last_day = days_after(first_day(@credential, number + 1), -1)
+    last_day_of_grace = days_after(last_day, @credential.grace_days)
+    expect cycle.period.first_day == first_day(@credential, number)
+    expect cycle.period.last_day == last_day and cycle.period.last_day_of_grace == last_day_of_grace
+
+    expect @carried_hours(cycle.credits) == carried
+    (best, completed) = @best(left, number, carried)
+    surplus = carried + @countable(left, number) - @total()
+
+    var filling = Filling {}, make_up = 0
+    for credit in cycle.credits {
+      @spend(edit left, credit, number)
+      hours = @count(credit.hours)
+      if credit.basis is :make_up { make_up += hours }
+      format = if credit.basis is :carried { Text("") } else { plain(@log[credit.course].format) }
+      filling = filling.plus(plain(credit.subject else ""), format, hours)
+    }
+
+    expect filling.is_within(@fullest())
+    expect filling.score(make_up) == best and cycle.made_up_on == completed
+    @check_remainders(cycle, filling)
+
+    is_on_time = best.0 == @total() and make_up == 0
+    most_carried = min(@count(@credential.carryover), @elective())
+    carried = if is_on_time { min(surplus, most_carried) } else { 0 }
+    if best.0 < @total() and @today > last_day and standing is :current {
+      standing = if @today <= last_day_of_grace { :in_grace } else { :lapsed }
+    }
+  }
+
+  expect @carried_hours(found.carrying) == carried and found.standing == standing
+  for credit in found.carrying { @spend(edit left, credit, found.cycles.size) }
+  for rest in found.uncounted {
+    expect rest.exclusion == @exclusion(@log[rest.course])
+    left[rest.course] -= @count(rest.hours)
+  }
+
+  expect left.all(hours => hours == 0)
 }
 
 test "every cycle is filled lawfully, and as well as it can be" {
   world = World(each(0..world_count))
-  credential = world.credential
-  found = world.statement()
   log = CourseLog(world.courses).courses
-  total = whole(credential.hours)
-  elective = total - limit(credential.minimums, "ethics") - limit(credential.minimums, "law")
-  var left = log.map(course => whole(course.hours)), carried = 0, standing = Standing.current
-  expect found.cycles.size == world.today.year - 2019
-
-  for index, cycle in found.cycles {
-    year = 2020 + index
-    expect carried_hours(cycle.credits) == carried
-    (best, completed) = world.best(log, left, year, carried)
-    surplus = carried + world.countable(log, left, year) - total
-
-    var filling = Filling {}, make_up = 0
-    for credit in cycle.credits {
-      course = log[credit.course]
-      hours = whole(credit.hours)
-      expect hours > 0 and course.date <= world.today
-      if credit.subject is some(subject) { expect course.subjects.has(subject) }
-      match credit.basis {
-        :carried => expect course.date.year == year - 1 and credit.subject is none
-        :earned => expect course.date.year == year
-        :make_up => {
-          expect course.date.year > year
-          make_up += hours
-        }
-      }
-
-      filling = filling.plus(
-        credit.subject,
-        if credit.basis is :carried { "" } else { course.format },
-        hours,
-      )
-      left[credit.course] -= hours
-      expect left[credit.course] >= 0
-    }
-
-    expect filling.is_allowed(credential)
-    expect filling.score(make_up) == best and cycle.made_up_on == completed
-    expect cycle.needs.sum(need => whole(need.hours)) == total - best.0
-    expect cycle.room.map(cap => whole(cap.hours)) == [
-      limit(credential.caps, "web") - filling.web,
-      limit(credential.caps, "video") - filling.video,
-    ]
-
-    is_on_time = best.0 == total and make_up == 0
-    carried = if is_on_time { min(surplus, min(whole(credential.carryover), elective)) } else { 0 }
-    if best.0 < total and world.today.year > year and standing is :current {
-      standing = if world.today <= day("{year + 1}-01-31") { :in_grace } else { :lapsed }
-    }
+  found = world.statements()
+  expect found.size == world.credentials.size
+  for at, credential in world.credentials {
+    Judge { credential, log, today: world.today, unit: world.unit }.check(found[at])
   }
-
-  expect carried_hours(found.carrying) == carried and found.standing == standing
-  for credit in found.carrying { left[credit.course] -= whole(credit.hours) }
-  for rest in found.uncounted { left[rest.course] -= whole(rest.hours) }
-  expect left.all(hours => hours == 0)
 }
 
-test "the worlds reach each standing, carryover and make-up" {
+test "both kinds of world reach each standing, carryover and make-up" {
+  first_seed = each(0, world_count / 2)
   var counts = Map<Text, Int>()
-  for seed in 0..world_count {
-    found = World(seed).statement()
-    counts.increment(found.standing.name)
-    for cycle in found.cycles {
-      if cycle.made_up_on is not none { counts.increment("made up") }
-      if carried_hours(cycle.credits) > 0 { counts.increment("carried") }
+  for seed in first_seed..first_seed + world_count / 2 {
+    for found in World(seed).statements() {
+      counts.increment(found.standing.name)
+      for cycle in found.cycles {
+        if cycle.made_up_on is not none { counts.increment("made up") }
+        if cycle.credits.any(credit => credit.basis is :carried) { counts.increment("carried") }
+      }
+
+      for rest in found.uncounted {
+        if rest.exclusion is some(reason) { counts.increment(reason.name) }
+      }
     }
   }
 
-  expect counts.size == 5 and counts.all((_, count) => count >= 50)
+  // The varied worlds also reach every exclusion, and the plain ones only a future course.
+  expect counts.size == (if first_seed == 0 { 6 } else { 9 })
+  expect counts.all((_, count) => count >= 50)
 }
 
 test "taking what the oldest short cycle needs pays it in full" {
-  var world = World(each(0..world_count))
-  before = world.statement()
+  var world = World(each(0..world_count / 2))
+  before = world.statements()[0]
   oldest = before.cycles.find_where(cycle => not cycle.needs.is_empty()) else return
 
   // More courses on the very day that an older cycle was made up can change what that one takes.
   if before.cycles.any(cycle => cycle.made_up_on == world.today) {
-    world.today = world.today.plus_days(1) else panic("in range")
+    world.today = days_after(world.today, 1)
   }
 
   for number, need in before.cycles[oldest].needs {
@@ -248,20 +290,21 @@ test "taking what the oldest short cycle needs pays it in full" {
     })
   }
 
-  expect world.statement().cycles[..oldest + 1].all(cycle => cycle.needs.is_empty())
+  expect world.statements()[0].cycles[..oldest + 1].all(cycle => cycle.needs.is_empty())
 }
 
 test "once a credential is current, later courses don't change the cycles that had ended" {
   world = World(each(0..world_count))
-  before = world.statement()
-  if before.standing is not :current { return }
+  later = World { ..world, today: day("2028-06-01") }.statements()
+  for at, before in world.statements() {
+    if before.standing is not :current { continue }
 
-  ended = before.cycles.size - 1
-  after = World { ..world, today: day("2023-06-01") }.statement()
-  expect after.cycles[..ended] == before.cycles[..ended]
+    ended = before.cycles.size - 1
+    expect later[at].cycles[..ended] == before.cycles[..ended]
+  }
 }
 
 test "the order of the log changes nothing" {
   world = World(each(0..world_count))
-  expect World { ..world, courses: world.courses.reversed() }.statement() == world.statement()
+  expect World { ..world, courses: world.courses.reversed() }.statements() == world.statements()
 }
