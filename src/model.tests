@@ -1,5 +1,6 @@
 // Judges whole replays of small random worlds by trying every use of every hour. The judge calls
 // none of the library's rules. Where several choices are equally good, it follows the library's.
+import random
 import time { Date }
 import ./courses { Course, CourseLog }
 import ./credits { Credit }
@@ -304,7 +305,34 @@ test "once a credential is current, later courses don't change the cycles that h
   }
 }
 
-test "the order of the log changes nothing" {
+test "each credential gets the statement that it would get alone, wherever it's listed" {
   world = World(each(0..world_count))
+  alone = world.credentials.flat_map(only => World { ..world, credentials: [only] }.statements())
+  expect world.statements() == alone
+  expect World { ..world, credentials: world.credentials.reversed() }.statements()
+    == alone.reversed()
+}
+
+test "a credential gets as much from a shared course as from one that's approved for it alone" {
+  world = World(each(0..world_count))
+  for at, shared in world.statements() {
+    var selfish = copy world
+    for edit course in selfish.courses {
+      if course.credentials.is_empty() or mentions(course.credentials, shared.credential) {
+        course.credentials = [shared.credential]
+      }
+    }
+
+    expect selfish.statements()[at] == shared
+  }
+}
+
+test "the order of the log changes nothing" {
+  seed = each(0..world_count)
+  world = World(seed)
   expect World { ..world, courses: world.courses.reversed() }.statements() == world.statements()
+
+  var shuffled = copy world, rng = random.new(u64(seed))
+  rng.shuffle(edit shuffled.courses)
+  expect shuffled.statements() == world.statements()
 }
