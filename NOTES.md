@@ -4,6 +4,13 @@
 SPEC.md is silent on these. Where a wrong guess could hurt, the answer is the one that asks for more
 study, since it's worse to be told "current" wrongly than to take a course too many.
 
+- **Should make-up look ahead, so that rule 6 holds on every day?** It doesn't now, and rule 6 can
+  fail for a course that's dated the very day on which an older cycle was made up. That cycle then
+  chooses afresh among the day's courses, and may take the new one or give others back. Say 2020
+  lacks any hour, and today's courses are in law and ethics. 2020 should take law if 2021 lacks
+  ethics, and ethics if it lacks law. The log has no times of day, and its order mustn't matter
+  (rule 7), so only looking ahead could tell. The standing is still true of the hours as they were
+  credited, and rule 6 holds of courses on any later day.
 - **Can carried hours meet a subject minimum?** No. They count only toward the total.
 - **Does a cycle that ended short carry anything forward?** No, even if its total was ample and the
   missing subject was made up later.
@@ -24,7 +31,7 @@ study, since it's worse to be told "current" wrongly than to take a course too m
 5. I'm told that a credential is current only if every cycle that has ended is paid in full. If one
    isn't, I'm in grace through the last day of its grace period, and lapsed from the next.
 6. If I go on to take the hours that my oldest short cycle is said to need, in a format with no cap,
-   it's paid in full. No fewer would do.
+   it's paid in full. No fewer would do. (This has one known breach: see the first open question.)
 7. One credential never takes hours from another, and the order of my log changes nothing.
 
 ## Other rules

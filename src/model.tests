@@ -270,30 +270,6 @@ test "both kinds of world reach each standing, carryover and make-up" {
   expect counts.all((_, count) => count >= 50)
 }
 
-test "taking what the oldest short cycle needs pays it in full" {
-  var world = World(each(0..world_count / 2))
-  before = world.statements()[0]
-  oldest = before.cycles.find_where(cycle => not cycle.needs.is_empty()) else return
-
-  // More courses on the very day that an older cycle was made up can change what that one takes.
-  if before.cycles.any(cycle => cycle.made_up_on == world.today) {
-    world.today = days_after(world.today, 1)
-  }
-
-  for number, need in before.cycles[oldest].needs {
-    subjects: List<Name> = if need.subject is some(subject) { [subject] } else { [] }
-    world.courses.push(Course {
-      date: world.today,
-      title: "new {number}",
-      hours: need.hours,
-      format: "live",
-      subjects,
-    })
-  }
-
-  expect world.statements()[0].cycles[..oldest + 1].all(cycle => cycle.needs.is_empty())
-}
-
 test "once a credential is current, later courses don't change the cycles that had ended" {
   world = World(each(0..world_count))
   later = World { ..world, today: day("2028-06-01") }.statements()

@@ -1,0 +1,138 @@
+// Follows the advice that statements give, and checks that it was enough and no more than enough.
+import time { Date }
+import ./courses { Course }
+import ./credits { Need }
+import ./cycles { Cycle }
+import ./requirements { Credential }
+import ./samples { course, day, yearly }
+import ./units { Name }
+import ./worlds { World, days_after, world_count }
+
+// A world for each credential of the drawn one, since each gets advice of its own.
+fn solo_worlds(seed: Int) -> List<World> {
+  world = World(seed)
+  world.credentials.map(only => World { ..world, credentials: [only] })
+}
+
+fn World.cycles(self) -> List<Cycle> { @statements()[0].cycles }
+
+fn oldest_short(history: [Cycle]) -> Size? {
+  history.find_where(cycle => not cycle.needs.is_empty())
+}
+
+// The first day on which a new course could count.
+fn World.soonest(self) -> Date { max(@today, @credentials[0].start) }
+
+// Returns the subjects of a course that meets the need, or none if no course is accepted at all.
+fn World.subjects_for(self, need: Need) -> List<Name>? {
+  if need.subject is some(subject) { return [subject] }
+  listed = @credentials[0].subjects else return []
+  [try (listed + @credentials[0].minimums.keys()).first()]
+}
+
+// Returns the world on that date, with a course for each need in a format that has no cap.
+fn World.after_taking(self, needs: [Need], date: Date) -> World {
+  var after = World { ..self, today: date }
+  for need in needs {
+    after.courses.push(Course {
+      date,
+      title: "new {after.courses.size}",
+      hours: need.hours,
+      format: "live",
+      subjects: @subjects_for(need) else [],
+    })
+  }
+
+  after
+}
+
+fn World.without_future(self) -> World {
+  World { ..self, courses: @courses.filter(taken => taken.date <= @today) }
+}
+
+// Each way to take a hundredth of an hour less.
+fn a_little_less(needs: [Need]) -> List<List<Need>> {
+  List.filled_by(needs.size, at => {
+    var less = copy needs
+    less[at].hours -= 0.01
+    less
+  })
+}
+
+// Returns what becomes of the cycles in each way that rule 6 breaks, for courses taken on that
+// date.
+fn World.broken_advice(self, date: Date) -> List<List<Cycle>> {
+  var broken = List<List<Cycle>>()
+  before = @cycles()
+  oldest = oldest_short(before) else return broken
+  needs = before[oldest].needs
+
+  // A credential that accepts no subject can't be paid, whatever is taken.
+  can_pay = needs.all(need => @subjects_for(need) is not none)
+  in_full = @after_taking(needs, date).cycles()
+  if is_paid_through(in_full, oldest) != can_pay { broken.push(in_full) }
+
+  for fewer in a_little_less(needs) {
+    in_part = @without_future().after_taking(fewer, date).cycles()
+    if is_paid_through(in_part, oldest) { broken.push(in_part) }
+  }
+
+  broken
+}
+
+fn is_paid_through(history: [Cycle], number: Size) -> Bool {
+  history[..=number].all(cycle => cycle.needs.is_empty())
+}
+
+test "what the oldest short cycle needs, taken on a later day, pays it in full, and no less does" {
+  for world in solo_worlds(each(0..world_count)) {
+    expect world.broken_advice(days_after(world.soonest(), 1)) == []
+  }
+}
+
+// NOTES.md's first open question is about this exception.
+test "taken the same day it does too, unless a cycle that was made up that day chooses afresh" {
+  for world in solo_worlds(each(0..world_count)) {
+    before = world.cycles()
+    for after in world.broken_advice(world.soonest()) {
+      changed = before.find_where(cycle => not after.has(cycle)) else panic("one has changed")
+      expect before[changed].made_up_on == world.today and after[changed].made_up_on == world.today
+
+      // The advice that's given once those courses are logged holds from the next day on.
+      oldest = oldest_short(before) else panic("there was advice")
+      logged = world.after_taking(before[oldest].needs, world.today)
+      expect logged.broken_advice(days_after(world.today, 1)) == []
+    }
+  }
+}
+
+fn on_make_up_day(credential: Credential, taken: List<Course>) -> World {
+  World { credentials: [credential], courses: taken, today: day("2021-03-01"), unit: 100 }
+}
+
+test "a cycle that was made up today can take the course that was meant for the next" {
+  var world = on_make_up_day(yearly(3, [("ethics", 1), ("law", 1)]), [
+    course("2020-05-01", 2, "ethics law"),
+    course("2021-03-01", 3, "law"),
+  ])
+  one_of_ethics = [Need { subject: "ethics", hours: 1 }]
+  expect world.cycles()[0].made_up_on == world.today and world.cycles()[1].needs == one_of_ethics
+
+  // 2020 takes any hour. It can't tell which course was logged first, and doesn't look ahead.
+  world.courses.push(course("2021-03-01", 1, "ethics"))
+  expect world.cycles()[0].made_up_on == world.today and world.cycles()[1].needs == one_of_ethics
+  expect world.after_taking(one_of_ethics, day("2021-03-02")).cycles()[1].needs == []
+}
+
+test "a cycle that was made up today can give back more hours than it takes" {
+  var world = on_make_up_day(yearly(4, [("ethics", 1)], [("web", 3)]), [
+    course("2020-05-01", 3, "tax", "web"),
+    course("2021-03-01", 1, "ethics", "web"),
+    course("2021-03-01", 1, "tax"),
+  ])
+  expect world.cycles()[1].needs.sum(need => need.hours) == 4
+
+  // This pushes nothing out from under 2020's cap, so it does the work of both of the others.
+  world.courses.push(course("2021-03-01", 1, "ethics"))
+  expect world.cycles()[1].needs == [Need { subject: none, hours: 2 }]
+}
