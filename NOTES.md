@@ -10,7 +10,8 @@ study, since it's worse to be told "current" wrongly than to take a course too m
   lacks any hour, and today's courses are in law and ethics. 2020 should take law if 2021 lacks
   ethics, and ethics if it lacks law. The log has no times of day, and its order mustn't matter
   (rule 7), so only looking ahead could tell. The standing is still true of the hours as they were
-  credited, and rule 6 holds of courses on any later day.
+  credited, and rule 6 holds of courses on any later day. On that day, the report says to check
+  again after logging more.
 - **Can carried hours meet a subject minimum?** No. They count only toward the total.
 - **Does a cycle that ended short carry anything forward?** No, even if its total was ample and the
   missing subject was made up later.
@@ -46,6 +47,8 @@ study, since it's worse to be told "current" wrongly than to take a course too m
   have to be made up too.
 - Among courses of one day, make-up spares those that serve more minimums, and then those with no cap.
 - If a course could fill either of two minimums, the report names one way to finish. Others may exist.
+- "Any subject" in the report means any that the credential accepts. One whose `subjects` is empty
+  and that has no minimums accepts none, so nothing can pay it.
 - Needed hours always count if they fit the room shown under their cap. A required subject may count
   beyond it.
 - Courses before the first cycle, or after the day of the report, count for nothing.

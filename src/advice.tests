@@ -1,8 +1,9 @@
 // Follows the advice that statements give, and checks that it was enough and no more than enough.
 import time { Date }
-import ./courses { Course }
+import ./courses { Course, CourseLog }
 import ./credits { Need }
 import ./cycles { Cycle }
+import ./report
 import ./requirements { Credential }
 import ./samples { course, day, yearly }
 import ./units { Name }
@@ -97,6 +98,8 @@ test "taken the same day it does too, unless a cycle that was made up that day c
     for after in world.broken_advice(world.soonest()) {
       changed = before.find_where(cycle => not after.has(cycle)) else panic("one has changed")
       expect before[changed].made_up_on == world.today and after[changed].made_up_on == world.today
+      expect report.text(world.statements(), CourseLog(world.courses), world.today)
+        .contains("check again")
 
       // The advice that's given once those courses are logged holds from the next day on.
       oldest = oldest_short(before) else panic("there was advice")

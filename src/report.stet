@@ -14,8 +14,13 @@ pub fn text(statements: [Statement], log: CourseLog, today: Date, details: Bool 
   for statement in statements {
     lines.push("")
     lines.push("{statement.credential}: {standing_words(statement.standing)}")
-    for cycle in statement.cycles {
+    unsure = unsure_cycle(statement.cycles, today)
+    for number, cycle in statement.cycles {
       lines.append(cycle_lines(cycle, today))
+      if number == unsure {
+        lines.push("    check again if you log more for today: the cycle made up today may take it")
+      }
+
       if details {
         lines.append(cycle.credits.map(credit => credit_line(credit, log)))
       }
@@ -40,6 +45,12 @@ pub fn text(statements: [Statement], log: CourseLog, today: Date, details: Bool 
 
   // Names come from files, and mustn't be able to forge a line or steer a terminal.
   lines.map(line => printf.replace_control_chars(line)).join("\n") + "\n"
+}
+
+// Returns the oldest short cycle, if another course today could change what an older one leaves it.
+fn unsure_cycle(history: [Cycle], today: Date) -> Size? {
+  oldest = try history.find_where(cycle => not cycle.needs.is_empty())
+  if history[..oldest].any(cycle => cycle.made_up_on == today) { oldest } else { none }
 }
 
 fn cycle_lines(cycle: Cycle, today: Date) -> List<Text> {

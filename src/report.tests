@@ -54,6 +54,25 @@ test "the details account for every hour" {
       """
 }
 
+test "on the day that a cycle is made up, the next one's needs come with a warning" {
+  taken = [course("2021-03-01", 12)]
+  expect reported(yearly(10), taken, "2022-03-01").count("check again") == 0
+  expect reported(yearly(10), taken, "2021-03-02").count("check again") == 0
+  expect reported(yearly(6), taken, "2021-03-01").count("check again") == 0
+  expect reported(yearly(10), [course("2022-03-01", 12)], "2022-03-01") == """
+    As of 2022-03-01
+
+    CPA: lapsed
+      2020-01-01 to 2020-12-31: made up on 2022-03-01
+      2021-01-01 to 2021-12-31: short, lapsed after 2022-01-31
+        needs 8 h in any subject
+        check again if you log more for today: the cycle made up today may take it
+      2022-01-01 to 2022-12-31: in progress
+        needs 10 h in any subject
+
+    """
+}
+
 expect reported(yearly(10), [], "2019-01-01").contains("2020-12-31: not begun\n")
 
 test "a name can't forge a line" {
