@@ -24,5 +24,11 @@ pub fn first_repeat(names: [Name]) -> Name? {
   none
 }
 
+// The claims match names by `key` too, so they couldn't catch a mistake in it.
+test "names match whatever their case and outer spaces, and otherwise must be the same" {
+  expect key(each("éthique", " ÉTHIQUE", "Éthique\t", "e\u{301}thique")) == key("éthique")
+  expect key(each("on-line", "on line", "onlin", "online 2", "ónline")) != key("online")
+}
+
 expect first_repeat(["Law", "ethics"]) is none
 expect first_repeat(["Law", "ethics", " LAW"]) == " LAW"
