@@ -44,13 +44,11 @@ pub proof fn covers_every_day(found: [Period], credential: Credential, today: Da
 
   // It's in the first cycle that hasn't ended by then.
   number = found.find_where(period => date <= period.last_day) else 0
-  prove date <= found[number].last_day
-  prove number == 0 or found[number - 1].last_day < date
   if number > 0 {
     time.epoch_day_is_monotonic(found[number - 1].last_day, date)
-    time.epoch_day_is_monotonic(date, found[number].first_day)
   }
 
+  // The one before had ended, and this one starts the day after.
   prove found[number].first_day <= date
 }
 

@@ -94,6 +94,8 @@ pub fn room_under_caps(caps: [Cap], log: CourseLog, credits: [Credit]) -> List<C
   var room = List<Cap>()
   for done, cap in caps {
     invariant room.size == done
+
+    // The room is exact for each cap so far.
     invariant every at in 0..done {
       room[at].format == caps[at].format
         and room[at].hours == caps[at].hours - hours_in_format(credits, log, caps[at].format)

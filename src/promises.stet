@@ -55,7 +55,6 @@ pub proof fn current_is_safe(
       prove has_lawful_credits(statement.cycles[number - 1], incoming, credential, log, today)
     }
 
-    prove every credit in incoming { credit.subject is none }
     outgoing = carried_out(statement.cycles, statement.carrying, number)
     if today > cycle.period.last_day {
       paid_cycle_meets_demands(cycle, outgoing, statement.rules, credential, log, today)
@@ -64,9 +63,6 @@ pub proof fn current_is_safe(
 
   periods = statement.cycles.map(cycle => cycle.period)
   calendar.covers_every_day(periods, credential, today, date)
-  holding = periods.find_where(period => period.first_day <= date <= period.last_day) else 0
-  prove statement.cycles[holding].period == periods[holding]
-  prove periods[holding].first_day <= date <= periods[holding].last_day
 }
 
 proof fn paid_cycle_meets_demands(
@@ -81,18 +77,6 @@ proof fn paid_cycle_meets_demands(
   require has_lawful_credits(cycle, outgoing, credential, log, today)
   require every credit in credits.carried(cycle.credits) { credit.subject is none }
   claim meets_demands(cycle.credits, credential, log)
-
-  prove every subject, hours in credential.minimums {
-    rules.minimums.has(Minimum { subject, hours })
-  }
-
-  prove every credit in credits.not_carried(cycle.credits) {
-    is_lawful(credit, cycle.period, credential, log, today)
-  }
-
-  prove every credit in cycle.credits {
-    credits.carried(cycle.credits).has(credit) or credits.not_carried(cycle.credits).has(credit)
-  }
 }
 
 // The credits reach the total, and each minimum from courses that really are in its subject.

@@ -49,6 +49,8 @@ pub fn statements(credentials: [Credential], log: CourseLog, today: Date) -> Lis
   for done, credential in credentials {
     invariant found.size == done
     invariant every at in 0..done { promises.are_kept(found[at], credentials[at], log, today) }
+
+    // Each statement so far depends on its own credential alone.
     invariant every at in 0..done {
       identical(found[at], replay.statement(credentials[at], log, today))
     }
@@ -63,6 +65,8 @@ pub fn statements(credentials: [Credential], log: CourseLog, today: Date) -> Lis
       fail Refusal { credential: credential.name, reason }
     }
 
+    // Stating this before the list grows keeps the proof quick.
+    prove promises.are_kept(statement, credential, log, today)
     found.push(statement)
   }
 
