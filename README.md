@@ -76,22 +76,47 @@ A credit names its course by its position in `log.courses`, which is in order of
 
 ## What's proved, and what isn't
 
-**Proved,** of each credential's statement:
-- A cycle needs nothing exactly when its credits reach the total and every subject minimum, so no
-  surplus excuses a subject.
-- The credential is current exactly when no cycle that has ended needs anything, and lapsed exactly
-  when one of those is also past its grace period.
-- No cycle receives more carried hours than the credential allows.
+The claims are about `upkeep.statements`, which the command calls. Most are spelled out in
+[src/promises.stet](src/promises.stet). The rule numbers are those of [NOTES.md](NOTES.md).
 
-**Checked on every call,** with a panic if it fails:
+**Proved,** of the statement that each credential gets:
+- Its cycles run without a gap or an overlap from `start` through the day of the report. Each is
+  `cycle_months` long, and its grace period ends `grace_days` after it does.
+- Every credit is of a course that the credential accepts: one taken from `start` through the day of
+  the report, approved for it, and in a subject that it allows.
+- A credit meets a minimum only in one of its course's subjects. Earned hours come from the cycle's
+  own dates, and make-up hours from after it. Carried hours come from the cycle just before, and meet
+  no minimum.
+- A cycle needs nothing exactly when its credits reach the total and every subject minimum, so no
+  surplus excuses a subject (rule 3).
+- The credential is current exactly when no cycle that has ended needs anything, and lapsed exactly
+  when one of those is also past its grace period (rule 5).
+- No cycle carries more than the credential allows (rule 4). Nothing is carried into the first
+  cycle, or out of one that's shown as short or made up.
+- It's the statement that the credential would get alone. Two orders of the same courses give the
+  same log, if both are accepted (rule 7).
+
+**Checked on every call,** with a panic if it fails. It's proved that no credit escapes these checks.
 - A course's earned, carried and make-up credits add up to no more than its hours. So no hour counts
-  twice, and make-up never counts in the new cycle too. It's proved that no credit escapes this check.
-- A cycle's earned and make-up hours stay within its format caps.
+  twice, and make-up never counts in the new cycle too (rules 1 and 2).
+- A cycle's earned and make-up hours, with those that it carries out, stay within each of the
+  credential's format caps (rule 4). The room shown is the cap less the earned and make-up hours.
+
+**Where the proofs stop:**
+- They cover calls that return statements, and don't rule out a refusal or a panic.
+- They say that what's credited is lawful, and not that all that could be is. A replay that credited
+  nothing would keep them, and wrongly say "lapsed".
+- They take it on trust that `units.key` tells which names match, since the code and the claims both
+  use it.
+- They start at the credentials and courses, and end at the statements.
 
 **Only tested:**
-- Choosing the credits: that each has a fitting date and subject, that as many hours count as can,
-  that make-up takes the fewest, and how many hours are needed or carried. These are compared with an
-  exhaustive search on 1,500 small random cases.
-- The dates of cycles, which courses a credential accepts, that credentials don't affect each other,
-  reading the files and writing the report. A log of 100,000 courses over 50 years takes a second or
-  two, or about 20 if every cycle stays short.
+- That valid input gets a statement, that as many hours count as can, that make-up takes the fewest,
+  the day on which it's complete, how many hours are needed or carried, and why any didn't count.
+  These are compared with an exhaustive search on 3,000 small random cases. Half have up to three
+  credentials, with odd cycles, parts of hours, and `subjects` and `credentials` lists.
+- That what the oldest short cycle needs will pay it, and that no less will (rule 6), on those same
+  cases. **This can fail** for a course dated the very day on which an older cycle was made up, and
+  on that day the report says to check again. NOTES.md's first open question says why.
+- Matching names, reading the files and writing the report. A log of 100,000 courses over 50 years
+  takes a second or two, or about 25 if every cycle stays short.
