@@ -164,3 +164,9 @@ test "hours that count nowhere are listed, with the reason" {
     Uncounted { course: 2, hours: 3, exclusion: :in_the_future },
   ]
 }
+
+test "a cap binds a format that was pasted with a no-break space" {
+  credential = yearly(10, caps: [("self study", 4)])
+  taken = [course("2020-05-01", 10, "", "self\u{a0}study")]
+  expect replayed(credential, taken, "2021-06-01").standing == :lapsed
+}
