@@ -1,0 +1,65 @@
+// A name that's pasted from a web page or a certificate often has characters that can't be seen.
+import random
+import ./units { Hours, Name }
+import ./worlds { World, world_count }
+
+const spaces: List<Text> = [" ", "  ", "\t", "\n", "\u{a0}", "\u{2009}", "\u{202f}", "\u{3000}"]
+const hyphens: List<Text> = ["-", "\u{2010}", "\u{2011}", "\u{2013}"]
+const unseen: List<Text> = ["", "", "", "\u{ad}", "\u{200b}", "\u{200e}", "\u{2060}", "\u{feff}"]
+
+// The drawn names are single words, so this gives each a space and a hyphen.
+fn typed(name: Name) -> Name {
+  Name.of("{name.trim()} self-study") else panic("it isn't blank")
+}
+
+// Returns a spelling that a reader would take for the typed one.
+fn pasted(edit rng: random.Rng, name: Name) -> Name {
+  var spelling = copy unseen[rng.below(unseen.size)]
+  for character in typed(name).chars {
+    spelling.add(match character {
+      ' ' => spaces[rng.below(spaces.size)]
+      '-' => hyphens[rng.below(hyphens.size)]
+      else => "{character}"
+    })
+
+    spelling.add(unseen[rng.below(unseen.size)])
+  }
+
+  Name.of(spelling) else panic("it isn't blank")
+}
+
+fn typed_limits(limits: Map<Name, Hours>) -> Map<Name, Hours> {
+  Map.of_pairs(limits.map((name, hours) => (typed(name), hours)))
+}
+
+// Returns the world with its requirements typed, and the names in its log spelled by `spell`.
+fn World.spelled(self, spell: fn(Name) -> Name) -> World {
+  var world = copy self
+  for edit credential in world.credentials {
+    credential.name = typed(credential.name)
+    credential.minimums = typed_limits(credential.minimums)
+    credential.caps = typed_limits(credential.caps)
+    credential.subjects = credential.subjects.map(listed => listed.map(typed))
+  }
+
+  for edit taken in world.courses {
+    taken.title = spell(taken.title)
+    taken.format = spell(taken.format)
+    taken.subjects = taken.subjects.map(spell)
+    taken.credentials = taken.credentials.map(spell)
+  }
+
+  world
+}
+
+test "two logs that read the same get the same statements" {
+  seed = each(0..world_count)
+  var rng = random.new(u64(seed))
+  world = World(seed)
+  expect world.spelled(name => pasted(edit rng, name)).statements()
+    == world.spelled(typed).statements()
+}
+
+test "a name that reads as blank is refused" {
+  expect Name.of(unseen[each(0..unseen.size)] + spaces[each(0..spaces.size)]) is none
+}
