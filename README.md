@@ -47,8 +47,9 @@ wrong option or a file that it can't read, and 3 if it can't write the report.
 `credentials`. Any others are ignored. The last two are lists separated by `;`, and may be empty. Each
 hour may go to any one of the course's subjects. A course that names credentials serves only those.
 
-Hours run from 0 to 1,000,000, with up to two decimal places. Names ignore case and outer spaces, but
-must otherwise match: a cap on `online` doesn't limit a course logged as `on-line`.
+Hours run from 0 to 1,000,000, with up to two decimal places. Names ignore case, extra spaces,
+invisible characters, and which kind of space or dash was typed. They must otherwise match: a cap on
+`online` doesn't limit a course logged as `on-line`.
 [NOTES.md](NOTES.md) has the finer rules of carryover and make-up.
 
 ## The library

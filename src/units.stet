@@ -9,10 +9,23 @@ pub type Amount = Decimal(2)
 pub type Hours = Amount where 0 <= it <= 1_000_000
 
 // The name of a credential, a course, a subject or a format, as it was typed.
-pub type Name = Text where not unicode.trim(it).is_empty(), "can't be blank"
+pub type Name = Text where not is_blank(it), "can't be blank"
 
-// Two names mean the same thing if their keys are equal, so "Ethics " is "ethics".
-pub fn key(name: Str) -> Text { unicode.name_key(name) }
+fn is_blank(text: Str) -> Bool {
+  text.chars.all(character => character.is_space() or unicode.is_default_ignorable(character))
+}
+
+// Two names mean the same thing if their keys are equal, so "Ethics " is "ethics". The key leaves
+// out what a reader can't tell apart, since a format that misses its cap would count without limit.
+pub fn key(name: Str) -> Text {
+  var seen = ""
+  for character in name.chars {
+    if unicode.is_default_ignorable(character) { continue }
+    seen.push_char(if unicode.category(character) is :dash_punctuation { '-' } else { character })
+  }
+
+  unicode.name_key(unicode.words(seen).join(" "))
+}
 
 // Returns the first name that means the same as an earlier one.
 pub fn first_repeat(names: [Name]) -> Name? {
@@ -25,9 +38,10 @@ pub fn first_repeat(names: [Name]) -> Name? {
 }
 
 // The claims match names by `key` too, so they couldn't catch a mistake in it.
-test "names match whatever their case and outer spaces, and otherwise must be the same" {
+test "names match whatever their case and spacing, but must be spelled the same" {
   expect key(each("éthique", " ÉTHIQUE", "Éthique\t", "e\u{301}thique")) == key("éthique")
   expect key(each("on-line", "on line", "onlin", "online 2", "ónline")) != key("online")
+  expect key("on line") != key("on-line")
 }
 
 expect first_repeat(["Law", "ethics"]) is none
