@@ -58,3 +58,7 @@ test "a misspelled column is refused" {
     "date,title,hours,format,subjects,credential\n2020-03-01,Tax,1,web,,Bar\n"
   ) fails csv.RecordError { column: "credentials", .. }
 }
+
+test "a course that stands where the header should be isn't dropped" {
+  expect read_log("2020-03-01,Tax,10,live,ethics,\n") fails _
+}
