@@ -62,3 +62,26 @@ test "a misspelled column is refused" {
 test "a course that stands where the header should be isn't dropped" {
   expect read_log("2020-03-01,Tax,10,live,ethics,\n") fails _
 }
+
+const headings: List<Text> = ["date", "title", "hours", "format", "subjects", "credentials"]
+
+fn cells_of_course(number: Int) -> List<Text> {
+  ["2020-03-01", "Part {number}", "1", "web", "tax", "Bar"]
+}
+
+fn as_csv(rows: [List<Text>]) -> Text { rows.map(row => row.join(",") + "\n").join("") }
+
+test "a log is read in full if its first row names every column, and is otherwise refused" {
+  columns = [0, 1, 2, 3, 4, 5].filter(_ => each(true, false))
+  has_header = each(true, false)
+  course_count = each(0..3)
+  var rows = List.filled_by(course_count, cells_of_course)
+  if has_header { rows.insert(0, headings) }
+
+  text = as_csv(rows.map(row => columns.map(column => row[column])))
+  if has_header and columns.size == headings.size {
+    expect read_log(text).courses.size == course_count
+  } else {
+    expect read_log(text) fails _
+  }
+}
