@@ -43,9 +43,10 @@ wrong option or a file that it can't read, and 3 if it can't write the report.
 | `grace_days` | the days after a short cycle ends before the credential lapses | 0 |
 | `subjects` | the only subjects that count, besides those with a minimum | all count |
 
-**The log** is CSV, with the columns `date`, `title`, `hours`, `format`, `subjects` and
-`credentials`. Any others are ignored. The last two are lists separated by `;`, and may be empty. Each
-hour may go to any one of the course's subjects. A course that names credentials serves only those.
+**The log** is CSV. Even if it has no courses, its first row names the columns `date`, `title`,
+`hours`, `format`, `subjects` and `credentials`. Any others are ignored. The last two are lists
+separated by `;`, and may be empty. Each hour may go to any one of the course's subjects. A course
+that names credentials serves only those.
 
 Hours run from 0 to 1,000,000, with up to two decimal places. Names ignore case, extra spaces,
 invisible characters, and which kind of space or dash was typed. They must otherwise match: a cap on

@@ -20,6 +20,8 @@ Row is csv.Csv
 pub fn read_log(text: Str) -> CourseLog {
   var reader = csv.named_reader(text, ','), taken = List<Course>()
   reader.rename_columns(name => units.key(name))
+  check_header(reader)
+
   while reader.next() {
     // Spreadsheets often export rows of empty cells.
     if reader.row.all(cell => cell.is_blank()) { continue }
@@ -36,6 +38,20 @@ pub fn read_log(text: Str) -> CourseLog {
   }
 
   CourseLog(taken)
+}
+
+// Decoding a row finds a missing column too, but a file of one line or none has no row to decode.
+fn check_header(reader: csv.Reader) {
+  wanted = csv.column_names<Row>()
+  for column in wanted {
+    if reader.names.has(column) { continue }
+    fail csv.RecordError {
+      column,
+      line: reader.line,
+      message: "there's no column with this name",
+      hint: "the first row has to name {wanted.join(", ")}",
+    }
+  }
 }
 
 fn names_in(cell: Str) -> List<Name> {
