@@ -85,3 +85,14 @@ test "a log is read in full if its first row names every column, and is otherwis
     expect read_log(text) fails _
   }
 }
+
+test "two columns of notes are ignored, and so is a row that has only a note" {
+  with_notes = "date,title,hours,format,subjects,credentials,Notes"
+  taken = read_log("{header}2020-03-01,Tax,1,web,,\n").courses
+  expect read_log(
+    each(
+      "{with_notes},Notes\n2020-03-01,Tax,1,web,,,dull,long\n",
+      "{with_notes}\n2020-03-01,Tax,1,web,,,\n,,,,,,ask for the certificate\n",
+    )
+  ).courses == taken
+}
