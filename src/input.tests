@@ -69,7 +69,11 @@ fn cells_of_course(number: Int) -> List<Text> {
   ["2020-03-01", "Part {number}", "1", "web", "tax", "Bar"]
 }
 
-fn as_csv(rows: [List<Text>]) -> Text { rows.map(row => row.join(",") + "\n").join("") }
+fn as_csv(rows: [List<Text>]) -> Text {
+  var writer = csv.Writer.for_programs(',')
+  for row in rows { writer.write_row(row) }
+  writer.take_text()
+}
 
 test "a log is read in full if its first row names every column, and is otherwise refused" {
   columns = [0, 1, 2, 3, 4, 5].filter(_ => each(true, false))
@@ -95,4 +99,35 @@ test "two columns of notes are ignored, and so is a row that has only a note" {
       "{with_notes}\n2020-03-01,Tax,1,web,,,\n,,,,,,ask for the certificate\n",
     )
   ).courses == taken
+}
+
+// A column that isn't the log's, with its place and its cells.
+data OtherColumn { place: u8, heading: Text, filling: Text, is_repeated: Bool }
+
+test "no other columns change what a log says" (others: List<OtherColumn>) {
+  var rows: List<List<Text>> = [
+    headings,
+    cells_of_course(1),
+    List.filled(6, ""),
+    cells_of_course(2),
+  ]
+  taken = read_log(as_csv(rows)).courses
+  for other in others {
+    if headings.has(units.key(other.heading)) { continue }
+
+    for _ in 0..(if other.is_repeated { 2 } else { 1 }) {
+      place = Int(other.place) % (rows[0].size + 1)
+      for number, edit row in rows {
+        row.insert(place, if number == 0 { other.heading } else { other.filling })
+      }
+    }
+  }
+
+  expect read_log(as_csv(rows)).courses == taken
+}
+
+test "one of the log's own columns can't be given twice, since either might be meant" {
+  heading = headings[each(0..headings.size)]
+  again = each(heading, " {heading.upper_ascii()}")
+  expect read_log(as_csv([headings + [again]])) fails csv.ParseError { kind: :duplicate_column, .. }
 }
