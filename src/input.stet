@@ -17,14 +17,16 @@ data Row { date: Date, title: Name, hours: Hours, format: Name, subjects: Text, 
 
 Row is csv.Csv
 
+const columns: List<Text> = csv.column_names<Row>()
+
 pub fn read_log(text: Str) -> CourseLog {
-  var reader = csv.named_reader(text, ','), taken = List<Course>()
+  var reader = csv.named_reader(with_other_columns_numbered(text), ','), taken = List<Course>()
   reader.rename_columns(name => units.key(name))
   check_header(reader)
 
   while reader.next() {
-    // Spreadsheets often export rows of empty cells.
-    if reader.row.all(cell => cell.is_blank()) { continue }
+    // Spreadsheets often export rows with no course in them.
+    if columns.all(column => reader.get(column) is some(cell) and cell.is_blank()) { continue }
 
     row = reader.decode<Row>(csv.RecordOptions { trim_cells: true })
     taken.push(Course {
@@ -40,16 +42,31 @@ pub fn read_log(text: Str) -> CourseLog {
   CourseLog(taken)
 }
 
+// A named reader refuses any heading that's repeated, but only a repeat of one of ours is a
+// mistake. The headings are added to and not replaced, so that every row stays on its line.
+fn with_other_columns_numbered(text: Str) -> Text {
+  var header = csv.reader(text, ','), changes = List<csv.Change>()
+  if not header.next() { return text }
+
+  for at, heading in header.row {
+    if columns.has(units.key(heading)) { continue }
+    changes.push(:set(header.row_number, at, "{at}: {heading}"))
+  }
+
+  csv.with_changes(text, csv.Writer.for_programs(','), changes) catch csv.MissingRow(_) {
+    panic("the header was just read")
+  }
+}
+
 // Decoding a row finds a missing column too, but a file of one line or none has no row to decode.
 fn check_header(reader: csv.Reader) {
-  wanted = csv.column_names<Row>()
-  for column in wanted {
+  for column in columns {
     if reader.names.has(column) { continue }
     fail csv.RecordError {
       column,
       line: reader.line,
       message: "there's no column with this name",
-      hint: "the first row has to name {wanted.join(", ")}",
+      hint: "the first row has to name {columns.join(", ")}",
     }
   }
 }
