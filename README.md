@@ -6,7 +6,7 @@ credential as current, in grace or lapsed, with the hours that it still needs by
 
 ## The command
 
-Build it with `stet release -o out/upkeep`. Then:
+Build it with `stet release`. Then:
 
     $ out/upkeep example/requirements.json example/courses.csv --on 2027-01-06
     As of 2027-01-06
@@ -55,13 +55,12 @@ invisible characters, and which kind of space or dash was typed. They must other
 
 ## The library
 
-Start at [src/upkeep.stet](src/upkeep.stet). It reads no file and no clock. From a module in src/:
+Start at [upkeep.stet](upkeep.stet). It reads no file and no clock. To use it in a program of your
+own, run `stet add THIS_FOLDER study/upkeep` there. Then:
 
 ```stet
+import study/upkeep { Course, CourseLog, Credential }
 import time { Date }
-import ./courses { Course, CourseLog }
-import ./requirements { Credential }
-import ./upkeep
 
 fn main() {
   start = Date.of(2026, 1, 1) else panic("that's a date")
@@ -75,6 +74,7 @@ fn main() {
 
 A credit names its course by its position in `log.courses`, which is in order of date.
 `input.read_credentials`, `input.read_log` and `report.text` are the command's readers and its report.
+Import them from `study/upkeep/input` and `study/upkeep/report`.
 
 ## What's proved, and what isn't
 

@@ -1,9 +1,9 @@
 // Follows the advice that statements give, and checks that it was enough and no more than enough.
 import time { Date }
+import ../report
 import ./courses { Course, CourseLog }
 import ./credits { Need }
 import ./cycles { Cycle }
-import ./report
 import ./requirements { Credential }
 import ./samples { course, day, yearly }
 import ./units { Name }

@@ -31,7 +31,7 @@ spec fn is_in_order(courses: [Course]) -> Bool {
 }
 
 // Fails if a title appears twice on one date, since a pasted row would count its hours twice.
-pub fn CourseLog.new(take courses: List<Course>) -> CourseLog {
+pub fn CourseLog.new(take courses: List<Course>) -> CourseLog fails RepeatedCourse {
   claim if succeeds { is_permutation(result.courses, old courses) }
   claim if succeeds { is_in_order(result.courses) }
 

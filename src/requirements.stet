@@ -44,7 +44,7 @@ pub spec fn are_rules_of(rules: Rules, credential: Credential) -> Bool {
     and rules.caps == credential.caps.map((format, hours) => Cap { format, hours })
 }
 
-pub fn Rules.new(credential: Credential) -> Rules {
+pub fn Rules.new(credential: Credential) -> Rules fails Contradiction {
   claim if succeeds { are_rules_of(result, credential) }
 
   if units.first_repeat(credential.minimums.keys()) is some(subject) {

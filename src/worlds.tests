@@ -1,12 +1,12 @@
 // Small random worlds, and a calendar for them that shares no code with the library's.
 import random
 import time { Date }
+import ../upkeep
 import ./courses { Course, CourseLog }
 import ./replay { Statement }
 import ./requirements { Credential }
 import ./samples { day, yearly }
 import ./units { Amount, Hours, Name }
-import ./upkeep
 
 pub const world_count = 3000
 

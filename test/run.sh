@@ -2,6 +2,10 @@
 # Runs the built program, $PROGRAM, on the real clock and on a very long log.
 set -e
 
+scratch=$(mktemp -d)
+trap 'rm -rf "$scratch"' EXIT
+cd "$scratch"
+
 cat > requirements.json <<'END'
 [{"name": "CPA", "start": "1970-01-01", "cycle_months": 12, "hours": 2000,
   "minimums": {"ethics": 100}, "caps": {"online": 900}, "carryover": 50, "grace_days": 30}]

@@ -1,7 +1,7 @@
-import ./courses { Course }
-import ./replay
-import ./requirements { Credential }
-import ./samples { course, day, yearly }
+import ./src/courses { Course }
+import ./src/replay
+import ./src/requirements { Credential }
+import ./src/samples { course, day, yearly }
 
 fn reported(
   credential: Credential,

@@ -1,4 +1,4 @@
-import ./samples { day, yearly }
+import ./src/samples { day, yearly }
 
 const header = "date,title,hours,format,subjects,credentials\n"
 

@@ -1,16 +1,48 @@
 // The library's entry point: where each of a person's credentials stands on a given day.
+
+pub module
+
 import time { Date }
-import ./allocation
-import ./calendar
-import ./courses { CourseLog }
-import ./promises
-import ./replay { Statement }
-import ./requirements { Contradiction, Credential }
-import ./units { Name }
+import ./src/allocation
+import ./src/calendar
+import ./src/courses
+import ./src/credits
+import ./src/cycles
+import ./src/eligibility
+import ./src/promises
+import ./src/replay
+import ./src/requirements
+import ./src/units
+
+// What a caller enters.
+pub type Credential = requirements.Credential
+pub type Course = courses.Course
+pub type CourseLog = courses.CourseLog
+pub type RepeatedCourse = courses.RepeatedCourse
+pub type Name = units.Name
+pub type Amount = units.Amount
+pub type Hours = units.Hours
+pub type Months = requirements.Months
+pub type Days = requirements.Days
+
+// A statement, and its parts.
+pub type Statement = replay.Statement
+pub type Standing = cycles.Standing
+pub type Rules = requirements.Rules
+pub type Minimum = requirements.Minimum
+pub type Cap = requirements.Cap
+pub type Cycle = cycles.Cycle
+pub type Period = calendar.Period
+pub type Credit = credits.Credit
+pub type Basis = credits.Basis
+pub type Need = credits.Need
+pub type Uncounted = replay.Uncounted
+pub type Exclusion = eligibility.Exclusion
 
 // A credential that can't be replayed.
 pub data Refusal { credential: Name, reason: Reason }
 pub type Reason = repeated_name | contradiction(Contradiction) | past_calendar | too_large
+pub type Contradiction = requirements.Contradiction
 
 Refusal is Shown {
   fn text(self) -> Text {
@@ -28,7 +60,8 @@ Refusal is Shown {
 }
 
 // Returns a statement for each credential, in order. Each has all of the log's hours to draw on.
-pub fn statements(credentials: [Credential], log: CourseLog, today: Date) -> List<Statement> {
+pub fn statements(credentials: [Credential], log: CourseLog, today: Date) -> List<Statement>
+    fails Refusal {
   claim if succeeds { result.size == credentials.size }
   claim if succeeds {
     every at, credential in credentials { promises.are_kept(result[at], credential, log, today) }

@@ -1,14 +1,16 @@
 // Reads requirements from JSON, and a log of courses from CSV.
+
+pub module
+
 import csv
 import json
 import time { Date }
 import unicode
-import ./courses { Course, CourseLog }
-import ./requirements { Credential }
-import ./units { Hours, Name }
+import ./src/units
+import ./upkeep { Course, CourseLog, Credential, Hours, Name, RepeatedCourse }
 
 // An unknown field is refused, since a misspelled "minimums" would otherwise excuse them all.
-pub fn read_credentials(text: Str) -> List<Credential> {
+pub fn read_credentials(text: Str) -> List<Credential> fails json.Error {
   json.decode_strict<List<Credential>>(text)
 }
 
@@ -19,7 +21,7 @@ Row is csv.Csv
 
 const columns: List<Text> = csv.column_names<Row>()
 
-pub fn read_log(text: Str) -> CourseLog {
+pub fn read_log(text: Str) -> CourseLog fails RepeatedCourse | csv.ParseError | csv.RecordError {
   var reader = csv.named_reader(with_other_columns_numbered(text), ','), taken = List<Course>()
   reader.rename_columns(name => units.key(name))
   check_header(reader)

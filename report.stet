@@ -1,12 +1,10 @@
 // Writes statements for a person to read.
+
+pub module
+
 import printf
 import time { Date }
-import ./courses { CourseLog }
-import ./credits { Basis, Credit, Need }
-import ./cycles { Cycle, Standing }
-import ./eligibility { Exclusion }
-import ./replay { Statement }
-import ./units { Amount }
+import ./upkeep { Amount, Basis, CourseLog, Credit, Cycle, Exclusion, Need, Standing, Statement }
 
 // With `details`, it also says where each hour of each course went.
 pub fn text(statements: [Statement], log: CourseLog, today: Date, details: Bool = false) -> Text {

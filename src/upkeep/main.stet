@@ -3,10 +3,10 @@ import cli
 import io
 import system
 import time { Date }
+import upkeep
 import zone
-import ./input
-import ./report
-import ./upkeep
+import upkeep/input
+import upkeep/report
 
 // Reports each credential as current, in grace or lapsed, with the hours that it still needs.
 data Options {

@@ -1,8 +1,8 @@
 // These tests run the real main on a simulated machine.
 import server/scenarios { CommandResult, run_command, write_file }
 
-const requirements: [u8] = embed "../example/requirements.json"
-const courses: [u8] = embed "../example/courses.csv"
+const requirements: [u8] = embed "../../example/requirements.json"
+const courses: [u8] = embed "../../example/courses.csv"
 
 fn with_example(scene: fn()) {
   scenarios.run(main, autostart: false, () => {

@@ -1,5 +1,5 @@
-import ./courses { Course }
-import ./samples { course, day, yearly }
+import ./src/courses { Course }
+import ./src/samples { course, day, yearly }
 
 test "a course serves each credential that it's approved for, in full" {
   bar = Credential { ..yearly(12), name: "Bar", cycle_months: 6 }
