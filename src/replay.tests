@@ -170,3 +170,39 @@ test "a cap binds a format that was pasted with a no-break space" {
   taken = [course("2020-05-01", 10, "", "self\u{a0}study")]
   expect replayed(credential, taken, "2021-06-01").standing == :lapsed
 }
+
+// The next three pin answers that NOTES.md's open questions put to the owner.
+test "between two courses of one day that are as useful, make-up takes the first by title" {
+  credential = yearly(3, [("ethics", 1), ("law", 1)])
+  taken = [course("2020-05-01", 2, "ethics law"), course("2021-03-01", 3, "law")]
+  ethics = course("2021-03-01", 1, "ethics")
+  expect replayed(credential, taken + [Course { ..ethics, title: "A" }], "2022-06-01").standing
+    == :lapsed
+  expect replayed(credential, taken + [Course { ..ethics, title: "Z" }], "2022-06-01").standing
+    == :current
+}
+
+test "one more course can make up a cycle sooner, with hours that the next one needed" {
+  credential = yearly(4, [("ethics", 1), ("law", 1)], [("web", 3)])
+  taken = [
+    course("2020-05-01", 3, "law", "web"),
+    course("2021-01-10", 1, "law"),
+    course("2021-03-10", 4, "ethics"),
+  ]
+  expect replayed(credential, taken, "2022-06-01").standing == :current
+
+  found = replayed(credential, taken + [course("2021-02-10", 1, "ethics", "web")], "2022-06-01")
+  expect found.cycles[0].made_up_on == day("2021-02-10")
+  expect found.standing == :lapsed and found.needs()[1] == "1.00 law"
+}
+
+test "with what's carried in, a cycle can count more of a format than its cap" {
+  taken = [
+    course("2020-05-01", 10),
+    course("2020-06-01", 4, "", "web"),
+    course("2021-05-01", 2),
+    course("2021-06-01", 4, "", "web"),
+  ]
+  expect replayed(yearly(10, caps: [("web", 4)], carryover: 4), taken, "2021-12-31").needs()
+    == ["", ""]
+}
