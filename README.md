@@ -103,6 +103,7 @@ The claims are about `upkeep.statements`, which the command calls. Most are spel
   twice, and make-up never counts in the new cycle too (rules 1 and 2).
 - A cycle's earned and make-up hours, with those that it carries out, stay within each of the
   credential's format caps (rule 4). The room shown is the cap less the earned and make-up hours.
+  Hours that are carried in come on top of the cap.
 
 **Where the proofs stop:**
 - They cover calls that return statements, and don't rule out a refusal or a panic.
@@ -113,12 +114,14 @@ The claims are about `upkeep.statements`, which the command calls. Most are spel
 - They start at the credentials and courses, and end at the statements.
 
 **Only tested:**
-- That valid input gets a statement, that as many hours count as can, that make-up takes the fewest,
-  the day on which it's complete, how many hours are needed or carried, and why any didn't count.
-  These are compared with an exhaustive search on 3,000 small random cases. Half have up to three
-  credentials, with odd cycles, parts of hours, and `subjects` and `credentials` lists.
+- That valid input gets a statement, that each cycle counts as many hours as it can, that make-up
+  takes the fewest, the day on which it's complete, how many hours are needed or carried, and why any
+  didn't count. These are compared with an exhaustive search on 3,000 small random cases. Half have up
+  to three credentials, with odd cycles, parts of hours, and `subjects` and `credentials` lists.
+  Cycles are filled one at a time, oldest first, so **you can be told "lapsed" when another choice of
+  make-up hours would have paid them all.** NOTES.md's open questions have examples.
 - That what the oldest short cycle needs will pay it, and that no less will (rule 6), on those same
   cases. **This can fail** for a course dated the very day on which an older cycle was made up, and
-  on that day the report says to check again. NOTES.md's first open question says why.
+  on that day the report says to check again. NOTES.md's third open question says why.
 - Matching names, reading the files and writing the report. A log of 100,000 courses over 50 years
   takes a second or two, or about 25 if every cycle stays short.

@@ -91,7 +91,7 @@ test "what the oldest short cycle needs, taken on a later day, pays it in full, 
   }
 }
 
-// NOTES.md's first open question is about this exception.
+// NOTES.md's open question on rule 6 is about this exception.
 test "taken the same day it does too, unless a cycle that was made up that day chooses afresh" {
   for world in solo_worlds(each(0..world_count)) {
     before = world.cycles()
