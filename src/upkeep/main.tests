@@ -57,3 +57,48 @@ test "each mistake has its message and its exit code" with scenarios {
       == refusal(1, "in the requirements: Bar: its minimums add up to more than its hours")
   })
 }
+
+// A credential that needs 10 hours a year, with no minimums and no grace, and then `more` fields.
+fn ten_hours(more: Str) -> Text {
+  `[{"name": "CPA", "start": "2025-01-01", "cycle_months": 12, "hours": 10, ` + more + `}]`
+}
+
+const misspelled_log = """
+  date,title,hours,format,subjects,credentials
+  2025-02-01,Audit,2,live,,
+  2025-03-01,Tax,7,on-line,,
+  2025-04-01,Fraud,1,Live,,
+  """
+
+test "a misspelled format is named under the heading, if the credential lists none" with scenarios {
+  with_example(() => {
+    write_file("r.json", ten_hours(`"caps": {"online": 4}`))
+    write_file("c.csv", misspelled_log)
+    expect run_command("r.json c.csv --on 2026-01-05").stdout
+      .contains("\nCPA: current\n  no cap applied to: live, on-line\n  2025-01-01 to")
+  })
+}
+
+test "a misspelled format counts for nothing, if the credential lists its own" with scenarios {
+  stdout = """
+    As of 2026-01-05
+
+    CPA: lapsed
+      2025-01-01 to 2025-12-31: short, lapsed after 2025-12-31
+        needs 7 h in any subject
+        room under caps: 4 h online
+        - 2025-02-01 Audit (live): 2 h earned toward the total
+        - 2025-04-01 Fraud (Live): 1 h earned toward the total
+      2026-01-01 to 2026-12-31: in progress
+        needs 10 h in any subject
+        room under caps: 4 h online
+      not counted
+        - 2025-03-01 Tax (on-line): 7 h in no format that this credential accepts
+
+    """
+  with_example(() => {
+    write_file("r.json", ten_hours(`"caps": {"online": 4}, "formats": ["LIVE"]`))
+    write_file("c.csv", misspelled_log)
+    expect run_command("r.json c.csv --on 2026-01-05 --details") == CommandResult { stdout }
+  })
+}
