@@ -113,5 +113,6 @@ fn exclusion_words(exclusion: Exclusion?) -> Str {
     :before_first_cycle => "before the first cycle"
     :not_approved => "not approved for this credential"
     :subject_not_accepted => "in no subject that this credential accepts"
+    :format_not_accepted => "in no format that this credential accepts"
   }
 }

@@ -31,6 +31,13 @@ fn World.subjects_for(self, need: Need) -> List<Name>? {
   [try (listed + @credentials[0].minimums.keys()).first()]
 }
 
+// Returns a format that's accepted and has no cap, if there is one.
+fn World.free_format(self) -> Name? {
+  listed = @credentials[0].formats else return "live"
+  capped = @credentials[0].caps.keys().map(format => units.key(format))
+  listed.first_where(format => not capped.has(units.key(format)))
+}
+
 // Returns the world on that date, with a course for each need in a format that has no cap.
 fn World.after_taking(self, needs: [Need], date: Date) -> World {
   var after = World { ..self, today: date }
@@ -39,7 +46,7 @@ fn World.after_taking(self, needs: [Need], date: Date) -> World {
       date,
       title: "new {after.courses.size}",
       hours: need.hours,
-      format: "live",
+      format: @free_format() else panic("rule 6 speaks only of such a format"),
       subjects: @subjects_for(need) else [],
     })
   }
@@ -64,6 +71,8 @@ fn a_little_less(needs: [Need]) -> List<List<Need>> {
 // date.
 fn World.broken_advice(self, date: Date) -> List<List<Cycle>> {
   var broken = List<List<Cycle>>()
+  if @free_format() is none { return broken }
+
   before = @cycles()
   oldest = oldest_short(before) else return broken
   needs = before[oldest].needs

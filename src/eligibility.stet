@@ -4,7 +4,12 @@ import ./courses { Course, CourseLog }
 import ./requirements { Credential, Rules }
 import ./units { Name, key }
 
-pub type Exclusion = in_the_future | before_first_cycle | not_approved | subject_not_accepted
+pub type Exclusion =
+  | in_the_future
+  | before_first_cycle
+  | not_approved
+  | subject_not_accepted
+  | format_not_accepted
 
 // An accepted course, with its names matched against one credential's Rules.
 pub data Candidate {
@@ -20,10 +25,13 @@ pub spec fn names(listed: [Name], name: Name) -> Bool {
 }
 
 // The course has been taken since the first cycle began, is approved for the credential, and is in
-// a subject that it accepts.
+// a subject and a format that it accepts.
 pub spec fn accepts(credential: Credential, course: Course, today: Date) -> Bool {
   credential.start <= course.date <= today
     and (course.credentials.is_empty() or names(course.credentials, credential.name))
+    and (if credential.formats is some(listed) {
+      names(listed, course.format) or names(credential.caps.keys(), course.format)
+    })
     and if credential.subjects is some(listed) {
       any subject in course.subjects {
         names(listed, subject) or names(credential.minimums.keys(), subject)

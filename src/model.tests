@@ -50,14 +50,22 @@ fn Judge.exclusion(self, course: Course) -> Exclusion? {
     return :not_approved
   }
 
-  listed = @credential.subjects else return none
-  for subject in course.subjects {
-    if mentions(listed, subject) or @limit(@credential.minimums, subject) is not none {
-      return none
-    }
+  if not course.subjects.any(
+    subject => @allows(@credential.subjects, @credential.minimums, subject)
+  ) and @credential.subjects is not none {
+    return :subject_not_accepted
   }
 
-  :subject_not_accepted
+  if not @allows(@credential.formats, @credential.caps, course.format) {
+    return :format_not_accepted
+  }
+
+  none
+}
+
+fn Judge.allows(self, listed: List<Name>?, limits: Map<Name, Hours>, name: Str) -> Bool {
+  names = listed else return true
+  mentions(names, name) or @limit(limits, name) is not none
 }
 
 // The hours that one way of filling a cycle counts, by subject and by format.
@@ -266,7 +274,7 @@ test "both kinds of world reach each standing, carryover and make-up" {
   }
 
   // The varied worlds also reach every exclusion, and the plain ones only a future course.
-  expect counts.size == (if first_seed == 0 { 6 } else { 9 })
+  expect counts.size == (if first_seed == 0 { 6 } else { 10 })
   expect counts.all((_, count) => count >= 50)
 }
 

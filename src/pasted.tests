@@ -40,6 +40,7 @@ fn World.spelled(self, spell: fn(Name) -> Name) -> World {
     credential.minimums = typed_limits(credential.minimums)
     credential.caps = typed_limits(credential.caps)
     credential.subjects = credential.subjects.map(listed => listed.map(typed))
+    credential.formats = credential.formats.map(listed => listed.map(typed))
   }
 
   for edit taken in world.courses {

@@ -91,6 +91,46 @@ spec fn meets_demands(credited: [Credit], credential: Credential, log: CourseLog
     }
 }
 
+// Another harm is a misspelled format that escapes its cap. If the credential lists its formats, no
+// hour counts in one that it neither lists nor caps, whether it's earned, carried or make-up.
+pub proof fn no_stray_format_counts(
+  statement: Statement,
+  credential: Credential,
+  log: CourseLog,
+  today: Date,
+) {
+  require are_kept(statement, credential, log, today)
+  claim every cycle in statement.cycles {
+    every credit in cycle.credits { is_in_known_format(credit, credential, log) }
+  }
+
+  claim every credit in statement.carrying { is_in_known_format(credit, credential, log) }
+
+  prove every number, cycle in statement.cycles {
+    every credit in cycle.credits { is_in_known_format(credit, credential, log) }
+  } by {
+    incoming = credits.carried(cycle.credits)
+    prove carried_out(statement.cycles, statement.carrying, number - 1) == incoming
+    if number > 0 {
+      prove has_lawful_credits(statement.cycles[number - 1], incoming, credential, log, today)
+    }
+
+    outgoing = carried_out(statement.cycles, statement.carrying, number)
+    prove has_lawful_credits(cycle, outgoing, credential, log, today)
+  }
+
+  last = statement.cycles[statement.cycles.size - 1]
+  prove has_lawful_credits(last, statement.carrying, credential, log, today)
+}
+
+spec fn is_in_known_format(credit: Credit, credential: Credential, log: CourseLog) -> Bool {
+  log.courses.get(credit.course) is some(course)
+    and if credential.formats is some(listed) {
+      eligibility.names(listed, course.format)
+        or eligibility.names(credential.caps.keys(), course.format)
+    }
+}
+
 // That's whether it's earned, carried or make-up.
 spec fn counts_no_hour_twice(statement: Statement, log: CourseLog) -> Bool {
   every course in 0..log.courses.size {

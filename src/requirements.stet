@@ -17,6 +17,7 @@ pub data Credential {
   carryover: Hours = 0,                // the most that one cycle may pass to the next
   grace_days: Days = 0,
   subjects: List<Name>? = none,  // if given, only these and the minimums' subjects count
+  formats: List<Name>? = none,   // if given, only these and the caps' formats count
 }
 
 Credential is Json

@@ -15,6 +15,7 @@ const formats: List<Name> = ["live", "web", "video"]
 const credential_names: List<Name> = ["cpa", "bar", "notary"]
 const approvals: List<List<Name>> = [[], [], [], [], ["cpa"], ["bar", "cpa"], ["bar"], ["pilot"]]
 const accepted_subjects: List<List<Name>> = [[], ["tax"], ["art", "law"]]
+const accepted_formats: List<List<Name>> = [[], ["live"], ["live", "video"], ["web"]]
 const starts: List<Text> = ["2019-08-30", "2020-01-01", "2020-01-31", "2020-02-29", "2020-03-15"]
 
 pub data World {
@@ -112,6 +113,7 @@ fn any_limits(edit rng: random.Rng, names: [Name], below: Int, unit: Int) -> Map
 fn varied_credential(edit rng: random.Rng, name: Name, months: Int, unit: Int) -> Credential {
   minimums = any_limits(edit rng, ["ethics", "law"], 3, unit)
   listed = all_respelled(edit rng, accepted_subjects[rng.below(accepted_subjects.size)])
+  listed_formats = all_respelled(edit rng, accepted_formats[rng.below(accepted_formats.size)])
   Credential {
     name: respelled(edit rng, name),
     start: day(one_of(edit rng, starts)),
@@ -122,6 +124,7 @@ fn varied_credential(edit rng: random.Rng, name: Name, months: Int, unit: Int) -
     carryover: any_hours(edit rng, 4, unit),
     grace_days: one_of(edit rng, [0, 1, 45, 400]),
     subjects: if rng.below(3) == 0 { listed } else { none },
+    formats: if rng.below(3) == 0 { listed_formats } else { none },
   }
 }
 
