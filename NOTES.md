@@ -2,11 +2,8 @@
 
 ## Open questions
 SPEC.md is silent on these. Most answers are the one that asks for more study, since it's worse to be
-told "current" wrongly than to take a course too many. The first two are not.
+told "current" wrongly than to take a course too many. The first is not.
 
-- **Should a misspelled format be refused?** It isn't, and it has no cap. With `online` capped at 4,
-  ten hours logged as `on-line` or `online;video` all count, and nothing warns of it. The
-  alternative is for a credential to list every format that it accepts.
 - **Do carried hours use up the caps of the cycle that they're carried into?** No, only those of the
   cycle that earned them. So with `online` capped at 4, a cycle can be met with 4 online hours that
   were carried in and 4 of its own. The alternative is to hold them to both cycles' caps.
@@ -43,12 +40,13 @@ told "current" wrongly than to take a course too many. The first two are not.
 2. Hours that make up an old shortfall never count toward the new cycle.
 3. No surplus in the total excuses a missing subject minimum.
 4. No cycle counts more hours in a format than its cap, or carries more than is allowed. (Carried
-   hours count against the cap of the cycle that earned them: see the second open question.)
+   hours count against the cap of the cycle that earned them: see the first open question.)
 5. I'm told that a credential is current only if every cycle that has ended is paid in full. If one
    isn't, I'm in grace through the last day of its grace period, and lapsed from the next.
 6. If I go on to take the hours that my oldest short cycle is said to need, in a format with no cap,
-   it's paid in full. No fewer would do. (This has one known breach: see the third open question.)
+   it's paid in full. No fewer would do. (This has one known breach: see the second open question.)
 7. One credential never takes hours from another, and the order of my log changes nothing.
+8. If I list a credential's formats, no hour counts in a format that it neither lists nor caps.
 
 ## Other rules
 - A cycle uses the hours carried into it first, so its own hours may then be a surplus in turn.
@@ -65,6 +63,9 @@ told "current" wrongly than to take a course too many. The first two are not.
 - "Any subject" in the report means any that the credential accepts.
 - Needed hours always count if they fit the room shown under their cap. A required subject may count
   beyond it.
+- "No cap applied to" names each format once, as its first credited course spells it, in the order of
+  those courses by date and then title. Hours that are being carried count as credited.
+- `--details` blames a course's format only if its date, credentials and subjects are all accepted.
 - Courses before the first cycle, or after the day of the report, count for nothing.
 - Before its first cycle begins, a credential is current, and shows what that cycle will need.
 - A cycle that would start on a day that its month lacks starts on that month's last day.

@@ -42,6 +42,7 @@ wrong option or a file that it can't read, and 3 if it can't write the report.
 | `carryover` | the most surplus that a cycle passes to the next, and no further | 0 |
 | `grace_days` | the days after a short cycle ends before the credential lapses | 0 |
 | `subjects` | the only subjects that count, besides those with a minimum | all count |
+| `formats` | the only formats that count, besides those with a cap | all count |
 
 **The log** is CSV. Even if it has no courses, its first row names the columns `date`, `title`,
 `hours`, `format`, `subjects` and `credentials`. Any others are ignored. The last two are lists
@@ -50,7 +51,9 @@ that names credentials serves only those.
 
 Hours run from 0 to 1,000,000, with up to two decimal places. Names ignore case, extra spaces,
 invisible characters, and which kind of space or dash was typed. They must otherwise match: a cap on
-`online` doesn't limit a course logged as `on-line`.
+`online` doesn't limit a course logged as `on-line`. So list your `formats`, and such a course counts
+for nothing. If a credential has caps and no such list, a line under its heading names the formats
+that were credited with no cap, as in `no cap applied to: live, on-line`.
 [NOTES.md](NOTES.md) has the finer rules of carryover and make-up.
 
 ## The library
@@ -64,7 +67,7 @@ import time { Date }
 
 fn main() {
   start = Date.of(2026, 1, 1) else panic("that's a date")
-  cpa = Credential { name: "CPA", start, cycle_months: 12, hours: 20 }
+  cpa = Credential { name: "CPA", start, cycle_months: 12, hours: 20, formats: ["live"] }
   log = CourseLog([Course { date: start, title: "Audit", hours: 7.5, format: "live" }])
   for statement in upkeep.statements([cpa], log, today: start) {
     for need in statement.cycles[0].needs { Console.print("{need.hours}") }  // 12.50
@@ -85,7 +88,8 @@ The claims are about `upkeep.statements`, which the command calls. Most are spel
 - Its cycles run without a gap or an overlap from `start` through the day of the report. Each is
   `cycle_months` long, and its grace period ends `grace_days` after it does.
 - Every credit is of a course that the credential accepts: one taken from `start` through the day of
-  the report, approved for it, and in a subject that it allows.
+  the report, approved for it, and in a subject that it allows. If it lists its formats, no hour
+  counts in one that it neither lists nor caps (rule 8).
 - A credit meets a minimum only in one of its course's subjects. Earned hours come from the cycle's
   own dates, and make-up hours from after it. Carried hours come from the cycle just before, and meet
   no minimum.
@@ -117,11 +121,12 @@ The claims are about `upkeep.statements`, which the command calls. Most are spel
 - That valid input gets a statement, that each cycle counts as many hours as it can, that make-up
   takes the fewest, the day on which it's complete, how many hours are needed or carried, and why any
   didn't count. These are compared with an exhaustive search on 3,000 small random cases. Half have up
-  to three credentials, with odd cycles, parts of hours, and `subjects` and `credentials` lists.
+  to three credentials, with odd cycles, parts of hours, and lists of subjects, formats and
+  credentials.
   Cycles are filled one at a time, oldest first, so **you can be told "lapsed" when another choice of
   make-up hours would have paid them all.** NOTES.md's open questions have examples.
 - That what the oldest short cycle needs will pay it, and that no less will (rule 6), on those same
   cases. **This can fail** for a course dated the very day on which an older cycle was made up, and
-  on that day the report says to check again. NOTES.md's third open question says why.
+  on that day the report says to check again. NOTES.md's second open question says why.
 - Matching names, reading the files and writing the report. A log of 100,000 courses over 50 years
   takes a second or two, or about 25 if every cycle stays short.

@@ -4,7 +4,10 @@ pub module
 
 import printf
 import time { Date }
-import ./upkeep { Amount, Basis, CourseLog, Credit, Cycle, Exclusion, Need, Standing, Statement }
+import ./src/units
+import ./upkeep {
+  Amount, Basis, CourseLog, Credit, Cycle, Exclusion, Name, Need, Standing, Statement,
+}
 
 // With `details`, it also says where each hour of each course went.
 pub fn text(statements: [Statement], log: CourseLog, today: Date, details: Bool = false) -> Text {
@@ -12,6 +15,9 @@ pub fn text(statements: [Statement], log: CourseLog, today: Date, details: Bool 
   for statement in statements {
     lines.push("")
     lines.push("{statement.credential}: {standing_words(statement.standing)}")
+    uncapped = formats_past_caps(statement, log)
+    if not uncapped.is_empty() { lines.push("  no cap applied to: {uncapped.join(", ")}") }
+
     unsure = unsure_cycle(statement.cycles, today)
     for number, cycle in statement.cycles {
       lines.append(cycle_lines(cycle, today))
@@ -43,6 +49,21 @@ pub fn text(statements: [Statement], log: CourseLog, today: Date, details: Bool 
 
   // Names come from files, and mustn't be able to forge a line or steer a terminal.
   lines.map(line => printf.replace_control_chars(line)).join("\n") + "\n"
+}
+
+// Returns the credited formats that could be misspellings of a capped one, in the log's order.
+fn formats_past_caps(statement: Statement, log: CourseLog) -> List<Name> {
+  var found = List<Name>()
+  if statement.rules.lists_formats or statement.rules.caps.is_empty() { return found }
+
+  var seen = Set.of(statement.rules.caps.map(cap => units.key(cap.format)))
+  credited = statement.cycles.flat_map(cycle => cycle.credits) + statement.carrying
+  for position in credited.map(credit => credit.course).sorted() {
+    format = log.courses[position].format
+    if seen.add(units.key(format)) { found.push(format) }
+  }
+
+  found
 }
 
 // Returns the oldest short cycle, if another course today could change what an older one leaves it.

@@ -73,6 +73,15 @@ test "on the day that a cycle is made up, the next one's needs come with a warni
     """
 }
 
+test "a format with no cap is named if it's only being carried, and not if it counts nowhere" {
+  taken = [course("2020-02-01", 10, "ethics"), course("2020-03-01", 2, "", "on-line")]
+  credential = yearly(10, [("ethics", 10)], [("online", 4)])
+  expect reported(credential, taken, "2020-06-01").contains("  no cap applied to: live\n")
+
+  carrying = yearly(10, caps: [("online", 4)], carryover: 2)
+  expect reported(carrying, taken, "2020-06-01").contains("  no cap applied to: live, on-line\n")
+}
+
 expect reported(yearly(10), [], "2019-01-01").contains("2020-12-31: not begun\n")
 
 test "a name can't forge a line" {

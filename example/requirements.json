@@ -6,6 +6,7 @@
     "hours": 20,
     "minimums": {"ethics": 2},
     "caps": {"online": 8},
+    "formats": ["live"],
     "carryover": 5,
     "grace_days": 60
   },
@@ -16,6 +17,7 @@
     "hours": 12,
     "minimums": {"ethics": 3},
     "subjects": ["law"],
+    "formats": ["live", "online"],
     "grace_days": 30
   }
 ]

@@ -78,6 +78,11 @@ pub fn exclusion(credential: Credential, course: Course, today: Date) -> Exclusi
     }
   }
 
+  if credential.formats is some(listed) {
+    accepted = listed + credential.caps.keys()
+    if not includes(accepted, course.format) { return :format_not_accepted }
+  }
+
   none
 }
 

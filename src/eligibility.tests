@@ -21,6 +21,14 @@ test "a credential that lists subjects accepts those and its minimums" {
   expect exclusion(picky, course("2020-03-01", 1, each("", "art")), today) == :subject_not_accepted
 }
 
+test "a credential that lists formats accepts those and its caps, and gives any other reason first" {
+  picky = Credential { ..yearly(10, caps: [("web", 1)]), subjects: ["tax"], formats: ["live"] }
+  today = day("2020-06-01")
+  expect exclusion(picky, course("2020-03-01", 1, "tax", each("Live", "WEB")), today) is none
+  expect exclusion(picky, course("2020-03-01", 1, "tax", "webb"), today) == :format_not_accepted
+  expect exclusion(picky, course("2020-03-01", 1, "art", "webb"), today) == :subject_not_accepted
+}
+
 test "names are matched to minimums and caps" {
   credential = yearly(10, [("ethics", 1), ("law", 1)], [("video", 1), ("web", 5)])
   log = CourseLog([

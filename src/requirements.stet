@@ -32,6 +32,7 @@ pub type Rules {
   pub readonly elective: Hours,  // the part of the total that any subject can fill
   pub readonly caps: List<Cap>,
   pub readonly carryover: Hours,
+  pub readonly lists_formats: Bool,  // if not, a format counts however it's spelled
 }
   claim @minimums.sum(minimum => minimum.hours) + @elective == @total
 
@@ -66,5 +67,6 @@ pub fn Rules.new(credential: Credential) -> Rules fails Contradiction {
     elective: credential.hours - reserved,
     caps: credential.caps.map((format, hours) => Cap { format, hours }),
     carryover: credential.carryover,
+    lists_formats: credential.formats is not none,
   }
 }
