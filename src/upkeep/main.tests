@@ -102,3 +102,23 @@ test "a misspelled format counts for nothing, if the credential lists its own" w
     expect run_command("r.json c.csv --on 2026-01-05 --details") == CommandResult { stdout }
   })
 }
+
+test "a credential that no course could pay is refused, and one that's just payable isn't"
+    with scenarios {
+  with_example(() => {
+    for more in [`"subjects": []`, `"formats": [], "caps": {"online": 4, "live": 5.99}`] {
+      write_file("r.json", ten_hours(more))
+      expect run_command("r.json c.csv --on 2026-01-05")
+        == refusal(1, "in the requirements: CPA: no course could ever pay it")
+    }
+
+    for payable in [
+      ten_hours(`"formats": [], "caps": {"online": 4, "live": 6}`),
+      ten_hours(`"subjects": [], "minimums": {"ethics": 1}`),
+      ten_hours(`"subjects": []`).replace(`"hours": 10`, `"hours": 0`),
+    ] {
+      write_file("r.json", payable)
+      expect run_command("r.json c.csv --on 2026-01-05").exit_code == 0
+    }
+  })
+}
