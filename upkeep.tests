@@ -31,6 +31,32 @@ test "a refusal names its credential" {
   }
 }
 
+test "a credential is refused exactly if plenty of every course wouldn't pay it" {
+  lists: List<List<Name>?> = [none, some([]), some(["tax"])]
+  credential = Credential {
+    ..yearly(each(0, 3)),
+    minimums: each(Map(), Map.of_pairs([("ethics", 0)])),
+    caps: each(Map(), Map.of_pairs([("web", 1), ("video", each(0, 1.99, 2))])),
+    subjects: lists[each(0..3)],
+    formats: lists[each(0..3)].map(listed => listed.map(_ => Name("live"))),
+  }
+
+  today = day("2020-06-01")
+  var plenty = List<Course>()
+  for format in ["live", "web", "video"] {
+    for subject in ["tax", "ethics"] { plenty.push(course("2020-03-01", 9, subject, Name(format))) }
+  }
+
+  // With no lists it can't be refused, and its caps still bind the courses that the lists allow.
+  allowed = plenty.filter(taken => eligibility.exclusion(credential, taken, today) is none)
+  open = Credential { ..credential, subjects: none, formats: none }
+  if statements([open], CourseLog(allowed), today)[0].cycles[0].needs.is_empty() {
+    expect statements([credential], CourseLog(plenty), today)[0].cycles[0].needs == []
+  } else {
+    expect statements([credential], CourseLog(plenty), today) fails Refusal { .. }
+  }
+}
+
 test "any input gets statements or a refusal" (
   credentials: List<Credential>,
   taken: List<Course>,
