@@ -32,8 +32,6 @@ told "current" wrongly than to take a course too many. The first is not.
 - **What does a course with several subjects mean?** That each of its hours may go to any one of
   them. A course with fixed hours for each subject is logged as one row for each part, and each row
   needs a title of its own.
-- **Should a credential that accepts no subject be refused?** It isn't. One whose `subjects` is empty
-  and that has no minimums can never be paid, though the report asks for hours in "any subject".
 
 ## Rules that must always hold
 1. No hour of a course counts twice within one credential.
@@ -75,3 +73,5 @@ told "current" wrongly than to take a course too many. The first is not.
 - A row of the log that's blank in all six of its columns is skipped. One of those columns given twice
   is refused.
 - A credential is refused if a cycle or its grace period runs off the calendar, at the end of 9999.
+- A credential is refused if no course could ever pay it. That's one that needs some hours, and has an
+  empty `subjects` and no minimums, or an empty `formats` and caps that add up to less than its hours.

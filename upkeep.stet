@@ -51,6 +51,7 @@ Refusal is Shown {
       :contradiction(:minimums_above_total) => "its minimums add up to more than its hours"
       :contradiction(:repeated_subject(subject)) => "it has two minimums for {subject}"
       :contradiction(:repeated_format(format)) => "it has two caps for {format}"
+      :contradiction(:unpayable) => "no course could ever pay it"
       :past_calendar => "a cycle or its grace period runs to the end of the year 9999"
       :too_large => "its caps times its courses are over four billion"
     }

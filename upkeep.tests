@@ -53,7 +53,10 @@ test "a credential is refused exactly if plenty of every course wouldn't pay it"
   if statements([open], CourseLog(allowed), today)[0].cycles[0].needs.is_empty() {
     expect statements([credential], CourseLog(plenty), today)[0].cycles[0].needs == []
   } else {
-    expect statements([credential], CourseLog(plenty), today) fails Refusal { .. }
+    expect statements([credential], CourseLog(plenty), today) fails Refusal {
+      credential: "CPA",
+      reason: :contradiction(:unpayable),
+    }
   }
 }
 

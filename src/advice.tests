@@ -24,11 +24,11 @@ fn oldest_short(history: [Cycle]) -> Size? {
 // The first day on which a new course could count.
 fn World.soonest(self) -> Date { max(@today, @credentials[0].start) }
 
-// Returns the subjects of a course that meets the need, or none if no course is accepted at all.
-fn World.subjects_for(self, need: Need) -> List<Name>? {
+// Returns the subjects of a course that meets the need.
+fn World.subjects_for(self, need: Need) -> List<Name> {
   if need.subject is some(subject) { return [subject] }
   listed = @credentials[0].subjects else return []
-  [try (listed + @credentials[0].minimums.keys()).first()]
+  (listed + @credentials[0].minimums.keys())[..1]
 }
 
 // Returns a format that's accepted and has no cap, if there is one.
@@ -47,7 +47,7 @@ fn World.after_taking(self, needs: [Need], date: Date) -> World {
       title: "new {after.courses.size}",
       hours: need.hours,
       format: @free_format() else panic("rule 6 speaks only of such a format"),
-      subjects: @subjects_for(need) else [],
+      subjects: @subjects_for(need),
     })
   }
 
@@ -77,10 +77,8 @@ fn World.broken_advice(self, date: Date) -> List<List<Cycle>> {
   oldest = oldest_short(before) else return broken
   needs = before[oldest].needs
 
-  // A credential that accepts no subject can't be paid, whatever is taken.
-  can_pay = needs.all(need => @subjects_for(need) is not none)
   in_full = @after_taking(needs, date).cycles()
-  if is_paid_through(in_full, oldest) != can_pay { broken.push(in_full) }
+  if not is_paid_through(in_full, oldest) { broken.push(in_full) }
 
   for fewer in a_little_less(needs) {
     in_part = @without_future().after_taking(fewer, date).cycles()

@@ -36,7 +36,11 @@ pub type Rules {
 }
   claim @minimums.sum(minimum => minimum.hours) + @elective == @total
 
-pub type Contradiction = minimums_above_total | repeated_subject(Name) | repeated_format(Name)
+pub type Contradiction =
+  | minimums_above_total
+  | repeated_subject(Name)
+  | repeated_format(Name)
+  | unpayable
 
 // The rules have the credential's total, carryover, minimums and caps, and no others.
 pub spec fn are_rules_of(rules: Rules, credential: Credential) -> Bool {
@@ -60,6 +64,7 @@ pub fn Rules.new(credential: Credential) -> Rules fails Contradiction {
   minimums = credential.minimums.map((subject, hours) => Minimum { subject, hours })
   reserved: Amount = minimums.sum(minimum => minimum.hours)
   if reserved > credential.hours { fail Contradiction.minimums_above_total }
+  if is_unpayable(credential) { fail Contradiction.unpayable }
 
   Rules {
     total: credential.hours,
@@ -69,4 +74,13 @@ pub fn Rules.new(credential: Credential) -> Rules fails Contradiction {
     carryover: credential.carryover,
     lists_formats: credential.formats is not none,
   }
+}
+
+// It needs some hours, and accepts no subject, or only formats whose caps leave it short.
+fn is_unpayable(credential: Credential) -> Bool {
+  if credential.hours == 0 { return false }
+  if credential.subjects is some([]) and credential.minimums.is_empty() { return true }
+
+  capped: Amount = credential.caps.values().sum()
+  credential.formats is some([]) and capped < credential.hours
 }

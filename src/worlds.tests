@@ -114,7 +114,7 @@ fn varied_credential(edit rng: random.Rng, name: Name, months: Int, unit: Int) -
   minimums = any_limits(edit rng, ["ethics", "law"], 3, unit)
   listed = all_respelled(edit rng, accepted_subjects[rng.below(accepted_subjects.size)])
   listed_formats = all_respelled(edit rng, accepted_formats[rng.below(accepted_formats.size)])
-  Credential {
+  var credential = Credential {
     name: respelled(edit rng, name),
     start: day(one_of(edit rng, starts)),
     cycle_months: months + rng.below(2),
@@ -126,6 +126,17 @@ fn varied_credential(edit rng: random.Rng, name: Name, months: Int, unit: Int) -
     subjects: if rng.below(3) == 0 { listed } else { none },
     formats: if rng.below(3) == 0 { listed_formats } else { none },
   }
+
+  // A credential that no course could pay would be refused.
+  if credential.hours > 0 and listed.is_empty() and minimums.is_empty() {
+    credential.subjects = none
+  }
+
+  if listed_formats.is_empty() and credential.caps.values().sum() < credential.hours {
+    credential.formats = none
+  }
+
+  credential
 }
 
 // A day at or beside the start of some cycle, or the end of the grace period of the one before.
