@@ -9,10 +9,12 @@ import ./samples { course, day, yearly }
 import ./units { Name }
 import ./worlds { World, days_after, world_count }
 
-// A world for each credential of the drawn one, since each gets advice of its own.
+// A world for each credential of the drawn one, since each gets advice of its own. Each comes
+// without its caps too, since those bring most of the warnings.
 fn solo_worlds(seed: Int) -> List<World> {
   world = World(seed)
-  world.credentials.map(only => World { ..world, credentials: [only] })
+  uncapped = world.credentials.map(drawn => Credential { ..drawn, caps: Map(), formats: none })
+  (world.credentials + uncapped).map(only => World { ..world, credentials: [only] })
 }
 
 fn World.cycles(self) -> List<Cycle> { @statements()[0].cycles }
@@ -92,27 +94,36 @@ fn is_paid_through(history: [Cycle], number: Size) -> Bool {
   history[..=number].all(cycle => cycle.needs.is_empty())
 }
 
-test "what the oldest short cycle needs, taken on a later day, pays it in full, and no less does" {
+fn World.is_warned(self) -> Bool {
+  report.text(@statements(), CourseLog(@courses), @today).contains("check again")
+}
+
+// Returns the last day on which the cycle could choose its make-up afresh, if it was made up.
+fn closing_day(cycle: Cycle) -> Date? { max(try cycle.made_up_on, cycle.period.last_day_of_grace) }
+
+test "unless I'm warned, what the oldest short cycle needs pays it in full, and no less does" {
   for world in solo_worlds(each(0..world_count)) {
-    expect world.broken_advice(days_after(world.soonest(), 1)) == []
+    if world.is_warned() { continue }
+    for days in [0, 1, 45] {
+      expect world.broken_advice(days_after(world.soonest(), days)) == []
+    }
   }
 }
 
-// NOTES.md's open question on rule 6 is about this exception.
-test "taken the same day it does too, unless a cycle that was made up that day chooses afresh" {
+test "warned or not, that holds of courses that are taken once the older cycles have closed" {
   for world in solo_worlds(each(0..world_count)) {
-    before = world.cycles()
-    for after in world.broken_advice(world.soonest()) {
-      changed = before.find_where(cycle => not after.has(cycle)) else panic("one has changed")
-      expect before[changed].made_up_on == world.today and after[changed].made_up_on == world.today
-      expect report.text(world.statements(), CourseLog(world.courses), world.today)
-        .contains("check again")
+    last = world.cycles().filter_map(cycle => closing_day(cycle)).max() else continue
+    expect world.without_future().broken_advice(days_after(max(last, world.today), 1)) == []
+  }
+}
 
-      // The advice that's given once those courses are logged holds from the next day on.
-      oldest = oldest_short(before) else panic("there was advice")
-      logged = world.after_taking(before[oldest].needs, world.today)
-      expect logged.broken_advice(days_after(world.today, 1)) == []
-    }
+test "I'm warned only while an older cycle is open, and not of the one before if there's no cap" {
+  for world in solo_worlds(each(0..world_count)) {
+    if not world.is_warned() { continue }
+    history = world.cycles()
+    oldest = oldest_short(history) else panic("there was advice")
+    older = if world.credentials[0].caps.is_empty() { oldest - 1 } else { oldest }
+    expect history[..older].any(cycle => closing_day(cycle) is some(last) and world.today <= last)
   }
 }
 

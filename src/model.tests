@@ -68,8 +68,17 @@ fn Judge.allows(self, listed: List<Name>?, limits: Map<Name, Hours>, name: Str) 
   mentions(names, name) or @limit(limits, name) is not none
 }
 
-// The hours that one way of filling a cycle counts, by subject and by format.
-type Filling { ethics: Int = 0, law: Int = 0, other: Int = 0, web: Int = 0, video: Int = 0 }
+// The hours that one way of filling a cycle counts, by subject and by format, and the later hours
+// that it spares for the next cycle's minimums.
+type Filling {
+  ethics: Int = 0,
+  law: Int = 0,
+  other: Int = 0,
+  web: Int = 0,
+  video: Int = 0,
+  next_ethics: Int = 0,
+  next_law: Int = 0,
+}
 
 // The subject is empty for hours that only add to the total.
 fn Filling.plus(self, subject: Str, format: Str, hours: Int) -> Filling {
@@ -77,6 +86,8 @@ fn Filling.plus(self, subject: Str, format: Str, hours: Int) -> Filling {
   if subject == "ethics" { next.ethics += hours }
   if subject == "law" { next.law += hours }
   if subject == "" { next.other += hours }
+  if subject == "next ethics" { next.next_ethics += hours }
+  if subject == "next law" { next.next_law += hours }
   if format == "web" { next.web += hours }
   if format == "video" { next.video += hours }
   next
@@ -90,6 +101,8 @@ fn Judge.fullest(self) -> Filling {
     other: @elective(),
     web: @limit(@credential.caps, "web") else @total(),
     video: @limit(@credential.caps, "video") else @total(),
+    next_ethics: @minimum("ethics"),
+    next_law: @minimum("law"),
   }
 }
 
@@ -99,47 +112,114 @@ fn Filling.is_within(self, most: Filling) -> Bool {
     and @other <= most.other
     and @web <= most.web
     and @video <= most.video
+    and @next_ethics <= most.next_ethics
+    and @next_law <= most.next_law
 }
 
-// Larger is better: hours counted, hours toward minimums, and then fewer make-up hours.
-fn Filling.score(self, make_up: Int) -> (Int, Int, Int) {
-  (@ethics + @law + @other, @ethics + @law, -make_up)
+// Of the hours that a cycle takes as make-up: how many there are, how many aren't the next cycle's
+// in a capped format, and the sum of their places in line. Smaller is better.
+type Cost = (Int, Int, Int)
+
+fn added(a: Cost, b: Cost, times: Int = 1) -> Cost {
+  (a.0 + b.0 * times, a.1 + b.1 * times, a.2 + b.2 * times)
 }
 
-// Adds each way to use one more hour. `ways` has the fewest make-up hours that reach each filling.
-fn try_one_hour(edit ways: Map<Filling, Int>, most: Filling, course: Course, cost: Int) {
-  uses =
-    ["", "ethics", "law"].filter(subject => subject == "" or mentions(course.subjects, subject))
-  format = plain(course.format)
-  for filling, make_up in copy ways {
-    for subject in uses {
+// Larger is better: hours counted, hours toward minimums, and then the four steps of make-up.
+type Score = (Int, Int, Int, Int, Int, Int)
+
+fn Filling.score(self, cost: Cost) -> Score {
+  (@ethics + @law + @other, @ethics + @law, -cost.0, @next_ethics + @next_law, -cost.1, -cost.2)
+}
+
+fn Judge.is_capped(self, course: Course) -> Bool {
+  @limit(@credential.caps, course.format) is not none
+}
+
+// The order in which make-up takes the accepted courses, if nothing else decides.
+fn Judge.line(self) -> List<Int> {
+  List.filled_by(@log.size, at => at).filter(at => @exclusion(@log[at]) is none).sorted_by(at => {
+    served = @log[at].subjects.count(subject => @limit(@credential.minimums, subject) is not none)
+    (@log[at].date, served, not @is_capped(@log[at]), plain(@log[at].title))
+  })
+}
+
+// What an hour of the course at that position costs the cycle with that number.
+fn Judge.cost(self, at: Int, number: Int) -> Cost {
+  age = @cycle_of(@log[at].date) - number
+  if age <= 0 { return (0, 0, 0) }
+
+  place = @line().find(at) else panic("it's accepted")
+  (1, if age == 1 and @is_capped(@log[at]) { 0 } else { 1 }, place)
+}
+
+// Adds each way to use one more hour. `ways` has the least cost that reaches each filling.
+fn try_one_hour(edit ways: Map<Filling, Cost>, most: Filling, course: Course, cost: Cost) {
+  var uses: List<(Text, Text, Cost)> = [("", plain(course.format), cost)]
+  for subject in ["ethics", "law"] {
+    if not mentions(course.subjects, subject) { continue }
+    uses.push((subject, plain(course.format), cost))
+    if cost.0 > 0 { uses.push(("next {subject}", "", (0, 0, 0))) }
+  }
+
+  for filling, so_far in copy ways {
+    for (subject, format, more) in uses {
       next = filling.plus(subject, format, 1)
       if not next.is_within(most) { continue }
-      edit fewest = ways.get_or_insert(next, make_up + cost)
-      fewest = min(fewest, make_up + cost)
+      edit least = ways.get_or_insert(next, added(so_far, more))
+      least = min(least, added(so_far, more))
     }
   }
 }
 
-// Returns the best score for the cycle, and the date if make-up completed it.
-fn Judge.best(self, left: [Int], number: Int, carried: Int) -> ((Int, Int, Int), Date?) {
-  var ways = Map.of_pairs([(Filling { other: carried }, 0)]), best = (carried, 0, 0)
-  var completed: Date? = none
+// Returns the best score for the cycle, and the positions of the courses that it may choose among.
+fn Judge.best(self, left: [Int], number: Int, carried: Int, grace: Date) -> (Score, List<Int>) {
+  start = Filling { other: carried }
+  var ways = Map.of_pairs([(start, (0, 0, 0))]), best = start.score((0, 0, 0))
+  var pool = List<Int>(), closing: Date? = none
   most = @fullest()
   for at, course in @log {
     if @cycle_of(course.date) < number or @exclusion(course) is not none { continue }
     is_late = @cycle_of(course.date) > number
-    if is_late and best.0 == @total() and completed != course.date { break }
+    is_open = closing is some(last) and course.date <= last
+    if is_late and best.0 == @total() and not is_open { break }
 
-    for _ in 0..left[at] {
-      try_one_hour(edit ways, most, course, if is_late { 1 } else { 0 })
-    }
+    pool.push(at)
+    cost = @cost(at, number)
+    for _ in 0..left[at] { try_one_hour(edit ways, most, course, cost) }
 
-    best = ways.map((filling, make_up) => filling.score(make_up)).max() else panic("never empty")
-    if is_late and best.0 == @total() { completed = course.date }
+    best = ways.map((filling, least) => filling.score(least)).max() else panic("never empty")
+    if is_late and best.0 == @total() and closing is none { closing = max(grace, course.date) }
   }
 
-  (best, completed)
+  (best, pool)
+}
+
+// No choice among the later courses could run into a cap, in this cycle or the next.
+fn Judge.is_free_of_caps(self, left: [Int], number: Int, pool: [Int]) -> Bool {
+  @credential.caps.all((format, cap) => {
+    capped = pool.filter(at => left[at] > 0 and plain(@log[at].format) == plain(format))
+    capped.all(at => @cycle_of(@log[at].date) == number)
+      or min(capped.sum(at => left[at]), @total()) <= @count(cap)
+  })
+}
+
+// Returns the filling with what's left of the later courses put toward the next cycle's minimums.
+fn Judge.with_spared(self, filling: Filling, left: [Int], number: Int, pool: [Int]) -> Filling {
+  var next = copy filling, either = 0
+  for at in pool {
+    if @cycle_of(@log[at].date) == number { continue }
+    match (mentions(@log[at].subjects, "ethics"), mentions(@log[at].subjects, "law")) {
+      (true, true) => either += left[at]
+      (true, false) => next.next_ethics = min(next.next_ethics + left[at], @minimum("ethics"))
+      (false, true) => next.next_law = min(next.next_law + left[at], @minimum("law"))
+      (false, false) => {}
+    }
+  }
+
+  to_ethics = min(either, @minimum("ethics") - next.next_ethics)
+  next.next_ethics += to_ethics
+  next.next_law = min(next.next_law + either - to_ethics, @minimum("law"))
+  next
 }
 
 // Returns the hours that the cycle's unused courses could still count within its caps.
@@ -212,23 +292,32 @@ fn Judge.check(self, found: Statement) {
     expect cycle.period.last_day == last_day and cycle.period.last_day_of_grace == last_day_of_grace
 
     expect @carried_hours(cycle.credits) == carried
-    (best, completed) = @best(left, number, carried)
+    (best, pool) = @best(left, number, carried, last_day_of_grace)
+    is_exact = @is_free_of_caps(left, number, pool) or @total() == @elective()
     surplus = carried + @countable(left, number) - @total()
 
-    var filling = Filling {}, make_up = 0
+    var filling = Filling {}, cost = (0, 0, 0), latest: Date? = none
     for credit in cycle.credits {
       @spend(edit left, credit, number)
       hours = @count(credit.hours)
-      if credit.basis is :make_up { make_up += hours }
+      if credit.basis is :make_up {
+        expect pool.has(credit.course)
+        cost = added(cost, @cost(credit.course, number), hours)
+        latest = max(latest else last_day, @log[credit.course].date)
+      }
+
       format = if credit.basis is :carried { Text("") } else { plain(@log[credit.course].format) }
       filling = filling.plus(plain(credit.subject else ""), format, hours)
     }
 
     expect filling.is_within(@fullest())
-    expect filling.score(make_up) == best and cycle.made_up_on == completed
+    score = @with_spared(filling, left, number, pool).score(cost)
+    expect (score.0, score.1, score.2) == (best.0, best.1, best.2)
+    if is_exact { expect score == best }
+    expect cycle.made_up_on == if best.0 == @total() { latest } else { none }
     @check_remainders(cycle, filling)
 
-    is_on_time = best.0 == @total() and make_up == 0
+    is_on_time = best.0 == @total() and cost.0 == 0
     most_carried = min(@count(@credential.carryover), @elective())
     carried = if is_on_time { min(surplus, most_carried) } else { 0 }
     if best.0 < @total() and @today > last_day and standing is :current {
@@ -246,14 +335,27 @@ fn Judge.check(self, found: Statement) {
   expect left.all(hours => hours == 0)
 }
 
-test "every cycle is filled lawfully, and as well as it can be" {
-  world = World(each(0..world_count))
+fn check_world(world: World) {
   log = CourseLog(world.courses).courses
   found = world.statements()
   expect found.size == world.credentials.size
   for at, credential in world.credentials {
     Judge { credential, log, today: world.today, unit: world.unit }.check(found[at])
   }
+}
+
+test "every cycle is filled lawfully, and as well as it can be" {
+  check_world(World(each(0..world_count)))
+}
+
+// The drawn caps are so small that they limit most choices.
+test "where no cap limits it, each choice of make-up is the best by all four steps" {
+  var world = World(each(0..world_count))
+  for edit credential in world.credentials {
+    credential.caps = Map.of_pairs(credential.caps.map((format, _) => (format, credential.hours)))
+  }
+
+  check_world(world)
 }
 
 test "both kinds of world reach each standing, carryover and make-up" {
@@ -278,14 +380,32 @@ test "both kinds of world reach each standing, carryover and make-up" {
   expect counts.all((_, count) => count >= 50)
 }
 
-test "once a credential is current, later courses don't change the cycles that had ended" {
+// Returns how many cycles have closed by the end of that day, with none still open before them.
+fn closed_count(history: [Cycle], today: Date) -> Size {
+  history.find_where(cycle => {
+    not cycle.needs.is_empty()
+      or today <= cycle.period.last_day
+      or cycle.made_up_on is not none and today < cycle.period.last_day_of_grace
+  }) else panic("the last one is running")
+}
+
+test "once a cycle and all older ones have closed, later courses don't change them" {
   world = World(each(0..world_count))
   later = World { ..world, today: day("2028-06-01") }.statements()
   for at, before in world.statements() {
-    if before.standing is not :current { continue }
+    closed = closed_count(before.cycles, world.today)
+    expect later[at].cycles[..closed] == before.cycles[..closed]
+  }
+}
 
-    ended = before.cycles.size - 1
-    expect later[at].cycles[..ended] == before.cycles[..ended]
+test "choosing afresh never starts or lengthens a cycle's lapse" {
+  world = World(each(0..world_count))
+  later = World { ..world, today: day("2028-06-01") }.statements()
+  for at, before in world.statements() {
+    open = closed_count(before.cycles, world.today)
+    paid_on = before.cycles[open].made_up_on else continue
+    expect later[at].cycles[open].made_up_on is some(date)
+      and date <= max(paid_on, before.cycles[open].period.last_day_of_grace)
   }
 }
 
