@@ -1,62 +1,53 @@
 # Notes
 
 ## Open questions
-SPEC.md is silent on these. Most answers are the one that asks for more study, since it's worse to be
-told "current" wrongly than to take a course too many. The first is not.
-
-- **Do carried hours use up the caps of the cycle that they're carried into?** No, only those of the
-  cycle that earned them. So with `online` capped at 4, a cycle can be met with 4 online hours that
-  were carried in and 4 of its own. The alternative is to hold them to both cycles' caps.
-- **Should make-up look ahead, so that rule 6 holds on every day?** It doesn't now, and rule 6 can
-  fail for a course that's dated the very day on which an older cycle was made up. That cycle then
-  chooses afresh among the day's courses, and may take the new one or give others back. Say 2020
-  lacks any hour, and today's courses are in law and ethics. 2020 should take law if 2021 lacks
-  ethics, and ethics if it lacks law. The log has no times of day, and its order mustn't matter
-  (rule 7), so only looking ahead could tell. The standing is still true of the hours as they were
-  credited, and rule 6 holds of courses on any later day. On that day, the report says to check
-  again after logging more.
-- **Should make-up look ahead, so that I'm not lapsed when another choice of hours would have paid
-  every cycle?** It doesn't, and I can't choose for it. The oldest cycle takes the earliest hours
-  that it can use, whatever newer cycles need. Looking ahead would reopen settled cycles. As it is:
-  - If 2020 lacks any 2 hours, it takes January's ethics and not February's spare tax hours, and 2021
-    lapses for want of ethics.
-  - If two such courses are on one day and each serves a minimum, their titles decide.
-  - Logging one more past course can turn current into lapsed, if it makes up the old cycle sooner
-    with hours that the next one needed.
-- **Can carried hours meet a subject minimum?** No. They count only toward the total.
-- **Does a cycle that ended short carry anything forward?** No, even if its total was ample and the
-  missing subject was made up later.
-- **Whose format caps bind make-up hours?** The old cycle's. They use up none of the new cycle's.
-- **Does a lapse cost extra hours, or become final?** No. Cycles keep running through it, each can
-  leave a shortfall of its own, and the credential is current again once all are made up.
-- **What does a course with several subjects mean?** That each of its hours may go to any one of
-  them. A course with fixed hours for each subject is logged as one row for each part, and each row
-  needs a title of its own.
+- **Should I be warned if I might take part of the advice today, and the rest after the closing day?**
+  I'm not, if only the cycle just before is open and there are no caps, since the owner said never to
+  warn then. But rule 6 can fail in that one way. Say 2020 lacks any hour, and takes today's law
+  course, so 2021 needs an hour each of ethics and law. If I take the ethics today, the two courses
+  tie, and 2020 may take the ethics instead. If 2020 then closes, my law course leaves 2021 short of
+  ethics. No tie rule can help, since either course could have been logged first (rule 7). The report
+  is right again as soon as today's course is logged.
 
 ## Rules that must always hold
 1. No hour of a course counts twice within one credential.
 2. Hours that make up an old shortfall never count toward the new cycle.
 3. No surplus in the total excuses a missing subject minimum.
 4. No cycle counts more hours in a format than its cap, or carries more than is allowed. (Carried
-   hours count against the cap of the cycle that earned them: see the first open question.)
+   hours count against the cap of the cycle that earned them.)
 5. I'm told that a credential is current only if every cycle that has ended is paid in full. If one
    isn't, I'm in grace through the last day of its grace period, and lapsed from the next.
-6. If I go on to take the hours that my oldest short cycle is said to need, in a format with no cap,
-   it's paid in full. No fewer would do. (This has one known breach: see the second open question.)
+6. If I go on to take the hours that my oldest short cycle is said to need, in an accepted format with
+   no cap, it's paid in full, unless the report warned me. That holds on the day of a make-up too (but
+   see the open question). No fewer would do. Until the older cycles have closed, that speaks of the
+   total hours, since they may yet give back a subject.
 7. One credential never takes hours from another, and the order of my log changes nothing.
 8. If I list a credential's formats, no hour counts in a format that it neither lists nor caps.
+9. Once a cycle and all older ones have closed, no later course changes its hours. Choosing afresh
+   never starts or lengthens its lapse.
 
 ## Other rules
+- Carried hours count only toward the total, and meet no subject minimum.
+- Carried hours use up only the caps of the cycle that earned them. So with `online` capped at 4, a
+  cycle can be met with 4 online hours that were carried in and 4 of its own.
+- A cycle that ended short carries nothing forward, even if its total was ample and the missing
+  subject was made up later.
 - A cycle uses the hours carried into it first, so its own hours may then be a surplus in turn.
-- A short cycle is made up on the first day that its own courses and later ones can meet it. It takes
-  the fewest later hours that do, and the earliest of those, even ones whose subject the new cycle
-  needs. So take what the oldest cycle needs first.
-- Until a short cycle is made up, a new course may change which later hours it holds. Afterward,
-  no later course does.
+- Make-up hours are held to the old cycle's caps, and use up none of the new cycle's.
+- A lapse costs no extra hours, and is never final. Cycles keep running through it, each can leave a
+  shortfall of its own, and the credential is current again once all are made up.
+- "The next cycle's hours in capped formats" are those of courses dated in that cycle. Its minimums
+  are judged by every course from its first day through the closing day.
+- Where "the earliest" hours could mean two sets of courses, it's the one that's earlier on average,
+  by each hour's place in order of date and then of the ties below.
+- I'm told to check again if a cycle before my oldest short one can still choose afresh, unless that's
+  only the one just before and the credential has no caps. The warning gives the last closing day.
 - A make-up course in a required subject may push general hours out from under a full cap. Those then
   have to be made up too.
-- Among courses of one day, make-up spares those that serve more minimums, and then those with no cap.
-  Of the rest, it takes the first by title.
+- Among courses of one day that are otherwise as good, make-up spares those that serve more minimums,
+  and then those with no cap. Of the rest, it takes the first by title.
+- Each hour of a course with several subjects may go to any one of them. A course with fixed hours for
+  each subject is logged as one row for each part, and each row needs a title of its own.
 - If a course could fill either of two minimums, the report names one way to finish. Others may exist.
 - "Any subject" in the report means any that the credential accepts.
 - Needed hours always count if they fit the room shown under their cap. A required subject may count

@@ -54,6 +54,28 @@ invisible characters, and which kind of space or dash was typed. They must other
 `online` doesn't limit a course logged as `on-line`. So list your `formats`, and such a course counts
 for nothing. If a credential has caps and no such list, a line under its heading names the formats
 that were credited with no cap, as in `no cap applied to: live, on-line`.
+
+## Make-up
+
+A cycle that ends short chooses its make-up among the courses through its **closing day**. That's its
+last day of grace, or the first day on which it can be paid, if that's later. Until then, it chooses
+afresh among all courses so far. It counts all that it can, minimums first. Within that, in this
+order, it:
+1. takes the fewest make-up hours;
+2. leaves the next cycle lacking the fewest hours in its minimums, judged by the courses through the
+   closing day;
+3. takes the next cycle's hours in capped formats before any others;
+4. takes the earliest.
+
+It's "made up on" the date of the latest course that it holds as make-up. If its choosing afresh could
+upset what a newer cycle is said to need, the report tells you to check again.
+
+This has limits, so **you can still be told "lapsed" when another choice would have paid every cycle:**
+- It looks only one cycle ahead, and at no course after the closing day.
+- Step 2 is exact where no cap limits the choice. Where one does, a simple rule stands in. It sets
+  aside the hours that the next cycle's minimums would get if later courses didn't have to share their
+  format's cap, and takes as few of those as it can.
+
 [NOTES.md](NOTES.md) has the finer rules of carryover and make-up.
 
 ## The library
@@ -119,14 +141,16 @@ The claims are about `upkeep.statements`, which the command calls. Most are spel
 
 **Only tested:**
 - That valid input gets a statement, that each cycle counts as many hours as it can, that make-up
-  takes the fewest, the day on which it's complete, how many hours are needed or carried, and why any
-  didn't count. These are compared with an exhaustive search on 3,000 small random cases. Half have up
-  to three credentials, with odd cycles, parts of hours, and lists of subjects, formats and
-  credentials.
-  Cycles are filled one at a time, oldest first, so **you can be told "lapsed" when another choice of
-  make-up hours would have paid them all.** NOTES.md's open questions have examples.
-- That what the oldest short cycle needs will pay it, and that no less will (rule 6), on those same
-  cases. **This can fail** for a course dated the very day on which an older cycle was made up, and
-  on that day the report says to check again. NOTES.md's second open question says why.
-- Matching names, reading the files and writing the report. A log of 100,000 courses over 50 years
-  takes a second or two, or about 25 if every cycle stays short.
+  takes the fewest and none after the closing day, the day on which it's made up, how many hours are
+  needed or carried, and why any didn't count. These are compared with an exhaustive search on 3,000
+  small random cases. Half have up to three credentials, with odd cycles, parts of hours, and lists of
+  subjects, formats and credentials. Steps 2 to 4 of make-up are compared too, where no cap limits the
+  choice.
+- That a closed cycle keeps its hours, and that choosing afresh adds nothing to its lapse (rule 9), on
+  those same cases.
+- That what the oldest short cycle needs will pay it, and that no less will, unless you were warned
+  (rule 6), on those cases too. **This can fail** if you take part of it on the day of the report, and
+  the rest after the cycle before has closed. NOTES.md's open question says why.
+- That a credential is refused exactly if no course could pay it.
+- Matching names, reading the files and writing the report, with its warnings. A log of 100,000 courses
+  over 50 years takes a second or two, or about 10 if every cycle stays short.

@@ -18,11 +18,11 @@ pub fn text(statements: [Statement], log: CourseLog, today: Date, details: Bool 
     uncapped = formats_past_caps(statement, log)
     if not uncapped.is_empty() { lines.push("  no cap applied to: {uncapped.join(", ")}") }
 
-    unsure = unsure_cycle(statement.cycles, today)
+    unsure = unsure_cycle(statement, today)
     for number, cycle in statement.cycles {
       lines.append(cycle_lines(cycle, today))
-      if number == unsure {
-        lines.push("    check again if you log more for today: the cycle made up today may take it")
+      if unsure is some((oldest, closing)) and number == oldest {
+        lines.push("    check again if you log more through {closing}: an older cycle may take it")
       }
 
       if details {
@@ -66,10 +66,18 @@ fn formats_past_caps(statement: Statement, log: CourseLog) -> List<Name> {
   found
 }
 
-// Returns the oldest short cycle, if another course today could change what an older one leaves it.
-fn unsure_cycle(history: [Cycle], today: Date) -> Size? {
-  oldest = try history.find_where(cycle => not cycle.needs.is_empty())
-  if history[..oldest].any(cycle => cycle.made_up_on == today) { oldest } else { none }
+// Returns the oldest short cycle, if a new course could make an older one choose afresh and leave
+// it needing something else, and the last day on which that could happen.
+fn unsure_cycle(statement: Statement, today: Date) -> (Size, Date)? {
+  oldest = try statement.cycles.find_where(cycle => not cycle.needs.is_empty())
+  open = try statement.cycles[..oldest].find_where(
+    cycle => cycle.closing_day() is some(last) and today <= last
+  )
+
+  // With no caps, a cycle takes as many hours as before, and leaves the next one's minimums no
+  // worse.
+  if open == oldest - 1 and statement.rules.caps.is_empty() { return none }
+  (oldest, try statement.cycles[..oldest].filter_map(cycle => cycle.closing_day()).max())
 }
 
 fn cycle_lines(cycle: Cycle, today: Date) -> List<Text> {

@@ -54,21 +54,31 @@ test "the details account for every hour" {
       """
 }
 
-test "on the day that a cycle is made up, the next one's needs come with a warning" {
-  taken = [course("2021-03-01", 12)]
+test "with caps, the next cycle's needs come with a warning through the closing day" {
+  credential = yearly(10, caps: [("web", 4)])
+  in_grace = [course("2021-01-10", 12)]
+  expect reported(credential, in_grace, each("2021-01-10", "2021-01-31"))
+    .contains("check again if you log more through 2021-01-31: an older cycle may take it\n")
+  expect reported(credential, in_grace, "2021-02-01").count("check again") == 0
+
+  late = [course("2021-03-01", 12)]
+  expect reported(credential, late, "2021-03-01").count("check again") == 1
+  expect reported(credential, late, each("2021-03-02", "2022-03-01")).count("check again") == 0
+  expect reported(yearly(6, caps: [("web", 4)]), late, "2021-03-01").count("check again") == 0
+}
+
+test "with none, they do only if a cycle before the last is open" {
+  taken = [course("2022-03-01", 12)]
   expect reported(yearly(10), taken, "2022-03-01").count("check again") == 0
-  expect reported(yearly(10), taken, "2021-03-02").count("check again") == 0
-  expect reported(yearly(6), taken, "2021-03-01").count("check again") == 0
-  expect reported(yearly(10), [course("2022-03-01", 12)], "2022-03-01") == """
+  expect reported(yearly(5), taken, "2022-03-01") == """
     As of 2022-03-01
 
-    CPA: lapsed
+    CPA: current
       2020-01-01 to 2020-12-31: made up on 2022-03-01
-      2021-01-01 to 2021-12-31: short, lapsed after 2022-01-31
-        needs 8 h in any subject
-        check again if you log more for today: the cycle made up today may take it
+      2021-01-01 to 2021-12-31: made up on 2022-03-01
       2022-01-01 to 2022-12-31: in progress
-        needs 10 h in any subject
+        needs 3 h in any subject
+        check again if you log more through 2022-03-01: an older cycle may take it
 
     """
 }

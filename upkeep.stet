@@ -3,7 +3,6 @@
 pub module
 
 import time { Date }
-import ./src/allocation
 import ./src/calendar
 import ./src/courses
 import ./src/credits
@@ -41,7 +40,7 @@ pub type Exclusion = eligibility.Exclusion
 
 // A credential that can't be replayed.
 pub data Refusal { credential: Name, reason: Reason }
-pub type Reason = repeated_name | contradiction(Contradiction) | past_calendar | too_large
+pub type Reason = repeated_name | contradiction(Contradiction) | past_calendar
 pub type Contradiction = requirements.Contradiction
 
 Refusal is Shown {
@@ -53,7 +52,6 @@ Refusal is Shown {
       :contradiction(:repeated_format(format)) => "it has two caps for {format}"
       :contradiction(:unpayable) => "no course could ever pay it"
       :past_calendar => "a cycle or its grace period runs to the end of the year 9999"
-      :too_large => "its caps times its courses are over four billion"
     }
 
     "{@credential}: {why}"
@@ -93,7 +91,6 @@ pub fn statements(credentials: [Credential], log: CourseLog, today: Date) -> Lis
       reason: Reason = match e {
         Contradiction(contradiction) => :contradiction(contradiction)
         calendar.PastCalendar(_) => :past_calendar
-        allocation.TooLarge(_) => :too_large
       }
 
       fail Refusal { credential: credential.name, reason }

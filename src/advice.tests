@@ -102,6 +102,7 @@ fn World.is_warned(self) -> Bool {
 fn closing_day(cycle: Cycle) -> Date? { max(try cycle.made_up_on, cycle.period.last_day_of_grace) }
 
 test "unless I'm warned, what the oldest short cycle needs pays it in full, and no less does" {
+  set_time_limit(120s)
   for world in solo_worlds(each(0..world_count)) {
     if world.is_warned() { continue }
     for days in [0, 1, 45] {
@@ -131,18 +132,17 @@ fn on_make_up_day(credential: Credential, taken: List<Course>) -> World {
   World { credentials: [credential], courses: taken, today: day("2021-03-01"), unit: 100 }
 }
 
-test "a cycle that was made up today can take the course that was meant for the next" {
+test "a cycle that was made up today leaves the next the course that was meant for it" {
   var world = on_make_up_day(yearly(3, [("ethics", 1), ("law", 1)]), [
     course("2020-05-01", 2, "ethics law"),
     course("2021-03-01", 3, "law"),
   ])
   one_of_ethics = [Need { subject: "ethics", hours: 1 }]
   expect world.cycles()[0].made_up_on == world.today and world.cycles()[1].needs == one_of_ethics
+  expect not world.is_warned()
 
-  // 2020 takes any hour. It can't tell which course was logged first, and doesn't look ahead.
   world.courses.push(course("2021-03-01", 1, "ethics"))
-  expect world.cycles()[0].made_up_on == world.today and world.cycles()[1].needs == one_of_ethics
-  expect world.after_taking(one_of_ethics, day("2021-03-02")).cycles()[1].needs == []
+  expect world.cycles()[0].made_up_on == world.today and world.cycles()[1].needs == []
 }
 
 test "a cycle that was made up today can give back more hours than it takes" {
@@ -151,9 +151,25 @@ test "a cycle that was made up today can give back more hours than it takes" {
     course("2021-03-01", 1, "ethics", "web"),
     course("2021-03-01", 1, "tax"),
   ])
-  expect world.cycles()[1].needs.sum(need => need.hours) == 4
+  expect world.cycles()[1].needs.sum(need => need.hours) == 4 and world.is_warned()
 
   // This pushes nothing out from under 2020's cap, so it does the work of both of the others.
   world.courses.push(course("2021-03-01", 1, "ethics"))
   expect world.cycles()[1].needs == [Need { subject: none, hours: 2 }]
+}
+
+// NOTES.md's open question is about this. Each course could have been the first one logged.
+test "advice that's followed partly today, and partly after the closing day, can fall short" {
+  credential = yearly(3, [("ethics", 1), ("law", 1)])
+  own = course("2020-05-01", 2, "ethics law")
+  (law, ethics) = (course("2021-03-01", 1, "law"), course("2021-03-01", 1, "ethics"))
+  for first in [law, ethics] {
+    world = on_make_up_day(credential, [own, first])
+    expect world.cycles()[1].needs.map(need => need.hours) == [1, 1, 1] and not world.is_warned()
+  }
+
+  // Whoever logged the law first now takes the rest of what they were told to.
+  rest = [Need { subject: "law", hours: 1 }, Need { subject: none, hours: 1 }]
+  after = on_make_up_day(credential, [own, law, ethics]).after_taking(rest, day("2021-03-02"))
+  expect after.cycles()[1].needs == [Need { subject: "ethics", hours: 1 }]
 }

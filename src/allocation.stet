@@ -23,9 +23,6 @@ pub data Problem {
   unspent: [Hours],  // by position in the log
 }
 
-// The number of courses times the number of caps is over four billion.
-pub data TooLarge {}
-
 // The share is of a course in the pool, and goes to no minimum that the course can't serve.
 pub spec fn is_from(share: Share, pool: [Candidate]) -> Bool {
   any candidate in pool {
@@ -42,8 +39,8 @@ pub fn can_meet(problem: Problem) -> Bool {
   Network(problem).max_flow().total == wanted.units
 }
 
-// Counts as many hours as possible, and as many of those as possible toward minimums. Within that,
-// it takes the fewest make-up hours, and then those that come earliest in the pool.
+// Counts as many hours as possible, and as many of those as possible toward minimums. Which later
+// hours the cycle may have is for make_up.stet to say.
 pub fn allocate(problem: Problem) -> List<Share> {
   claim if succeeds {
     every share in result { is_from(share, problem.pool) }
@@ -57,10 +54,10 @@ pub fn allocate(problem: Problem) -> List<Share> {
   // With no more elective room than that, every largest flow also does its best for the minimums.
   network.limit_elective(most - toward_minimums)
 
+  // The cycle's own hours are placed first, and make-up fills what they leave.
   var costs = List.filled(network.edges.size, u32(0))
   for outlet in network.outlets {
-    if problem.pool[outlet.position].date <= problem.last_day { continue }
-    costs[outlet.edge] = make_up_cost(outlet.position, problem.pool.size, problem.rules.caps.size)
+    if problem.pool[outlet.position].date > problem.last_day { costs[outlet.edge] = 1 }
   }
 
   flow = network.graph().min_cost_flow(source, sink, network.capacities, costs, most)
@@ -69,12 +66,6 @@ pub fn allocate(problem: Problem) -> List<Share> {
     minimum: outlet.minimum,
     hours: Amount.units(flow.edge_flows[outlet.edge]),
   })
-}
-
-// Later courses cost more. Saving a make-up hour can mean trading an early hour for a later one
-// once for each cap, so the base cost is above what all those trades could add.
-fn make_up_cost(position: Size, pool_size: Size, cap_count: Size) -> u32 {
-  u32.of(i128(pool_size) * cap_count + 1 + position) else fail TooLarge {}
 }
 
 const source = 0

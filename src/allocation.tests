@@ -49,22 +49,3 @@ test "the largest hours fit" {
   taken = [course("2020-01-01", 1_000_000), course("2020-01-02", 1_000_000)]
   expect allocated(yearly(1_000_000), taken) == ["0:any:1000000.00"]
 }
-
-test "make-up takes the earliest hours, after the cycle's own" {
-  taken = [course("2020-06-01", 7), course("2021-01-01", 2), course("2021-01-02", 2)]
-  expect allocated(yearly(10), taken) == ["0:any:7.00", "1:any:2.00", "2:any:1.00"]
-}
-
-test "one late make-up hour is better than two early ones" {
-  // The web ethics would push an hour of the cycle's own out from under the cap.
-  taken = [
-    course("2020-06-01", 3, "", "web"),
-    course("2021-01-01", 1, "ethics", "web"),
-    course("2021-01-02", 1),
-    course("2021-01-03", 1, "ethics"),
-  ]
-  expect allocated(yearly(4, [("ethics", 1)], [("web", 3)]), taken)
-    == ["0:any:3.00", "3:ethics:1.00"]
-}
-
-expect make_up_cost(0, 1 << 16, 1 << 16) fails TooLarge {}

@@ -18,6 +18,10 @@ pub fn Cycle.is_overdue(self, today: Date) -> Bool {
   not @needs.is_empty() and today > @period.last_day
 }
 
+// The last day whose courses the cycle chooses among, if it has been made up. If that was after its
+// grace period, it was on the first day that it could be.
+pub fn Cycle.closing_day(self) -> Date? { max(try @made_up_on, @period.last_day_of_grace) }
+
 // A cycle that's still running never counts against the holder.
 pub fn standing(cycles: [Cycle], today: Date) -> Standing {
   claim (result is :current)

@@ -111,3 +111,50 @@ test "a cycle whose cap is full still spares the next one's minimums" {
     "room under caps: 4 h online",
   ]
 }
+
+// The make-up that the first cycle holds, as "date:hours".
+fn make_up(credential: Credential, taken: List<Course>) -> List<Text> {
+  log = CourseLog(taken)
+  replay.statement(credential, log, day("2030-01-01")).cycles[0].credits
+    .filter(credit => credit.basis is :make_up)
+    .map(credit => "{log.courses[credit.course].date}:{credit.hours}")
+}
+
+test "make-up takes the earliest hours, after the cycle's own" {
+  taken = [course("2020-06-01", 7), course("2021-01-01", 2), course("2021-01-02", 2)]
+  expect make_up(yearly(10), taken) == ["2021-01-01:2.00", "2021-01-02:1.00"]
+}
+
+test "one late make-up hour is better than two early ones" {
+  // The web ethics would push an hour of the cycle's own out from under the cap.
+  taken = [
+    course("2020-06-01", 3, "", "web"),
+    course("2021-01-01", 1, "ethics", "web"),
+    course("2021-01-02", 1),
+    course("2021-01-03", 1, "ethics"),
+  ]
+  expect make_up(yearly(4, [("ethics", 1)], [("web", 3)]), taken) == ["2021-01-03:1.00"]
+}
+
+test "capped hours come first only if they're the next cycle's" {
+  credential = Credential { ..yearly(2, caps: [("web", 2)]), grace_days: 400 }
+  live = course("2021-01-10", 2)
+  expect make_up(credential, [live, course("2021-12-31", 2, "", "web")]) == ["2021-12-31:2.00"]
+  expect make_up(credential, [live, course("2022-01-01", 2, "", "web")]) == ["2021-01-10:2.00"]
+}
+
+test "the next cycle isn't left to rely on a format that a cap rules out" {
+  taken = [
+    course("2020-06-01", 1, "ethics"),
+    course("2021-01-05", 1, "ethics", "web"),
+    course("2021-01-10", 1, "ethics"),
+    course("2021-01-20", 1),
+  ]
+  expect make_up(yearly(2, [("ethics", 1)], [("web", 0)]), taken) == ["2021-01-20:1.00"]
+}
+
+test "the largest hours can be made up" {
+  credential = yearly(1_000_000, [("ethics", 500_000)])
+  taken = List.filled_by(30, at => course("2021-01-{(at + 1).zero_pad(2)}", 1_000_000, "ethics"))
+  expect make_up(credential, taken) == ["2021-01-01:500000.00", "2021-01-01:500000.00"]
+}

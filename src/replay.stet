@@ -7,6 +7,7 @@ import ./courses { CourseLog }
 import ./credits { Basis, Credit }
 import ./cycles { Cycle, Standing }
 import ./eligibility { Candidate, Exclusion }
+import ./make_up
 import ./promises { carried_out, has_lawful_credits, hours_in_cycles, keeps_caps, may_carry }
 import ./requirements { Credential, Rules }
 import ./units { Amount, Hours, Name }
@@ -59,9 +60,12 @@ pub fn statement(credential: Credential, log: CourseLog, today: Date) -> Stateme
 
     invariant carried_out(history, carrying, -1).is_empty()
 
+    // The last cycle is still running, so no course comes after it.
+    next = periods.get(number + 1) else period
+
     // A cycle spends its make-up hours before the next one is looked at, so old debts come first.
     (cycle, outgoing) =
-      replay_cycle(credential, rules, log, today, candidates, period, carrying, edit unspent)
+      replay_cycle(credential, rules, log, today, candidates, period, next, carrying, edit unspent)
     history.push(cycle)
     carrying = outgoing
   }
@@ -85,6 +89,7 @@ fn replay_cycle(
   _today: Date,
   candidates: [Candidate],
   period: Period,
+  next: Period,
   incoming: List<Credit>,
   edit unspent: List<Hours>,
 ) -> (Cycle, List<Credit>) {
@@ -128,8 +133,8 @@ fn replay_cycle(
 
   carried: Amount = incoming.sum(credit => credit.hours)
   elective: Hours = rules.elective - carried
-  (chosen, made_up_on) =
-    settle(Problem { rules, elective, pool, last_day: period.last_day, unspent }, log)
+  problem = Problem { rules, elective, pool, last_day: period.last_day, unspent }
+  chosen = settle(problem, period.last_day_of_grace, next.last_day, log)
   prove every credit in chosen { promises.is_lawful(credit, period, _credential, log, _today) }
   credits.spend(edit unspent, chosen)
 
@@ -137,6 +142,7 @@ fn replay_cycle(
   credited = incoming + chosen
   prove credits.carried(credited) == incoming, credits.not_carried(credited) == chosen
   needs = credits.needs(rules, credited)
+  made_up_on = if needs.is_empty() { latest_make_up(chosen, log) } else { none }
   room = credits.room_under_caps(rules.caps, log, chosen)
   outgoing = if needs.is_empty() and made_up_on is none {
     carryover.surplus(rules, through(pool, period.last_day), unspent, room)
@@ -178,21 +184,40 @@ spec fn is_chosen_from(credit: Credit, problem: Problem, log: CourseLog) -> Bool
   }
 }
 
-// Chooses a cycle's credits, and gives the date if make-up completed it. It looks no further than
-// the first day on which the cycle could be met, so later courses never reopen a settled cycle.
-fn settle(problem: Problem, log: CourseLog) -> (List<Credit>, Date?) {
+// Chooses a cycle's credits. If it's short, it looks no further than its closing day, so that later
+// courses never reopen it. That's its last day of grace, or the first on which it can be paid if
+// that's later, so waiting for a better choice adds nothing to a lapse.
+fn settle(
+  problem: Problem,
+  last_day_of_grace: Date,
+  next_last_day: Date,
+  log: CourseLog,
+) -> List<Credit> {
   claim if succeeds {
-    every credit in result.0 { is_chosen_from(credit, problem, log) }
+    every credit in result { is_chosen_from(credit, problem, log) }
   }
 
   on_time = until(problem, problem.last_day)
-  if allocation.can_meet(on_time) { return (choose_credits(on_time, log), none) }
+  if allocation.can_meet(on_time) { return choose_credits(on_time, log) }
 
   later = problem.pool[on_time.pool.size..]
   too_early =
     later.partition_point(candidate => not allocation.can_meet(until(problem, candidate.date)))
-  completing = later.get(too_early) else return (choose_credits(problem, log), none)
-  (choose_credits(until(problem, completing.date), log), completing.date)
+  open = if later.get(too_early) is some(completing) {
+    until(problem, max(completing.date, last_day_of_grace))
+  } else {
+    problem
+  }
+
+  allowed = make_up.choose(open, next_last_day)
+  choose_credits(Problem { ..open, unspent: allowed }, log)
+}
+
+fn latest_make_up(chosen: [Credit], log: CourseLog) -> Date? {
+  chosen
+    .filter(credit => credit.basis is :make_up)
+    .map(credit => log.courses[credit.course].date)
+    .max()
 }
 
 fn through(pool: [Candidate], date: Date) -> [Candidate] {

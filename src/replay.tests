@@ -137,12 +137,12 @@ test "a required subject can be made up in a format whose cap general hours had 
   expect found.needs() == ["", "2.00 ethics, 8.00 any"]
 }
 
-test "make-up takes the earlier course, but on one day spares a subject that's still required" {
+test "make-up spares a subject that's still required, if other hours come by its closing day" {
   credential = yearly(10, [("ethics", 2)])
   taken = [course("2020-05-01", 8, "ethics"), course("2021-01-10", 2, "ethics")]
-  expect replayed(credential, taken + [course("2021-01-10", 2, "tax")], "2021-02-01").needs()
-    == ["", "8.00 any"]
-  expect replayed(credential, taken + [course("2021-01-11", 2, "tax")], "2021-02-01").needs()
+  in_time = course(each("2021-01-10", "2021-01-11", "2021-01-31"), 2, "tax")
+  expect replayed(credential, taken + [in_time], "2021-02-01").needs() == ["", "8.00 any"]
+  expect replayed(credential, taken + [course("2021-02-01", 2, "tax")], "2021-02-01").needs()
     == ["", "2.00 ethics, 6.00 any"]
 }
 
@@ -171,18 +171,17 @@ test "a cap binds a format that was pasted with a no-break space" {
   expect replayed(credential, taken, "2021-06-01").standing == :lapsed
 }
 
-// The next three pin answers that NOTES.md's open questions put to the owner.
 test "between two courses of one day that are as useful, make-up takes the first by title" {
   credential = yearly(3, [("ethics", 1), ("law", 1)])
-  taken = [course("2020-05-01", 2, "ethics law"), course("2021-03-01", 3, "law")]
+  taken = [course("2020-05-01", 2, "ethics law"), course("2021-03-01", 1, "law")]
   ethics = course("2021-03-01", 1, "ethics")
-  expect replayed(credential, taken + [Course { ..ethics, title: "A" }], "2022-06-01").standing
-    == :lapsed
-  expect replayed(credential, taken + [Course { ..ethics, title: "Z" }], "2022-06-01").standing
-    == :current
+  expect replayed(credential, taken + [Course { ..ethics, title: "A" }], "2021-06-01").needs()
+    == ["", "1.00 ethics, 1.00 any"]
+  expect replayed(credential, taken + [Course { ..ethics, title: "Z" }], "2021-06-01").needs()
+    == ["", "1.00 law, 1.00 any"]
 }
 
-test "one more course can make up a cycle sooner, with hours that the next one needed" {
+test "after its grace, one more course can close a cycle sooner, with hours that the next one needed" {
   credential = yearly(4, [("ethics", 1), ("law", 1)], [("web", 3)])
   taken = [
     course("2020-05-01", 3, "law", "web"),

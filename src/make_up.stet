@@ -1,0 +1,197 @@
+// Chooses the later hours that a short cycle takes as make-up.
+//
+// The choice depends on how the cycle's own hours are used, so it's a flow like allocation.stet's.
+// But it has a node for each Kind of course and not for each course, which keeps it small:
+//
+//     source -> format (its cap) -> kind (its hours) -> minimum or elective (its hours) -> sink
+import time { Date }
+import ./allocation { Problem }
+import ./flows { Edge, sink, source }
+import ./requirements { Rules }
+import ./units { Amount, Hours }
+
+// What a make-up hour costs. No saving in one field makes up for a cost in one above it.
+data Cost {
+  make_up: u32 = 0,   // 1 for every such hour
+  lacking: u32 = 0,   // 1 if the next cycle's minimums go without it
+  uncapped: u32 = 0,  // 1 unless it's the next cycle's, in a capped format
+  lateness: u32 = 0,  // its course's position in the pool
+}
+
+// Courses of one kind can stand in for each other, in this cycle and in the next one's minimums.
+data Kind { is_later: Bool, cap: Size?, minimums: List<Size> }
+
+// The unspent hours of one kind, and the later courses among them that make-up could take.
+data Stock { hours: Amount = 0, offers: List<Offer> = [] }
+data Offer { course: Size, hours: Hours, cost: Cost }
+
+// Returns the problem's unspent hours, with those of each later course cut to what the cycle takes.
+// `next_last_day` is the last day of the next cycle.
+pub fn choose(problem: Problem, next_last_day: Date) -> List<Hours> {
+  stocks = stocks_by_kind(problem, next_last_day)
+  spared = spared_hours(problem, stocks)
+
+  var network = Network(problem)
+  for kind, stock in stocks {
+    node = network.add_kind(kind, stock)
+    needed = spared.get(kind) else 0
+    network.add_edge(network.format_node(kind), node, stock.hours - needed)
+    network.add_edge(network.format_node(kind), node, needed, Cost { lacking: 1 })
+  }
+
+  var allowed = copy problem.unspent
+  for candidate in problem.pool {
+    if candidate.date > problem.last_day { allowed[candidate.course] = 0 }
+  }
+
+  carried = network.best_flow()
+  for course, edge in network.offer_edges { allowed[course] = Amount.units(carried[edge]) }
+  allowed
+}
+
+// Returns the later hours of each kind that the next cycle's minimums should have, by filling those
+// and this cycle together. One flow can't tell whose cap an hour is under when it may serve either
+// cycle, so this only holds each kind to its cap alone. If the choice that it finds keeps the caps
+// anyway, none is better, and `choose` finds it again.
+fn spared_hours(problem: Problem, stocks: Map<Kind, Stock>) -> Map<Kind, Amount> {
+  if not stocks.any((kind, _) => kind.is_later and not kind.minimums.is_empty()) { return Map() }
+
+  var network = Network(problem), next_nodes = List<Size>(), spare_edges = Map<Kind, Size>()
+  for minimum in problem.rules.minimums {
+    node = network.add_node()
+    network.add_edge(source, node, minimum.hours, Cost { lacking: 1 })
+    network.add_edge(node, sink, minimum.hours)
+    next_nodes.push(node)
+  }
+
+  for kind, stock in stocks {
+    node = network.add_kind(kind, stock)
+    network.add_edge(
+      if kind.is_later { source } else { network.format_node(kind) },
+      node,
+      stock.hours,
+    )
+    if not kind.is_later { continue }
+
+    spare = network.add_node()
+    spare_edges[kind] = network.edges.size
+    network.add_edge(node, spare, most_counted(problem.rules, kind))
+    for minimum in kind.minimums { network.add_edge(spare, next_nodes[minimum], stock.hours) }
+  }
+
+  carried = network.best_flow()
+  Map.of_pairs(spare_edges.map((kind, edge) => (kind, Amount.units(carried[edge]))))
+}
+
+// The most hours of that kind that one cycle could count.
+fn most_counted(rules: Rules, kind: Kind) -> Hours {
+  if kind.cap is some(cap) { min(rules.caps[cap].hours, rules.total) } else { rules.total }
+}
+
+// Within a kind, no course costs less than an earlier one. So this offers only as many hours as the
+// cycle could count, and stocks only as many as it and the next one could.
+fn stocks_by_kind(problem: Problem, next_last_day: Date) -> Map<Kind, Stock> {
+  var stocks = Map<Kind, Stock>()
+  for position, candidate in problem.pool {
+    hours = problem.unspent[candidate.course]
+    if hours == 0 { continue }
+
+    is_later = candidate.date > problem.last_day
+    kind = Kind { is_later, cap: candidate.cap, minimums: candidate.minimums }
+    most = most_counted(problem.rules, kind)
+    edit stock = stocks.get_or_insert(kind, Stock {})
+    if is_later and stock.hours < most {
+      is_preferred = candidate.cap is not none and candidate.date <= next_last_day
+      cost = Cost {
+        make_up: 1,
+        uncapped: if is_preferred { 0 } else { 1 },
+        lateness: u32(position),
+      }
+
+      stock.offers.push(Offer {
+        course: candidate.course,
+        hours: min(hours, most - stock.hours),
+        cost,
+      })
+    }
+
+    stock.hours = min(stock.hours + hours, most * 2)
+  }
+
+  stocks
+}
+
+const elective_node = 2
+const elective_edge = 0
+
+type Network {
+  node_count: Size = 3,
+  edges: List<Edge> = [],
+  costs: List<Cost> = [],  // by edge
+  minimum_nodes: List<Size> = [],
+  cap_nodes: List<Size> = [],
+  offer_edges: Map<Size, Size> = Map(),  // by course
+}
+
+// The cycle's requirements and caps, with no courses yet.
+fn Network.new(problem: Problem) -> Network {
+  var network = Network {}
+  network.add_edge(elective_node, sink, problem.elective)
+  for minimum in problem.rules.minimums {
+    node = network.add_node()
+    network.add_edge(node, sink, minimum.hours)
+    network.minimum_nodes.push(node)
+  }
+
+  for cap in problem.rules.caps {
+    node = network.add_node()
+    network.add_edge(source, node, cap.hours)
+    network.cap_nodes.push(node)
+  }
+
+  network
+}
+
+// Returns a new node, from which the kind's hours go to all that they can serve in this cycle.
+fn Network.add_kind(edit self, kind: Kind, stock: Stock) -> Size {
+  counted = @add_node()
+  for minimum in kind.minimums { @add_edge(counted, @minimum_nodes[minimum], stock.hours) }
+  @add_edge(counted, elective_node, stock.hours)
+  if not kind.is_later { return counted }
+
+  offered = @add_node()
+  for offer in stock.offers {
+    @offer_edges[offer.course] = @edges.size
+    @add_edge(offered, counted, offer.hours, offer.cost)
+  }
+
+  offered
+}
+
+fn Network.format_node(self, kind: Kind) -> Size {
+  if kind.cap is some(cap) { @cap_nodes[cap] } else { source }
+}
+
+fn Network.add_node(edit self) -> Size {
+  @node_count += 1
+  @node_count - 1
+}
+
+fn Network.add_edge(edit self, from: Size, to: Size, hours: Amount, cost: Cost = Cost {}) {
+  @edges.push(Edge { from, to, capacity: u32(hours.units) })
+  @costs.push(cost)
+}
+
+// Returns what each edge carries in the cheapest of the flows that count the most, minimums first.
+fn Network.best_flow(self) -> List<u32> {
+  var edges = copy @edges
+  most = flows.max_flow(@node_count, edges)
+  edges[elective_edge].capacity = 0
+  edges[elective_edge].capacity = u32(most - flows.max_flow(@node_count, edges))
+  flows.cheapest(@node_count, edges, most, [
+    @costs.map(cost => cost.make_up),
+    @costs.map(cost => cost.lacking),
+    @costs.map(cost => cost.uncapped),
+    @costs.map(cost => cost.lateness),
+  ])
+}
