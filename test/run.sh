@@ -34,3 +34,26 @@ grep -qx 'CPA: current' out
 test "$(grep -c ': made up on ' out)" = 50
 test "$(grep -c ' 1 h of make-up ' out)" = 100000
 grep -qx '    needs 100 h in ethics, 1900 h in any subject' out
+
+# With 55 years of grace, every cycle chooses among all of the later courses.
+sed 's/"grace_days": 30/"grace_days": 20000/' requirements.json > long_grace.json
+"$PROGRAM" long_grace.json courses.csv --on 2020-12-31 > out
+grep -qx 'CPA: current' out
+test "$(grep -c ': made up on ' out)" = 50
+grep -q '^    check again ' out
+
+# Each of 2,000 formats has a cap of one hour, and two courses to choose from.
+awk 'BEGIN {
+  printf "[{\"name\": \"CPA\", \"start\": \"1970-01-01\", \"cycle_months\": 12, \"hours\": 2000,"
+  printf "\"minimums\": {\"ethics\": 100}, \"grace_days\": 30, \"caps\": {"
+  for (n = 0; n < 2000; n++) printf "%s\"format %d\": 1", n ? ", " : "", n
+  print "}}]"
+}' > many_caps.json
+awk 'BEGIN {
+  print "date,title,hours,format,subjects,credentials"
+  for (n = 0; n < 4000; n++)
+    printf "1971-01-%02d,Course %d,1,format %d,%s,\n", n % 28 + 1, n, n / 2, n % 20 ? "tax" : "ethics"
+}' > many_formats.csv
+"$PROGRAM" many_caps.json many_formats.csv --on 1971-12-31 > out
+grep -qx 'CPA: current' out
+grep -q '^  1970-01-01 to 1970-12-31: made up on ' out
