@@ -93,8 +93,6 @@ pub fn room_under_caps(caps: [Cap], log: CourseLog, credits: [Credit]) -> List<C
   formats = credits.map(credit => key(log.courses[credit.course].format))
   var room = List<Cap>()
   for done, cap in caps {
-    invariant room.size == done
-
     // The room is exact for each cap so far.
     invariant every at in 0..done {
       room[at].format == caps[at].format

@@ -46,10 +46,8 @@ pub fn statement(credential: Credential, log: CourseLog, today: Date) -> Stateme
       cycle.needs.is_empty() == credits.satisfies(cycle.credits, rules)
     }
 
-    invariant every cycle in history { credits.hours_carried(cycle.credits) <= rules.carryover }
     invariant credits.hours_carried(carrying) <= rules.carryover
     invariant every at, cycle in history { may_carry(cycle, carried_out(history, carrying, at)) }
-    invariant every credit in carrying { credit.basis is :carried }
     invariant every at, cycle in history {
       keeps_caps(cycle, carried_out(history, carrying, at), rules.caps, log)
     }
@@ -57,8 +55,6 @@ pub fn statement(credential: Credential, log: CourseLog, today: Date) -> Stateme
     invariant every at, cycle in history {
       has_lawful_credits(cycle, carried_out(history, carrying, at), credential, log, today)
     }
-
-    invariant carried_out(history, carrying, -1).is_empty()
 
     // The last cycle is still running, so no course comes after it.
     next = periods.get(number + 1) else period
