@@ -150,7 +150,7 @@ The claims are about `upkeep.statements`, which the command calls. Most are spel
   those same cases.
 - That what the oldest short cycle needs will pay it, and that no less will, unless you were warned
   (rule 6), on those cases too. **This can fail** if you take part of it on the day of the report, and
-  the rest after the cycle before has closed. NOTES.md's open question says why.
+  the rest after the cycle before has closed. NOTES.md states that limit.
 - That a credential is refused exactly if no course could pay it.
 - Matching names, reading the files and writing the report, with its warnings. A log of 100,000 courses
   over 50 years takes a second or two, or about 10 if every cycle stays short.

@@ -158,7 +158,7 @@ test "a cycle that was made up today can give back more hours than it takes" {
   expect world.cycles()[1].needs == [Need { subject: none, hours: 2 }]
 }
 
-// NOTES.md's open question is about this. Each course could have been the first one logged.
+// This is the limit that rule 6 states. Each course could have been the first one logged.
 test "advice that's followed partly today, and partly after the closing day, can fall short" {
   credential = yearly(3, [("ethics", 1), ("law", 1)])
   own = course("2020-05-01", 2, "ethics law")
