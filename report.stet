@@ -6,7 +6,7 @@ import printf
 import time { Date }
 import ./src/units
 import ./upkeep {
-  Amount, Basis, CourseLog, Credit, Cycle, Exclusion, Name, Need, Standing, Statement,
+  Amount, Basis, CourseLog, Credit, Cycle, Exclusion, Name, Need, Standing, Statement, Terms,
 }
 
 // With `details`, it also says where each hour of each course went.
@@ -53,17 +53,31 @@ pub fn text(statements: [Statement], log: CourseLog, today: Date, details: Bool 
 
 // Returns the credited formats that could be misspellings of a capped one, in the log's order.
 fn formats_past_caps(statement: Statement, log: CourseLog) -> List<Name> {
-  var found = List<Name>()
-  if statement.rules.lists_formats or statement.rules.caps.is_empty() { return found }
+  var positions = List<Size>()
+  for number, cycle in statement.cycles {
+    // Carried hours are judged by the terms that earned them.
+    following = statement.cycles.get(number + 1)?.credits else statement.carrying
+    judged = cycle.credits.filter(credit => credit.basis is not :carried)
+      + following.filter(credit => credit.basis is :carried)
+    positions.append(courses_past_caps(judged, cycle.terms, log))
+  }
 
-  var seen = Set.of(statement.rules.caps.map(cap => units.key(cap.format)))
-  credited = statement.cycles.flat_map(cycle => cycle.credits) + statement.carrying
-  for position in credited.map(credit => credit.course).sorted() {
+  var found = List<Name>(), seen = Set<Text>()
+  for position in positions.sorted() {
     format = log.courses[position].format
     if seen.add(units.key(format)) { found.push(format) }
   }
 
   found
+}
+
+fn courses_past_caps(credited: [Credit], terms: Terms, log: CourseLog) -> List<Size> {
+  if terms.formats is not none or terms.caps.is_empty() { return [] }
+
+  capped = Set.of(terms.caps.map((format, _) => units.key(format)))
+  credited
+    .map(credit => credit.course)
+    .filter(position => not capped.has(units.key(log.courses[position].format)))
 }
 
 // Returns the oldest short cycle, if a new course could make an older one choose afresh and leave
@@ -76,7 +90,8 @@ fn unsure_cycle(statement: Statement, today: Date) -> (Size, Date)? {
 
   // With no caps, a cycle takes as many hours as before, and leaves the next one's minimums no
   // worse.
-  if open == oldest - 1 and statement.rules.caps.is_empty() { return none }
+  has_caps = statement.cycles[open..=oldest].any(cycle => not cycle.terms.caps.is_empty())
+  if open == oldest - 1 and not has_caps { return none }
   (oldest, try statement.cycles[..oldest].filter_map(cycle => cycle.closing_day()).max())
 }
 

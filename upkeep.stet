@@ -11,6 +11,7 @@ import ./src/eligibility
 import ./src/promises
 import ./src/replay
 import ./src/requirements
+import ./src/terms
 import ./src/units
 
 // What a caller enters.
@@ -22,7 +23,7 @@ pub type Name = units.Name
 pub type Amount = units.Amount
 pub type Hours = units.Hours
 pub type Months = requirements.Months
-pub type Days = requirements.Days
+pub type Days = terms.Days
 
 // A statement, and its parts.
 pub type Statement = replay.Statement
@@ -31,6 +32,7 @@ pub type Rules = requirements.Rules
 pub type Minimum = requirements.Minimum
 pub type Cap = requirements.Cap
 pub type Cycle = cycles.Cycle
+pub type Terms = terms.Terms
 pub type Period = calendar.Period
 pub type Credit = credits.Credit
 pub type Basis = credits.Basis

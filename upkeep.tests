@@ -48,7 +48,9 @@ test "a credential is refused exactly if plenty of every course wouldn't pay it"
   }
 
   // With no lists it can't be refused, and its caps still bind the courses that the lists allow.
-  allowed = plenty.filter(taken => eligibility.exclusion(credential, taken, today) is none)
+  allowed = plenty.filter(
+    taken => eligibility.exclusion(credential, credential.terms(), taken, today) is none
+  )
   open = Credential { ..credential, subjects: none, formats: none }
   if statements([open], CourseLog(allowed), today)[0].cycles[0].needs.is_empty() {
     expect statements([credential], CourseLog(plenty), today)[0].cycles[0].needs == []

@@ -1,6 +1,7 @@
 // Hours that count toward a cycle, and what the cycle still needs after them.
 import ./courses { CourseLog }
 import ./requirements { Cap, Rules }
+import ./terms { Terms }
 import ./units { Amount, Hours, Name, key }
 
 // Whether the course was taken during the cycle, in the one before, or after it ended short.
@@ -14,7 +15,7 @@ pub data Credit {
   basis: Basis,
 }
 
-// Hours that are missing in a subject, or with none, in any subject that the credential accepts.
+// Hours that are missing in a subject, or with none, in any subject that the cycle accepts.
 pub data Need { subject: Name?, hours: Hours }
 
 pub spec fn hours_of(credits: [Credit], course: Int) -> Amount {
@@ -48,6 +49,12 @@ spec fn is_in_format(credit: Credit, log: CourseLog, format: Name) -> Bool {
 pub spec fn satisfies(credits: [Credit], rules: Rules) -> Bool {
   credits.sum(credit => credit.hours) >= rules.total
     and every minimum in rules.minimums { hours_in(credits, minimum.subject) >= minimum.hours }
+}
+
+// The same, of the terms as they were entered.
+pub spec fn meets(credits: [Credit], terms: Terms) -> Bool {
+  credits.sum(credit => credit.hours) >= terms.hours
+    and every subject, hours in terms.minimums { hours_in(credits, subject) >= hours }
 }
 
 // Takes the credits' hours from their courses. It panics if a course hasn't that many left.

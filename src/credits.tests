@@ -7,13 +7,13 @@ fn credit(position: Size, subject: Name?, hours: Hours) -> Credit {
 }
 
 test "what's needed is listed by subject, and adds up to what the total lacks" {
-  rules = Rules(yearly(10, [("ethics", 2), ("law", 3)]))
+  rules = Rules(yearly(10, [("ethics", 2), ("law", 3)]).terms())
   expect needs(rules, [credit(0, "ethics", 0.5), credit(1, "law", 3), credit(1, none, 1)])
     == [Need { subject: "ethics", hours: 1.5 }, Need { subject: none, hours: 4 }]
 }
 
 test "a surplus doesn't excuse a minimum" {
-  rules = Rules(yearly(10, [("ethics", 2)]))
+  rules = Rules(yearly(10, [("ethics", 2)]).terms())
   expect needs(rules, [credit(0, none, 500)]) == [Need { subject: "ethics", hours: 2 }]
   expect needs(rules, [credit(0, none, 8), credit(1, "ethics", 2)]).is_empty()
 }

@@ -3,9 +3,11 @@ import time { Date }
 import ./calendar { Period }
 import ./credits { Credit, Need }
 import ./requirements { Cap }
+import ./terms { Terms }
 
 pub data Cycle {
   period: Period,
+  terms: Terms,
   credits: List<Credit>,
   needs: List<Need>,
   room: List<Cap>,    // the hours that are left under each cap

@@ -1,7 +1,8 @@
-// Which courses a credential accepts, and what each of them can count toward.
+// Which courses a cycle accepts, and what each of them can count toward.
 import time { Date }
 import ./courses { Course, CourseLog }
 import ./requirements { Credential, Rules }
+import ./terms { Terms }
 import ./units { Name, key }
 
 pub type Exclusion =
@@ -11,7 +12,7 @@ pub type Exclusion =
   | subject_not_accepted
   | format_not_accepted
 
-// An accepted course, with its names matched against one credential's Rules.
+// An accepted course, with its names matched against one cycle's Rules.
 pub data Candidate {
   course: Size,  // its position in the log
   date: Date,
@@ -25,16 +26,16 @@ pub spec fn names(listed: [Name], name: Name) -> Bool {
 }
 
 // The course has been taken since the first cycle began, is approved for the credential, and is in
-// a subject and a format that it accepts.
-pub spec fn accepts(credential: Credential, course: Course, today: Date) -> Bool {
+// a subject and a format that the terms accept.
+pub spec fn accepts(credential: Credential, terms: Terms, course: Course, today: Date) -> Bool {
   credential.start <= course.date <= today
     and (course.credentials.is_empty() or names(course.credentials, credential.name))
-    and (if credential.formats is some(listed) {
-      names(listed, course.format) or names(credential.caps.keys(), course.format)
+    and (if terms.formats is some(listed) {
+      names(listed, course.format) or names(terms.caps.keys(), course.format)
     })
-    and if credential.subjects is some(listed) {
+    and if terms.subjects is some(listed) {
       any subject in course.subjects {
-        names(listed, subject) or names(credential.minimums.keys(), subject)
+        names(listed, subject) or names(terms.minimums.keys(), subject)
       }
     }
 }
@@ -43,12 +44,13 @@ pub spec fn accepts(credential: Credential, course: Course, today: Date) -> Bool
 pub spec fn is_candidate(
   candidate: Candidate,
   credential: Credential,
+  terms: Terms,
   rules: Rules,
   log: CourseLog,
   today: Date,
 ) -> Bool {
   log.courses.get(candidate.course) is some(course)
-    and accepts(credential, course, today)
+    and accepts(credential, terms, course, today)
     and candidate.date == course.date
     and every at in candidate.minimums {
       at < rules.minimums.size and names(course.subjects, rules.minimums[at].subject)
@@ -61,9 +63,9 @@ pub spec fn is_by_date(pool: [Candidate]) -> Bool {
 
 fn includes(listed: [Name], name: Str) -> Bool { listed.any(other => key(other) == key(name)) }
 
-// Returns why the course can't serve the credential, or none if it can.
-pub fn exclusion(credential: Credential, course: Course, today: Date) -> Exclusion? {
-  claim (result is none) == accepts(credential, course, today)
+// Returns why the course can't serve a cycle that has those terms, or none if it can.
+pub fn exclusion(credential: Credential, terms: Terms, course: Course, today: Date) -> Exclusion? {
+  claim (result is none) == accepts(credential, terms, course, today)
 
   if course.date > today { return :in_the_future }
   if course.date < credential.start { return :before_first_cycle }
@@ -71,15 +73,15 @@ pub fn exclusion(credential: Credential, course: Course, today: Date) -> Exclusi
     return :not_approved
   }
 
-  if credential.subjects is some(listed) {
-    accepted = listed + credential.minimums.keys()
+  if terms.subjects is some(listed) {
+    accepted = listed + terms.minimums.keys()
     if not course.subjects.any(subject => includes(accepted, subject)) {
       return :subject_not_accepted
     }
   }
 
-  if credential.formats is some(listed) {
-    accepted = listed + credential.caps.keys()
+  if terms.formats is some(listed) {
+    accepted = listed + terms.caps.keys()
     if not includes(accepted, course.format) { return :format_not_accepted }
   }
 
@@ -91,20 +93,26 @@ pub fn exclusion(credential: Credential, course: Course, today: Date) -> Exclusi
 // minimums, and then those with no cap.
 pub fn candidates(
   credential: Credential,
+  terms: Terms,
   rules: Rules,
   log: CourseLog,
   today: Date,
 ) -> List<Candidate> {
-  claim every candidate in result { is_candidate(candidate, credential, rules, log, today) }
+  claim every candidate in result {
+    is_candidate(candidate, credential, terms, rules, log, today)
+  }
+
   claim is_by_date(result)
 
   subject_keys = rules.minimums.map(minimum => key(minimum.subject))
   format_keys = rules.caps.map(cap => key(cap.format))
   var found = List<Candidate>()
   for position, course in log.courses {
-    invariant every candidate in found { is_candidate(candidate, credential, rules, log, today) }
+    invariant every candidate in found {
+      is_candidate(candidate, credential, terms, rules, log, today)
+    }
 
-    if exclusion(credential, course, today) is not none { continue }
+    if exclusion(credential, terms, course, today) is not none { continue }
 
     var minimums = course.subjects.filter_map(subject => position_of(subject, subject_keys))
     minimums.sort()

@@ -6,7 +6,8 @@ import ./credits { Credit }
 import ./cycles { Cycle }
 import ./eligibility
 import ./replay { Statement }
-import ./requirements { Cap, Credential, Minimum, Rules }
+import ./requirements { Cap, Credential }
+import ./terms { Terms }
 import ./units { Amount }
 
 pub spec fn are_kept(
@@ -16,22 +17,39 @@ pub spec fn are_kept(
   today: Date,
 ) -> Bool {
   statement.credential == credential.name
-    and requirements.are_rules_of(statement.rules, credential)
     and calendar.are_periods_of(statement.cycles.map(cycle => cycle.period), credential, today)
+    and requirements.are_rules_of(
+      statement.rules,
+      statement.cycles[statement.cycles.size - 1].terms,
+    )
     and counts_no_hour_twice(statement, log)
     and has_true_standing(statement, today)
-    and carries_within_limit(statement, credential)
+    and carried_out(statement.cycles, statement.carrying, -1).is_empty()
+    and (every credit in statement.carrying { credit.basis is :carried })
     and every number, cycle in statement.cycles {
       outgoing = carried_out(statement.cycles, statement.carrying, number)
-      cycle.needs.is_empty() == credits.satisfies(cycle.credits, statement.rules)
-        and has_lawful_credits(cycle, outgoing, credential, log, today)
-        and keeps_caps(cycle, outgoing, statement.rules.caps, log)
-        and may_carry(cycle, outgoing)
+      identical(cycle.terms, credential.terms())
+        and is_sound(cycle, outgoing, credential, log, today)
     }
 }
 
+// What the cycle counts, needs and carries out is all by its own terms.
+pub spec fn is_sound(
+  cycle: Cycle,
+  outgoing: [Credit],
+  credential: Credential,
+  log: CourseLog,
+  today: Date,
+) -> Bool {
+  cycle.needs.is_empty() == credits.meets(cycle.credits, cycle.terms)
+    and has_lawful_credits(cycle, outgoing, credential, log, today)
+    and keeps_caps(cycle, outgoing, log)
+    and may_carry(cycle, outgoing)
+    and credits.hours_carried(outgoing) <= cycle.terms.carryover
+}
+
 // The harm to rule out is being told "current" while owing study. If that's the standing, any day
-// since the start is in a cycle that's still running, or that has all that the credential demands.
+// since the start is in a cycle that's still running, or that has all that its terms demand.
 pub proof fn current_is_safe(
   statement: Statement,
   credential: Credential,
@@ -43,11 +61,11 @@ pub proof fn current_is_safe(
   require credential.start <= date <= today
   claim any cycle in statement.cycles { cycle.period.first_day <= date <= cycle.period.last_day }
   claim every cycle in statement.cycles {
-    today <= cycle.period.last_day or meets_demands(cycle.credits, credential, log)
+    today <= cycle.period.last_day or meets_demands(cycle, log)
   }
 
   prove every number, cycle in statement.cycles {
-    today <= cycle.period.last_day or meets_demands(cycle.credits, credential, log)
+    today <= cycle.period.last_day or meets_demands(cycle, log)
   } by {
     incoming = credits.carried(cycle.credits)
     prove carried_out(statement.cycles, statement.carrying, number - 1) == incoming
@@ -57,7 +75,7 @@ pub proof fn current_is_safe(
 
     outgoing = carried_out(statement.cycles, statement.carrying, number)
     if today > cycle.period.last_day {
-      paid_cycle_meets_demands(cycle, outgoing, statement.rules, credential, log, today)
+      paid_cycle_meets_demands(cycle, outgoing, credential, log, today)
     }
   }
 
@@ -68,31 +86,27 @@ pub proof fn current_is_safe(
 proof fn paid_cycle_meets_demands(
   cycle: Cycle,
   outgoing: [Credit],
-  rules: Rules,
   credential: Credential,
   log: CourseLog,
   today: Date,
 ) {
-  require requirements.are_rules_of(rules, credential), credits.satisfies(cycle.credits, rules)
+  require credits.meets(cycle.credits, cycle.terms)
   require has_lawful_credits(cycle, outgoing, credential, log, today)
   require every credit in credits.carried(cycle.credits) { credit.subject is none }
-  claim meets_demands(cycle.credits, credential, log)
+  claim meets_demands(cycle, log)
 }
 
 // The credits reach the total, and each minimum from courses that really are in its subject.
-spec fn meets_demands(credited: [Credit], credential: Credential, log: CourseLog) -> Bool {
-  credited.sum(credit => credit.hours) >= credential.hours
-    and every subject, hours in credential.minimums { credits.hours_in(credited, subject) >= hours }
-    and every credit in credited {
-      if credit.subject is some(subject) {
-        log.courses.get(credit.course) is some(course)
-          and eligibility.names(course.subjects, subject)
-      }
+spec fn meets_demands(cycle: Cycle, log: CourseLog) -> Bool {
+  credits.meets(cycle.credits, cycle.terms) and every credit in cycle.credits {
+    if credit.subject is some(subject) {
+      log.courses.get(credit.course) is some(course) and eligibility.names(course.subjects, subject)
     }
+  }
 }
 
-// Another harm is a misspelled format that escapes its cap. If the credential lists its formats, no
-// hour counts in one that it neither lists nor caps, whether it's earned, carried or make-up.
+// Another harm is a misspelled format that escapes its cap. If a cycle's terms list formats, no
+// hour that it earns, takes as make-up or carries out is in one that they neither list nor cap.
 pub proof fn no_stray_format_counts(
   statement: Statement,
   credential: Credential,
@@ -100,14 +114,22 @@ pub proof fn no_stray_format_counts(
   today: Date,
 ) {
   require are_kept(statement, credential, log, today)
-  claim every cycle in statement.cycles {
-    every credit in cycle.credits { is_in_known_format(credit, credential, log) }
+  claim every number, cycle in statement.cycles {
+    every credit in cycle.credits {
+      source = if credit.basis is :carried { number - 1 } else { number }
+      source >= 0 and is_in_known_format(credit, statement.cycles[source].terms, log)
+    }
   }
 
-  claim every credit in statement.carrying { is_in_known_format(credit, credential, log) }
+  claim every credit in statement.carrying {
+    is_in_known_format(credit, statement.cycles[statement.cycles.size - 1].terms, log)
+  }
 
   prove every number, cycle in statement.cycles {
-    every credit in cycle.credits { is_in_known_format(credit, credential, log) }
+    every credit in cycle.credits {
+      source = if credit.basis is :carried { number - 1 } else { number }
+      source >= 0 and is_in_known_format(credit, statement.cycles[source].terms, log)
+    }
   } by {
     incoming = credits.carried(cycle.credits)
     prove carried_out(statement.cycles, statement.carrying, number - 1) == incoming
@@ -123,11 +145,11 @@ pub proof fn no_stray_format_counts(
   prove has_lawful_credits(last, statement.carrying, credential, log, today)
 }
 
-spec fn is_in_known_format(credit: Credit, credential: Credential, log: CourseLog) -> Bool {
+spec fn is_in_known_format(credit: Credit, terms: Terms, log: CourseLog) -> Bool {
   log.courses.get(credit.course) is some(course)
-    and if credential.formats is some(listed) {
+    and if terms.formats is some(listed) {
       eligibility.names(listed, course.format)
-        or eligibility.names(credential.caps.keys(), course.format)
+        or eligibility.names(terms.caps.keys(), course.format)
     }
 }
 
@@ -142,31 +164,21 @@ spec fn counts_no_hour_twice(statement: Statement, log: CourseLog) -> Bool {
 // Current means that no cycle ended short, and lapsed that one which did is past its grace period.
 spec fn has_true_standing(statement: Statement, today: Date) -> Bool {
   is_paid_up = every cycle in statement.cycles {
-    today <= cycle.period.last_day or credits.satisfies(cycle.credits, statement.rules)
+    today <= cycle.period.last_day or credits.meets(cycle.credits, cycle.terms)
   }
 
   is_past_grace = any cycle in statement.cycles {
     today > cycle.period.last_day
       and today > cycle.period.last_day_of_grace
-      and not credits.satisfies(cycle.credits, statement.rules)
+      and not credits.meets(cycle.credits, cycle.terms)
   }
 
   (statement.standing is :current) == is_paid_up
     and (statement.standing is :lapsed) == is_past_grace
 }
 
-// The first cycle receives nothing, and no later one receives more than the credential allows.
-spec fn carries_within_limit(statement: Statement, credential: Credential) -> Bool {
-  carried_out(statement.cycles, statement.carrying, -1).is_empty()
-    and credits.hours_carried(statement.carrying) <= credential.carryover
-    and (every credit in statement.carrying { credit.basis is :carried })
-    and every cycle in statement.cycles {
-      credits.hours_carried(cycle.credits) <= credential.carryover
-    }
-}
-
 // A cycle that's short, or that was made up, carries nothing.
-pub spec fn may_carry(cycle: Cycle, outgoing: [Credit]) -> Bool {
+spec fn may_carry(cycle: Cycle, outgoing: [Credit]) -> Bool {
   outgoing.is_empty() or cycle.needs.is_empty() and cycle.made_up_on is none
 }
 
@@ -181,7 +193,8 @@ pub spec fn carried_out(history: [Cycle], carrying: [Credit], number: Int) -> [C
 
 // A cycle's earned and make-up hours leave the room that it shows, and what it carries out fits
 // that.
-pub spec fn keeps_caps(cycle: Cycle, outgoing: [Credit], caps: [Cap], log: CourseLog) -> Bool {
+spec fn keeps_caps(cycle: Cycle, outgoing: [Credit], log: CourseLog) -> Bool {
+  caps = cycle.terms.caps.map((format, hours) => Cap { format, hours })
   cycle.room.size == caps.size and every at, cap in caps {
     counted = credits.hours_in_format(credits.not_carried(cycle.credits), log, cap.format)
     counted + credits.hours_in_format(outgoing, log, cap.format) <= cap.hours
@@ -191,16 +204,18 @@ pub spec fn keeps_caps(cycle: Cycle, outgoing: [Credit], caps: [Cap], log: Cours
 }
 
 // The credit is of an accepted course, and meets a minimum only in one of that course's subjects.
-// `period` is the cycle that it counts toward, or for carried hours, the cycle that they come from.
+// `period` and `terms` are those of the cycle that it counts toward, or for carried hours, of the
+// cycle that they come from.
 pub spec fn is_lawful(
   credit: Credit,
   period: Period,
+  terms: Terms,
   credential: Credential,
   log: CourseLog,
   today: Date,
 ) -> Bool {
   log.courses.get(credit.course) is some(course)
-    and eligibility.accepts(credential, course, today)
+    and eligibility.accepts(credential, terms, course, today)
     and (if credit.subject is some(subject) { eligibility.names(course.subjects, subject) })
     and match credit.basis {
       :earned => period.first_day <= course.date <= period.last_day
@@ -210,7 +225,7 @@ pub spec fn is_lawful(
 }
 
 // That holds of the cycle's earned and make-up credits, and of those that it carries out.
-pub spec fn has_lawful_credits(
+spec fn has_lawful_credits(
   cycle: Cycle,
   outgoing: [Credit],
   credential: Credential,
@@ -218,6 +233,6 @@ pub spec fn has_lawful_credits(
   today: Date,
 ) -> Bool {
   every credit in credits.not_carried(cycle.credits) + outgoing {
-    is_lawful(credit, cycle.period, credential, log, today)
+    is_lawful(credit, cycle.period, cycle.terms, credential, log, today)
   }
 }

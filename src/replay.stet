@@ -8,15 +8,16 @@ import ./credits { Basis, Credit }
 import ./cycles { Cycle, Standing }
 import ./eligibility { Candidate, Exclusion }
 import ./make_up
-import ./promises { carried_out, has_lawful_credits, hours_in_cycles, keeps_caps, may_carry }
+import ./promises { carried_out, hours_in_cycles }
 import ./requirements { Credential, Rules }
+import ./terms { Terms }
 import ./units { Amount, Hours, Name }
 
 // Where one credential stands.
 pub data Statement {
   credential: Name,
   standing: Standing,
-  rules: Rules,
+  rules: Rules,            // those of the running cycle
   cycles: List<Cycle>,     // oldest first, through the one that's running
   carrying: List<Credit>,  // what the running cycle has in hand for the next
   uncounted: List<Uncounted>,
@@ -29,8 +30,9 @@ pub data Uncounted { course: Size, hours: Hours, exclusion: Exclusion? }
 pub fn statement(credential: Credential, log: CourseLog, today: Date) -> Statement {
   claim if succeeds { promises.are_kept(result, credential, log, today) }
 
-  rules = Rules(credential)
-  candidates = eligibility.candidates(credential, rules, log, today)
+  terms = credential.terms()
+  rules = Rules(terms)
+  candidates = eligibility.candidates(credential, terms, rules, log, today)
   var unspent = log.courses.map(course => course.hours)
   var history = List<Cycle>(), carrying = List<Credit>()
   periods = calendar.periods(credential, today)
@@ -42,26 +44,27 @@ pub fn statement(credential: Credential, log: CourseLog, today: Date) -> Stateme
         == log.courses[course].hours
     }
 
-    invariant every cycle in history {
-      cycle.needs.is_empty() == credits.satisfies(cycle.credits, rules)
-    }
-
-    invariant credits.hours_carried(carrying) <= rules.carryover
-    invariant every at, cycle in history { may_carry(cycle, carried_out(history, carrying, at)) }
+    invariant every cycle in history { identical(cycle.terms, terms) }
     invariant every at, cycle in history {
-      keeps_caps(cycle, carried_out(history, carrying, at), rules.caps, log)
-    }
-
-    invariant every at, cycle in history {
-      has_lawful_credits(cycle, carried_out(history, carrying, at), credential, log, today)
+      promises.is_sound(cycle, carried_out(history, carrying, at), credential, log, today)
     }
 
     // The last cycle is still running, so no course comes after it.
     next = periods.get(number + 1) else period
 
     // A cycle spends its make-up hours before the next one is looked at, so old debts come first.
-    (cycle, outgoing) =
-      replay_cycle(credential, rules, log, today, candidates, period, next, carrying, edit unspent)
+    (cycle, outgoing) = replay_cycle(
+      credential,
+      terms,
+      rules,
+      log,
+      today,
+      candidates,
+      period,
+      next,
+      carrying,
+      edit unspent,
+    )
     history.push(cycle)
     carrying = outgoing
   }
@@ -72,7 +75,7 @@ pub fn statement(credential: Credential, log: CourseLog, today: Date) -> Stateme
     rules,
     cycles: history,
     carrying,
-    uncounted: uncounted(credential, log, today, unspent),
+    uncounted: uncounted(credential, history, log, today, unspent),
   }
 }
 
@@ -80,6 +83,7 @@ pub fn statement(credential: Credential, log: CourseLog, today: Date) -> Stateme
 // Only the claims read the credential and the day.
 fn replay_cycle(
   _credential: Credential,
+  terms: Terms,
   rules: Rules,
   log: CourseLog,
   _today: Date,
@@ -90,13 +94,14 @@ fn replay_cycle(
   edit unspent: List<Hours>,
 ) -> (Cycle, List<Credit>) {
   proved require every credit in incoming { credit.basis is :carried }
+  proved require requirements.are_rules_of(rules, terms)
   proved require eligibility.is_by_date(candidates)
   proved require every candidate in candidates {
-    eligibility.is_candidate(candidate, _credential, rules, log, _today)
+    eligibility.is_candidate(candidate, _credential, terms, rules, log, _today)
   }
 
   claim if succeeds {
-    has_lawful_credits(result.0, result.1, _credential, log, _today)
+    promises.is_sound(result.0, result.1, _credential, log, _today)
   }
 
   claim unspent.size == (old unspent).size
@@ -111,12 +116,9 @@ fn replay_cycle(
   claim if succeeds {
     (cycle, outgoing) = result
     cycle.period == period
-      and cycle.needs.is_empty() == credits.satisfies(cycle.credits, rules)
+      and identical(cycle.terms, terms)
       and credits.carried(cycle.credits) == incoming
       and credits.hours_carried(cycle.credits) == credits.hours_carried(incoming)
-      and credits.hours_carried(outgoing) <= rules.carryover
-      and may_carry(cycle, outgoing)
-      and keeps_caps(cycle, outgoing, rules.caps, log)
       and every credit in outgoing { credit.basis is :carried }
   }
 
@@ -124,14 +126,17 @@ fn replay_cycle(
   prove eligibility.is_by_date(pool)
   prove every candidate in pool {
     candidate.date >= period.first_day
-      and eligibility.is_candidate(candidate, _credential, rules, log, _today)
+      and eligibility.is_candidate(candidate, _credential, terms, rules, log, _today)
   }
 
   carried: Amount = incoming.sum(credit => credit.hours)
   elective: Hours = rules.elective - carried
   problem = Problem { rules, elective, pool, last_day: period.last_day, unspent }
   chosen = settle(problem, period.last_day_of_grace, next.last_day, log)
-  prove every credit in chosen { promises.is_lawful(credit, period, _credential, log, _today) }
+  prove every credit in chosen {
+    promises.is_lawful(credit, period, terms, _credential, log, _today)
+  }
+
   credits.spend(edit unspent, chosen)
 
   // Carried hours use up the caps of the cycle that earned them, and not those of the next.
@@ -146,14 +151,20 @@ fn replay_cycle(
     []
   }
 
-  prove every credit in outgoing { promises.is_lawful(credit, period, _credential, log, _today) }
+  prove every credit in outgoing {
+    promises.is_lawful(credit, period, terms, _credential, log, _today)
+  }
+
   credits.spend(edit unspent, outgoing)
   _ = credits.room_under_caps(room, log, outgoing)  // This panics if they don't fit.
-  (Cycle { period, credits: credited, needs, room, made_up_on }, outgoing)
+  (Cycle { period, terms, credits: credited, needs, room, made_up_on }, outgoing)
 }
 
+// Each course is judged by the terms of the cycle that it's dated in. One that's in no cycle is
+// excluded for its date, whatever the terms.
 fn uncounted(
   credential: Credential,
+  history: [Cycle],
   log: CourseLog,
   today: Date,
   unspent: [Hours],
@@ -161,7 +172,9 @@ fn uncounted(
   var found = List<Uncounted>()
   for course, hours in unspent {
     if hours == 0 { continue }
-    exclusion = eligibility.exclusion(credential, log.courses[course], today)
+    taken = log.courses[course]
+    number = history[1..].partition_point(cycle => cycle.period.first_day <= taken.date)
+    exclusion = eligibility.exclusion(credential, history[number].terms, taken, today)
     found.push(Uncounted { course, hours, exclusion })
   }
 

@@ -1,10 +1,10 @@
 // What a credential demands in each of its cycles.
 import json { Json }
 import time { Date }
+import ./terms { Days, Terms }
 import ./units { Amount, Hours, Name }
 
 pub type Months = Int where it >= 1
-pub type Days = Int where it >= 0
 
 // A credential, as the user enters it.
 pub data Credential {
@@ -22,10 +22,22 @@ pub data Credential {
 
 Credential is Json
 
+pub fn Credential.terms(self) -> Terms {
+  Terms {
+    hours: @hours,
+    minimums: @minimums,
+    caps: @caps,
+    carryover: @carryover,
+    grace_days: @grace_days,
+    subjects: @subjects,
+    formats: @formats,
+  }
+}
+
 pub data Minimum { subject: Name, hours: Hours }
 pub data Cap { format: Name, hours: Hours }
 
-// The hours that a credential demands, checked to be consistent.
+// The hours that a cycle's terms demand, checked to be consistent.
 pub type Rules {
   pub readonly total: Hours,
   pub readonly minimums: List<Minimum>,
@@ -42,45 +54,45 @@ pub type Contradiction =
   | repeated_format(Name)
   | unpayable
 
-// The rules have the credential's total, carryover, minimums and caps, and no others.
-pub spec fn are_rules_of(rules: Rules, credential: Credential) -> Bool {
-  rules.total == credential.hours
-    and rules.carryover == credential.carryover
-    and rules.minimums == credential.minimums.map((subject, hours) => Minimum { subject, hours })
-    and rules.caps == credential.caps.map((format, hours) => Cap { format, hours })
+// The rules have the terms' total, carryover, minimums and caps, and no others.
+pub spec fn are_rules_of(rules: Rules, terms: Terms) -> Bool {
+  rules.total == terms.hours
+    and rules.carryover == terms.carryover
+    and rules.minimums == terms.minimums.map((subject, hours) => Minimum { subject, hours })
+    and rules.caps == terms.caps.map((format, hours) => Cap { format, hours })
 }
 
-pub fn Rules.new(credential: Credential) -> Rules fails Contradiction {
-  claim if succeeds { are_rules_of(result, credential) }
+pub fn Rules.new(terms: Terms) -> Rules fails Contradiction {
+  claim if succeeds { are_rules_of(result, terms) }
 
-  if units.first_repeat(credential.minimums.keys()) is some(subject) {
+  if units.first_repeat(terms.minimums.keys()) is some(subject) {
     fail Contradiction.repeated_subject(subject)
   }
 
-  if units.first_repeat(credential.caps.keys()) is some(format) {
+  if units.first_repeat(terms.caps.keys()) is some(format) {
     fail Contradiction.repeated_format(format)
   }
 
-  minimums = credential.minimums.map((subject, hours) => Minimum { subject, hours })
+  minimums = terms.minimums.map((subject, hours) => Minimum { subject, hours })
   reserved: Amount = minimums.sum(minimum => minimum.hours)
-  if reserved > credential.hours { fail Contradiction.minimums_above_total }
-  if is_unpayable(credential) { fail Contradiction.unpayable }
+  if reserved > terms.hours { fail Contradiction.minimums_above_total }
+  if is_unpayable(terms) { fail Contradiction.unpayable }
 
   Rules {
-    total: credential.hours,
+    total: terms.hours,
     minimums,
-    elective: credential.hours - reserved,
-    caps: credential.caps.map((format, hours) => Cap { format, hours }),
-    carryover: credential.carryover,
-    lists_formats: credential.formats is not none,
+    elective: terms.hours - reserved,
+    caps: terms.caps.map((format, hours) => Cap { format, hours }),
+    carryover: terms.carryover,
+    lists_formats: terms.formats is not none,
   }
 }
 
-// It needs some hours, and accepts no subject, or only formats whose caps leave it short.
-fn is_unpayable(credential: Credential) -> Bool {
-  if credential.hours == 0 { return false }
-  if credential.subjects is some([]) and credential.minimums.is_empty() { return true }
+// They need some hours, and accept no subject, or only formats whose caps leave them short.
+fn is_unpayable(terms: Terms) -> Bool {
+  if terms.hours == 0 { return false }
+  if terms.subjects is some([]) and terms.minimums.is_empty() { return true }
 
-  capped: Amount = credential.caps.values().sum()
-  credential.formats is some([]) and capped < credential.hours
+  capped: Amount = terms.caps.values().sum()
+  terms.formats is some([]) and capped < terms.hours
 }
