@@ -1,4 +1,5 @@
-import ./src/samples { day, yearly }
+import ./src/samples { day, limits, yearly }
+import ./upkeep { Change, Exception }
 
 const header = "date,title,hours,format,subjects,credentials\n"
 
@@ -21,6 +22,30 @@ test "a mistake in the requirements is refused" {
     `, "caps": {"web": -1}`,
     `, "carryover": 0.125`,
     `, "grace_days": -1`,
+  )
+  expect read_credentials(credential_json(more)) fails json.Error { .. }
+}
+
+test "an entry is read with the fields that it gives, and a null list is one of those" {
+  more = `, "changes": [{"from": "2021-01-01", "cycle_months": 6, "caps": {}, "formats": null}]`
+    + `, "exceptions": [{"cycle": "2020-01-01", "ends": "2020-06-30", "minimums": {"law": 1}}]`
+  credential = read_credentials(credential_json(more))[0]
+  expect credential.changes
+    == [Change { from: day("2021-01-01"), cycle_months: 6, caps: Map(), formats: some(none) }]
+  expect credential.exceptions == [
+    Exception { cycle: day("2020-01-01"), ends: day("2020-06-30"), minimums: limits([("law", 1)]) },
+  ]
+}
+
+test "an unknown, missing or null field in an entry is refused" {
+  more = each(
+    `, "changes": [{"from": "2021-01-01", "minimum": {}}]`,
+    `, "changes": [{"from": "2021-01-01", "ends": "2021-06-30"}]`,
+    `, "changes": [{"from": "2021-01-01", "caps": null}]`,
+    `, "changes": [{"hours": 5}]`,
+    `, "exceptions": [{"cycle": "2021-01-01", "cycle_months": 6}]`,
+    `, "exceptions": [{"cycle": "2021-01-01", "hours": null}]`,
+    `, "exceptions": [{"hours": 5}]`,
   )
   expect read_credentials(credential_json(more)) fails json.Error { .. }
 }

@@ -16,6 +16,8 @@ import ./src/units
 
 // What a caller enters.
 pub type Credential = requirements.Credential
+pub type Change = requirements.Change
+pub type Exception = requirements.Exception
 pub type Course = courses.Course
 pub type CourseLog = courses.CourseLog
 pub type RepeatedCourse = courses.RepeatedCourse

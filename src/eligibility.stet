@@ -31,11 +31,11 @@ pub spec fn accepts(credential: Credential, terms: Terms, course: Course, today:
   credential.start <= course.date <= today
     and (course.credentials.is_empty() or names(course.credentials, credential.name))
     and (if terms.formats is some(listed) {
-      names(listed, course.format) or names(terms.caps.keys(), course.format)
+      names(listed + terms.former_formats, course.format) or names(terms.caps.keys(), course.format)
     })
     and if terms.subjects is some(listed) {
       any subject in course.subjects {
-        names(listed, subject) or names(terms.minimums.keys(), subject)
+        names(listed + terms.former_subjects, subject) or names(terms.minimums.keys(), subject)
       }
     }
 }
@@ -74,14 +74,14 @@ pub fn exclusion(credential: Credential, terms: Terms, course: Course, today: Da
   }
 
   if terms.subjects is some(listed) {
-    accepted = listed + terms.minimums.keys()
+    accepted = listed + terms.former_subjects + terms.minimums.keys()
     if not course.subjects.any(subject => includes(accepted, subject)) {
       return :subject_not_accepted
     }
   }
 
   if terms.formats is some(listed) {
-    accepted = listed + terms.caps.keys()
+    accepted = listed + terms.former_formats + terms.caps.keys()
     if not includes(accepted, course.format) { return :format_not_accepted }
   }
 

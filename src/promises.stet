@@ -106,7 +106,8 @@ spec fn meets_demands(cycle: Cycle, log: CourseLog) -> Bool {
 }
 
 // Another harm is a misspelled format that escapes its cap. If a cycle's terms list formats, no
-// hour that it earns, takes as make-up or carries out is in one that they neither list nor cap.
+// hour that it earns, takes as make-up or carries out is in one that they neither list, cap nor
+// used to cap.
 pub proof fn no_stray_format_counts(
   statement: Statement,
   credential: Credential,
@@ -148,7 +149,7 @@ pub proof fn no_stray_format_counts(
 spec fn is_in_known_format(credit: Credit, terms: Terms, log: CourseLog) -> Bool {
   log.courses.get(credit.course) is some(course)
     and if terms.formats is some(listed) {
-      eligibility.names(listed, course.format)
+      eligibility.names(listed + terms.former_formats, course.format)
         or eligibility.names(terms.caps.keys(), course.format)
     }
 }

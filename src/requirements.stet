@@ -1,7 +1,7 @@
 // What a credential demands in each of its cycles.
 import json { Json }
 import time { Date }
-import ./terms { Days, Terms }
+import ./terms { Amendment, Days, Terms }
 import ./units { Amount, Hours, Name }
 
 pub type Months = Int where it >= 1
@@ -18,12 +18,70 @@ pub data Credential {
   grace_days: Days = 0,
   subjects: List<Name>? = none,  // if given, only these and the minimums' subjects count
   formats: List<Name>? = none,   // if given, only these and the caps' formats count
+  changes: List<Change> = [],
+  exceptions: List<Exception> = [],
+}
+
+// New terms for every cycle that begins on or after a date. Each field that's given replaces the
+// old one whole. For `subjects` and `formats`, some(none) lets all count again.
+pub data Change {
+  from: Date,
+  cycle_months: Months? = none,
+  hours: Hours? = none,
+  minimums: Map<Name, Hours>? = none,
+  caps: Map<Name, Hours>? = none,
+  carryover: Hours? = none,
+  grace_days: Days? = none,
+  subjects: List<Name>?? = none,
+  formats: List<Name>?? = none,
+}
+
+// The same, for one cycle alone.
+pub data Exception {
+  cycle: Date,         // its first day
+  ends: Date? = none,  // its last day
+  hours: Hours? = none,
+  minimums: Map<Name, Hours>? = none,
+  caps: Map<Name, Hours>? = none,
+  carryover: Hours? = none,
+  grace_days: Days? = none,
+  subjects: List<Name>?? = none,
+  formats: List<Name>?? = none,
 }
 
 Credential is Json
 
+// A null is refused, since whoever writes `"caps": null` may well mean to drop the caps.
+Change is Json { null_is_none = false }
+Exception is Json { null_is_none = false }
+
+// Returns the terms before any change or exception.
 pub fn Credential.terms(self) -> Terms {
   Terms {
+    hours: @hours,
+    minimums: @minimums,
+    caps: @caps,
+    carryover: @carryover,
+    grace_days: @grace_days,
+    subjects: @subjects,
+    formats: @formats,
+  }
+}
+
+internal fn Change.amendment(self) -> Amendment {
+  Amendment {
+    hours: @hours,
+    minimums: @minimums,
+    caps: @caps,
+    carryover: @carryover,
+    grace_days: @grace_days,
+    subjects: @subjects,
+    formats: @formats,
+  }
+}
+
+internal fn Exception.amendment(self) -> Amendment {
+  Amendment {
     hours: @hours,
     minimums: @minimums,
     caps: @caps,
@@ -91,8 +149,10 @@ pub fn Rules.new(terms: Terms) -> Rules fails Contradiction {
 // They need some hours, and accept no subject, or only formats whose caps leave them short.
 fn is_unpayable(terms: Terms) -> Bool {
   if terms.hours == 0 { return false }
-  if terms.subjects is some([]) and terms.minimums.is_empty() { return true }
+  if terms.subjects is some([]) and terms.minimums.is_empty() and terms.former_subjects.is_empty() {
+    return true
+  }
 
   capped: Amount = terms.caps.values().sum()
-  terms.formats is some([]) and capped < terms.hours
+  terms.formats is some([]) and terms.former_formats.is_empty() and capped < terms.hours
 }

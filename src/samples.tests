@@ -6,6 +6,8 @@ import ./units { Hours, Name }
 
 pub fn day(text: Str) -> Date { Date.read(text) else panic("not a date") }
 
+pub fn limits(pairs: List<(Name, Hours)>) -> Map<Name, Hours> { Map.of_pairs(pairs) }
+
 // A credential whose cycles are the calendar years from 2020, with 31 days of grace.
 pub fn yearly(
   hours: Hours,

@@ -1,9 +1,9 @@
 // What one cycle demands, and which courses it accepts.
-import ./units { Hours, Name }
+import ./units { Hours, Name, key }
 
 pub type Days = Int where it >= 0
 
-// A cycle's terms. Each field means what it does in a Credential.
+// A cycle's terms. The first seven mean what they do in a Credential.
 pub data Terms {
   hours: Hours,
   minimums: Map<Name, Hours>,
@@ -12,4 +12,48 @@ pub data Terms {
   grace_days: Days,
   subjects: List<Name>?,
   formats: List<Name>?,
+
+  // These count too. They've had a minimum or a cap since the list was given, and have none now.
+  former_subjects: List<Name> = [],
+  former_formats: List<Name> = [],
+}
+
+// The terms that a change or an exception gives. A list that's given as none lets all count.
+internal data Amendment {
+  hours: Hours?,
+  minimums: Map<Name, Hours>?,
+  caps: Map<Name, Hours>?,
+  carryover: Hours?,
+  grace_days: Days?,
+  subjects: List<Name>??,
+  formats: List<Name>??,
+}
+
+internal fn Terms.amended(self, amendment: Amendment) -> Terms {
+  minimums = amendment.minimums else @minimums
+  caps = amendment.caps else @caps
+  Terms {
+    hours: amendment.hours else @hours,
+    minimums,
+    caps,
+    carryover: amendment.carryover else @carryover,
+    grace_days: amendment.grace_days else @grace_days,
+    subjects: amendment.subjects else @subjects,
+    formats: amendment.formats else @formats,
+    former_subjects: if @subjects is none or amendment.subjects is not none {
+      []
+    } else {
+      without(@former_subjects + @minimums.keys(), minimums.keys())
+    },
+    former_formats: if @formats is none or amendment.formats is not none {
+      []
+    } else {
+      without(@former_formats + @caps.keys(), caps.keys())
+    },
+  }
+}
+
+fn without(earlier: [Name], current: [Name]) -> List<Name> {
+  keys = Set.of(current.map(name => key(name)))
+  earlier.filter(name => not keys.has(key(name)))
 }
