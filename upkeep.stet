@@ -11,6 +11,7 @@ import ./src/eligibility
 import ./src/promises
 import ./src/replay
 import ./src/requirements
+import ./src/schedule
 import ./src/terms
 import ./src/units
 
@@ -44,8 +45,9 @@ pub type Exclusion = eligibility.Exclusion
 
 // A credential that can't be replayed.
 pub data Refusal { credential: Name, reason: Reason }
-pub type Reason = repeated_name | contradiction(Contradiction) | past_calendar
+pub type Reason = repeated_name | contradiction(Contradiction) | past_calendar | entries(Mistake)
 pub type Contradiction = requirements.Contradiction
+pub type Mistake = schedule.Mistake
 
 Refusal is Shown {
   fn text(self) -> Text {
@@ -56,6 +58,9 @@ Refusal is Shown {
       :contradiction(:repeated_format(format)) => "it has two caps for {format}"
       :contradiction(:unpayable) => "no course could ever pay it"
       :past_calendar => "a cycle or its grace period runs to the end of the year 9999"
+      :entries(:repeated_change(from)) => "it has two changes from {from}"
+      :entries(:repeated_exception(cycle)) => "it has two exceptions for {cycle}"
+      :entries(:ends_too_soon(cycle)) => "the cycle from {cycle} ends before it begins"
     }
 
     "{@credential}: {why}"
@@ -95,6 +100,7 @@ pub fn statements(credentials: [Credential], log: CourseLog, today: Date) -> Lis
       reason: Reason = match e {
         Contradiction(contradiction) => :contradiction(contradiction)
         calendar.PastCalendar(_) => :past_calendar
+        Mistake(mistake) => :entries(mistake)
       }
 
       fail Refusal { credential: credential.name, reason }

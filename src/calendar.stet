@@ -1,6 +1,8 @@
 // The dates of a credential's cycles.
 import time { Date, epoch_day }
+import ./entries
 import ./requirements { Credential }
+import ./schedule { Schedule }
 
 // The dates of one cycle. All three days are inclusive.
 pub data Period { first_day: Date, last_day: Date, last_day_of_grace: Date }
@@ -10,19 +12,34 @@ pub data PastCalendar {}
 
 pub fn Period.has(self, date: Date) -> Bool { @first_day <= date <= @last_day }
 
-// The date is that many months after `start`, or is the last day of a month that's too short.
-pub spec fn is_months_after(date: Date, start: Date, months: Int) -> Bool {
-  date.year * 12 + date.month == start.year * 12 + start.month + months
-    and date.day == min(start.day, time.month_length(date.year, date.month))
+spec fn month_number(date: Date) -> Int { date.year * 12 + date.month }
+
+// Returns the day that the cycle with that number is counted from. The count starts afresh after an
+// `ends`, and with a new length.
+spec fn counted_from(found: [Period], number: Int, credential: Credential) -> Date {
+  if not 0 < number < found.size { return credential.start }
+
+  day = found[number].first_day
+  before = found[number - 1].first_day
+  is_fresh = entries.ends(credential, before) is not none
+    or entries.cycle_months(credential, day) != entries.cycle_months(credential, before)
+  if is_fresh { day } else { counted_from(found, number - 1, credential) }
 }
 
-// These are the dates of the credential's cycle with that number, counting from 0.
-pub spec fn is_period_of(period: Period, number: Int, credential: Credential) -> Bool {
+// Unless an exception ends it, a cycle runs for its months. The next begins on the day of the month
+// that they're counted from, or on the last day of a month that's too short.
+spec fn is_period_of(period: Period, from: Date, credential: Credential) -> Bool {
   next = time.date_of_epoch_day(epoch_day(period.last_day) + 1)
-  is_months_after(period.first_day, credential.start, number * credential.cycle_months)
-    and is_months_after(next, credential.start, (number + 1) * credential.cycle_months)
-    and period.first_day <= period.last_day
-    and epoch_day(period.last_day_of_grace) == epoch_day(period.last_day) + credential.grace_days
+  period.first_day <= period.last_day
+    and epoch_day(period.last_day_of_grace)
+      == epoch_day(period.last_day) + entries.grace_days(credential, period.first_day)
+    and if entries.ends(credential, period.first_day) is some(last) {
+      period.last_day == last
+    } else {
+      month_number(next)
+          == month_number(period.first_day) + entries.cycle_months(credential, period.first_day)
+        and next.day == min(from.day, time.month_length(next.year, next.month))
+    }
 }
 
 // The periods run from the start, with no gap or overlap, and end with the one that holds `today`.
@@ -30,7 +47,9 @@ pub spec fn are_periods_of(found: [Period], credential: Credential, today: Date)
   found.size >= 1
     and found[0].first_day == credential.start
     and today <= found[found.size - 1].last_day
-    and every number, period in found { is_period_of(period, number, credential) }
+    and every number, period in found {
+      is_period_of(period, counted_from(found, number, credential), credential)
+    }
     and every number in 1..found.size {
       epoch_day(found[number].first_day) == epoch_day(found[number - 1].last_day) + 1
         and found[number].first_day <= today
@@ -52,37 +71,41 @@ pub proof fn covers_every_day(found: [Period], credential: Credential, today: Da
   prove found[number].first_day <= date
 }
 
+// Where a cycle begins. Counting from one day keeps a short February from moving every later cycle.
+pub data Start { day: Date, counted_from: Date, months_since: Int }
+
+// A cycle from which the count starts afresh.
+pub fn Start.new(day: Date) -> Start { Start { day, counted_from: day, months_since: 0 } }
+
+// Returns where the next cycle begins, or none if that's off the calendar.
+pub fn Start.next(self, schedule: Schedule) -> Start? {
+  if schedule.ends(@day) is some(last) { return Start(try last.plus_days(1)) }
+
+  cycle_months = schedule.cycle_months(@day)
+  months_since = @months_since + cycle_months
+  day = try @counted_from.plus_months(months_since)
+  if schedule.cycle_months(day) != cycle_months { return Start(day) }
+  Start { day, counted_from: @counted_from, months_since }
+}
+
+// Returns the cycle's dates, or none if they run off the calendar.
+pub fn Start.period(self, schedule: Schedule) -> Period? {
+  next = try @next(schedule)
+  last_day = next.day.plus_days(-1) else panic("a cycle ends after it starts")
+  last_day_of_grace = try last_day.plus_days(schedule.grace_days(@day))
+  Period { first_day: @day, last_day, last_day_of_grace }
+}
+
 // Returns the cycles that have begun by `today`, oldest first. Before the first one begins, that
 // one is returned, since it's what the holder has to plan for.
-pub fn periods(credential: Credential, today: Date) -> List<Period> {
-  claim if succeeds { are_periods_of(result, credential, today) }
+pub fn periods(schedule: Schedule, today: Date) -> List<Period> {
+  claim if succeeds { are_periods_of(result, schedule.credential, today) }
 
-  var found = List<Period>(), first_day = credential.start, months = 0
+  var found = List<Period>(), start = Start(schedule.credential.start)
   loop {
-    invariant months == found.size * credential.cycle_months
-    invariant is_months_after(first_day, credential.start, months)
-    invariant if found.is_empty() {
-      first_day == credential.start
-    } else {
-      found[0].first_day == credential.start
-        and first_day <= today
-        and epoch_day(first_day) == epoch_day(found[found.size - 1].last_day) + 1
-    }
-
-    invariant every number, period in found { is_period_of(period, number, credential) }
-    invariant every number in 1..found.size {
-      epoch_day(found[number].first_day) == epoch_day(found[number - 1].last_day) + 1
-        and found[number].first_day <= today
-    }
-
-    // Counting from the start keeps a short February from moving every later cycle.
-    months += credential.cycle_months
-    next = credential.start.plus_months(months) else fail PastCalendar {}
-    last_day = next.plus_days(-1) else panic("a cycle ends after it starts")
-    last_day_of_grace = last_day.plus_days(credential.grace_days) else fail PastCalendar {}
-    found.push(Period { first_day, last_day, last_day_of_grace })
-
-    if today < next { return found }
-    first_day = next
+    period = start.period(schedule) else fail PastCalendar {}
+    found.push(period)
+    if today <= period.last_day { return found }
+    start = start.next(schedule) else panic("it begins by today")
   }
 }

@@ -10,6 +10,7 @@ import ./eligibility { Candidate, Exclusion }
 import ./make_up
 import ./promises { carried_out, hours_in_cycles }
 import ./requirements { Credential, Rules }
+import ./schedule { Schedule }
 import ./terms { Terms }
 import ./units { Amount, Hours, Name }
 
@@ -30,12 +31,13 @@ pub data Uncounted { course: Size, hours: Hours, exclusion: Exclusion? }
 pub fn statement(credential: Credential, log: CourseLog, today: Date) -> Statement {
   claim if succeeds { promises.are_kept(result, credential, log, today) }
 
+  schedule = Schedule(credential)
   terms = credential.terms()
   rules = Rules(terms)
   candidates = eligibility.candidates(credential, terms, rules, log, today)
   var unspent = log.courses.map(course => course.hours)
   var history = List<Cycle>(), carrying = List<Credit>()
-  periods = calendar.periods(credential, today)
+  periods = calendar.periods(schedule, today)
   for number, period in periods {
     invariant history.map(cycle => cycle.period) == periods[..number]
     invariant unspent.size == log.courses.size

@@ -63,6 +63,21 @@ pub fn Schedule.terms(self, first_day: Date) -> Terms {
   usual.amended(exception.amendment())
 }
 
+pub fn Schedule.grace_days(self, first_day: Date) -> Days {
+  if @exceptions.get(first_day) is some(exception) and exception.grace_days is some(days) {
+    return days
+  }
+
+  @editions[@changes_by(first_day)].terms.grace_days
+}
+
+pub fn Schedule.cycle_months(self, first_day: Date) -> Months {
+  @editions[@changes_by(first_day)].cycle_months
+}
+
+// Returns the cycle's last day, if an exception gives it.
+pub fn Schedule.ends(self, first_day: Date) -> Date? { (try @exceptions.get(first_day)).ends }
+
 // Returns how many changes apply to a cycle that begins on that day.
 fn Schedule.changes_by(self, first_day: Date) -> Size {
   @changes.partition_point(change => change.from <= first_day)
