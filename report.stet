@@ -20,7 +20,7 @@ pub fn text(statements: [Statement], log: CourseLog, today: Date, details: Bool 
 
     unsure = unsure_cycle(statement, today)
     for number, cycle in statement.cycles {
-      lines.append(cycle_lines(cycle, today))
+      lines.append(cycle_lines(cycle, today, shows_terms: statement.has_entries))
       if unsure is some((oldest, closing)) and number == oldest {
         lines.push("    check again if you log more through {closing}: an older cycle may take it")
       }
@@ -95,10 +95,11 @@ fn unsure_cycle(statement: Statement, today: Date) -> (Size, Date)? {
   (oldest, try statement.cycles[..oldest].filter_map(cycle => cycle.closing_day()).max())
 }
 
-fn cycle_lines(cycle: Cycle, today: Date) -> List<Text> {
+fn cycle_lines(cycle: Cycle, today: Date, shows_terms: Bool) -> List<Text> {
   var lines: List<Text> = [
     "  {cycle.period.first_day} to {cycle.period.last_day}: {outcome(cycle, today)}",
   ]
+  if shows_terms { lines.push("    requires {terms_words(cycle.terms)}") }
   if cycle.needs.is_empty() { return lines }
 
   lines.push("    needs {cycle.needs.map(need => need_words(need)).join(", ")}")
@@ -122,6 +123,13 @@ fn outcome(cycle: Cycle, today: Date) -> Text {
   } else {
     "short, lapsed after {last_day}"
   }
+}
+
+fn terms_words(terms: Terms) -> Text {
+  if terms.minimums.is_empty() { return hours(terms.hours) }
+
+  minimums = terms.minimums.map((subject, least) => "{hours(least)} in {subject}")
+  "{hours(terms.hours)}, with {minimums.join(", ")}"
 }
 
 fn need_words(need: Need) -> Text { "{hours(need.hours)} in {need.subject else "any subject"}" }

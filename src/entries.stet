@@ -2,7 +2,7 @@
 // judge schedule.stet by this. None of it runs.
 import time { Date }
 import ./requirements { Change, Credential, Exception }
-import ./terms { Amendment }
+import ./terms { Amendment, Terms }
 
 // Returns the changes that apply to the cycle, oldest first.
 pub spec fn changes_for(credential: Credential, first_day: Date) -> [Change] {
@@ -18,6 +18,15 @@ internal spec fn given_for(credential: Credential, first_day: Date) -> [Amendmen
   changed = changes_for(credential, first_day).map(change => change.amendment())
   exception = exception_for(credential, first_day) else return changed
   changed + [exception.amendment()]
+}
+
+pub spec fn are_terms_of(terms: Terms, credential: Credential, first_day: Date) -> Bool {
+  are_terms_after(terms, credential, given_for(credential, first_day))
+}
+
+// Each term is the last one given, or else the credential's own.
+internal spec fn are_terms_after(terms: Terms, credential: Credential, given: [Amendment]) -> Bool {
+  terms.hours == (given.filter_map(entry => entry.hours).last() else credential.hours)
 }
 
 pub spec fn cycle_months(credential: Credential, first_day: Date) -> Int {

@@ -5,6 +5,7 @@ import ./courses { CourseLog }
 import ./credits { Credit }
 import ./cycles { Cycle }
 import ./eligibility
+import ./entries
 import ./replay { Statement }
 import ./requirements { Cap, Credential }
 import ./terms { Terms }
@@ -28,7 +29,7 @@ pub spec fn are_kept(
     and (every credit in statement.carrying { credit.basis is :carried })
     and every number, cycle in statement.cycles {
       outgoing = carried_out(statement.cycles, statement.carrying, number)
-      identical(cycle.terms, credential.terms())
+      entries.are_terms_of(cycle.terms, credential, cycle.period.first_day)
         and is_sound(cycle, outgoing, credential, log, today)
     }
 }

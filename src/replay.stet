@@ -7,6 +7,7 @@ import ./courses { CourseLog }
 import ./credits { Basis, Credit }
 import ./cycles { Cycle, Standing }
 import ./eligibility { Candidate, Exclusion }
+import ./entries
 import ./make_up
 import ./promises { carried_out, hours_in_cycles }
 import ./requirements { Credential, Rules }
@@ -18,6 +19,7 @@ import ./units { Amount, Hours, Name }
 pub data Statement {
   credential: Name,
   standing: Standing,
+  has_entries: Bool,       // if not, every cycle has the same terms
   rules: Rules,            // those of the running cycle
   cycles: List<Cycle>,     // oldest first, through the one that's running
   carrying: List<Credit>,  // what the running cycle has in hand for the next
@@ -28,13 +30,29 @@ pub data Statement {
 // over a cap, or a surplus that couldn't be carried.
 pub data Uncounted { course: Size, hours: Hours, exclusion: Exclusion? }
 
+// A cycle's terms, and the courses that they accept.
+data Setting { terms: Terms, rules: Rules, candidates: List<Candidate> }
+
+spec fn is_setting(setting: Setting, credential: Credential, log: CourseLog, today: Date) -> Bool {
+  requirements.are_rules_of(setting.rules, setting.terms)
+    and eligibility.is_by_date(setting.candidates)
+    and every candidate in setting.candidates {
+      eligibility.is_candidate(candidate, credential, setting.terms, setting.rules, log, today)
+    }
+}
+
+fn Setting.new(schedule: Schedule, first_day: Date, log: CourseLog, today: Date) -> Setting {
+  terms = schedule.terms(first_day)
+  rules = Rules(terms)
+  candidates = eligibility.candidates(schedule.credential, terms, rules, log, today)
+  Setting { terms, rules, candidates }
+}
+
 pub fn statement(credential: Credential, log: CourseLog, today: Date) -> Statement {
   claim if succeeds { promises.are_kept(result, credential, log, today) }
 
   schedule = Schedule(credential)
-  terms = credential.terms()
-  rules = Rules(terms)
-  candidates = eligibility.candidates(credential, terms, rules, log, today)
+  var setting = Setting(schedule, credential.start, log, today)
   var unspent = log.courses.map(course => course.hours)
   var history = List<Cycle>(), carrying = List<Credit>()
   periods = calendar.periods(schedule, today)
@@ -46,35 +64,48 @@ pub fn statement(credential: Credential, log: CourseLog, today: Date) -> Stateme
         == log.courses[course].hours
     }
 
-    invariant every cycle in history { identical(cycle.terms, terms) }
+    invariant is_setting(setting, credential, log, today)
+    invariant every cycle in history {
+      entries.are_terms_of(cycle.terms, credential, cycle.period.first_day)
+    }
+
     invariant every at, cycle in history {
       promises.is_sound(cycle, carried_out(history, carrying, at), credential, log, today)
     }
 
+    // Matching every course takes time, so it's only done again when the entries differ.
+    next_day = period.last_day.plus_days(1) else panic("a period ends before the calendar does")
+    changed: Setting? = if schedule.treats_alike(period.first_day, next_day) {
+      none
+    } else {
+      Setting(schedule, next_day, log, today)
+    }
+
     // The last cycle is still running, so no course comes after it.
-    next = periods.get(number + 1) else period
+    next_last_day = (periods.get(number + 1) else period).last_day
 
     // A cycle spends its make-up hours before the next one is looked at, so old debts come first.
     (cycle, outgoing) = replay_cycle(
       credential,
-      terms,
-      rules,
       log,
       today,
-      candidates,
       period,
-      next,
+      setting,
+      changed else setting,
+      next_last_day,
       carrying,
       edit unspent,
     )
     history.push(cycle)
     carrying = outgoing
+    if take changed is some(next) { setting = next }
   }
 
   Statement {
     credential: credential.name,
     standing: cycles.standing(history, today),
-    rules,
+    has_entries: credential.has_entries(),
+    rules: Rules(history[history.size - 1].terms),
     cycles: history,
     carrying,
     uncounted: uncounted(credential, history, log, today, unspent),
@@ -85,22 +116,17 @@ pub fn statement(credential: Credential, log: CourseLog, today: Date) -> Stateme
 // Only the claims read the credential and the day.
 fn replay_cycle(
   _credential: Credential,
-  terms: Terms,
-  rules: Rules,
   log: CourseLog,
   _today: Date,
-  candidates: [Candidate],
   period: Period,
-  next: Period,
+  setting: Setting,
+  next: Setting,
+  next_last_day: Date,
   incoming: List<Credit>,
   edit unspent: List<Hours>,
 ) -> (Cycle, List<Credit>) {
   proved require every credit in incoming { credit.basis is :carried }
-  proved require requirements.are_rules_of(rules, terms)
-  proved require eligibility.is_by_date(candidates)
-  proved require every candidate in candidates {
-    eligibility.is_candidate(candidate, _credential, terms, rules, log, _today)
-  }
+  proved require is_setting(setting, _credential, log, _today)
 
   claim if succeeds {
     promises.is_sound(result.0, result.1, _credential, log, _today)
@@ -118,12 +144,13 @@ fn replay_cycle(
   claim if succeeds {
     (cycle, outgoing) = result
     cycle.period == period
-      and identical(cycle.terms, terms)
+      and identical(cycle.terms, setting.terms)
       and credits.carried(cycle.credits) == incoming
       and credits.hours_carried(cycle.credits) == credits.hours_carried(incoming)
       and every credit in outgoing { credit.basis is :carried }
   }
 
+  Setting { terms, rules, candidates } = setting
   pool = candidates[candidates.partition_point(candidate => candidate.date < period.first_day)..]
   prove eligibility.is_by_date(pool)
   prove every candidate in pool {
@@ -134,7 +161,7 @@ fn replay_cycle(
   carried: Amount = incoming.sum(credit => credit.hours)
   elective: Hours = rules.elective - carried
   problem = Problem { rules, elective, pool, last_day: period.last_day, unspent }
-  chosen = settle(problem, period.last_day_of_grace, next.last_day, log)
+  chosen = settle(problem, period.last_day_of_grace, next_last_day, log)
   prove every credit in chosen {
     promises.is_lawful(credit, period, terms, _credential, log, _today)
   }
@@ -148,7 +175,7 @@ fn replay_cycle(
   made_up_on = if needs.is_empty() { latest_make_up(chosen, log) } else { none }
   room = credits.room_under_caps(rules.caps, log, chosen)
   outgoing = if needs.is_empty() and made_up_on is none {
-    carryover.surplus(rules, through(pool, period.last_day), unspent, room)
+    carryover.surplus(rules, next.rules, through(pool, period.last_day), unspent, room)
   } else {
     []
   }

@@ -55,6 +55,8 @@ Credential is Json
 Change is Json { null_is_none = false }
 Exception is Json { null_is_none = false }
 
+pub fn Credential.has_entries(self) -> Bool { not (@changes.is_empty() and @exceptions.is_empty()) }
+
 // Returns the terms before any change or exception.
 pub fn Credential.terms(self) -> Terms {
   Terms {

@@ -63,6 +63,11 @@ pub fn Schedule.terms(self, first_day: Date) -> Terms {
   usual.amended(exception.amendment())
 }
 
+// Whether the same entries apply to cycles that begin on those two days, so that they share terms.
+pub fn Schedule.treats_alike(self, a: Date, b: Date) -> Bool {
+  @changes_by(a) == @changes_by(b) and not @exceptions.has(a) and not @exceptions.has(b)
+}
+
 pub fn Schedule.grace_days(self, first_day: Date) -> Days {
   if @exceptions.get(first_day) is some(exception) and exception.grace_days is some(days) {
     return days
