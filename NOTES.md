@@ -62,7 +62,8 @@
 - A make-up course in a required subject may push general hours out from under a full cap. Those then
   have to be made up too.
 - Among courses of one day that are otherwise as good, make-up spares those that serve more of the
-  next cycle's minimums, and then those that it doesn't cap. Of the rest, it takes the first by title.
+  next cycle's minimums, and then those that it doesn't cap. (If it accepts neither of two, the short
+  cycle's terms stand in.) Of the rest, it takes the first by title.
 - Each hour of a course with several subjects may go to any one of them. A course with fixed hours for
   each subject is logged as one row for each part, and each row needs a title of its own.
 - If a course could fill either of two minimums, the report names one way to finish. Others may exist.

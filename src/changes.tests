@@ -162,3 +162,71 @@ test "an exception can lengthen one cycle's grace, and a newer cycle can lapse w
   expect reported(longer, [], "2026-03-01")[0] == "CPA: in grace"
   expect reported(longer, [], "2026-03-02")[0] == "CPA: lapsed"
 }
+
+test "make-up follows the old cycle's terms, and first takes what the next one doesn't accept" {
+  taken = studied(2024, 15)
+    + [course("2025-01-10", 4, "tax"), course("2025-01-20", 5, "tax", "self-study")]
+  expect reported(cpa(self_study_dropped), taken, "2025-06-01") == [
+    "CPA: current",
+    "  2024-01-01 to 2024-12-31: made up on 2025-01-20",
+    "    requires 20 h, with 2 h in ethics",
+    "  2025-01-01 to 2025-12-31: in progress",
+    "    requires 20 h, with 2 h in ethics",
+    "    needs 2 h in ethics, 14 h in any subject",
+  ]
+  expect reported(cpa(self_study_dropped), taken, "2025-06-01", details: true).last()
+    == "    - 2025-01-20 self-study tax (self-study): 2 h in no format that this credential accepts"
+}
+
+test "then it takes the hours that the next cycle caps, whether or not it caps them itself" {
+  credential = cpa(
+    `"formats": ["live", "web", "tape"],`
+      + ` "changes": [{"from": "2025-01-01", "formats": ["live"], "caps": {"web": 1}}]`
+  )
+  taken = studied(2024, 15) + [
+    course("2025-01-10", 3),
+    course("2025-01-15", 3, "", "web"),
+    course("2025-01-20", 1, "", "tape"),
+  ]
+  lines = reported(credential, taken, "2025-06-01")
+  expect lines[1] == "  2024-01-01 to 2024-12-31: made up on 2025-01-20"
+  expect lines[5] == "    needs 2 h in ethics, 14 h in any subject"
+}
+
+test "make-up spares a minimum that only the next cycle has, and its caps bring the warning" {
+  change = `"changes": [{"from": "2025-01-01", "minimums": {"ethics": 2, "law": 2}`
+  taken = studied(2024, 16) + [course("2025-01-10", 2, "law"), course("2025-01-20", 5, "tax")]
+  cycles: List<Text> = [
+    "  2024-01-01 to 2024-12-31: made up on 2025-01-20",
+    "    requires 20 h, with 2 h in ethics",
+    "  2025-01-01 to 2025-12-31: in progress",
+    "    requires 20 h, with 2 h in ethics, 2 h in law",
+    "    needs 2 h in ethics, 13 h in any subject",
+  ]
+  expect reported(cpa(change + "}]"), taken, "2025-02-01")[1..] == cycles
+
+  capped = reported(cpa(change + `, "caps": {"online": 8}}]`), taken, "2025-02-01")
+  expect capped[1] == "  no cap applied to: live" and capped[2..7] == cycles
+  expect capped[7..] == [
+    "    room under caps: 8 h online",
+    "    check again if you log more through 2025-03-01: an older cycle may take it",
+  ]
+}
+
+test "the caps of the cycle before bring the warning too, but not those of any other" {
+  taken = studied(2024, 18) + studied(2025, 16) + [course("2026-01-10", 5)]
+  year = each(2024, 2025, 2026, 2027)
+  credential = cpa(`"exceptions": [{"cycle": "` + "{year}" + `-01-01", "caps": {"online": 8}}]`)
+  expect reported(credential, taken, "2026-02-01").any(line => line.contains("check again"))
+    == (year is 2025 | 2026)
+}
+
+test "make-up needn't spare a subject that the next cycle has from a course that only it accepts" {
+  credential = cpa(`"formats": ["live"], "changes": [{"from": "2025-01-01", "formats": null}]`)
+  taken = studied(2024, 16) + [
+    course("2025-01-10", 2, "ethics"),
+    course("2025-01-20", 2, "tax"),
+    course("2025-03-01", 2, "ethics", "web"),
+  ]
+  expect reported(credential, taken, "2025-06-01")[1].ends_with("made up on 2025-01-10")
+}

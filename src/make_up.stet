@@ -6,30 +6,43 @@
 //     source -> format (its cap) -> kind (its hours) -> minimum or elective (its hours) -> sink
 import time { Date }
 import ./allocation { Problem }
+import ./eligibility { Candidate }
 import ./flows { Edge, sink, source }
 import ./requirements { Rules }
 import ./units { Amount, Hours }
+
+// The cycle after the short one. Its pool has the courses that it accepts, from its first day
+// through the short one's closing day.
+pub data NextCycle { rules: read Rules, pool: [Candidate], last_day: Date }
 
 // What a make-up hour costs. No saving in one field makes up for a cost in one above it.
 data Cost {
   make_up: u32 = 0,   // 1 for every such hour
   lacking: u32 = 0,   // 1 if the next cycle's minimums go without it
-  uncapped: u32 = 0,  // 1 unless it's the next cycle's, in a capped format
-  lateness: u32 = 0,  // its course's position in the pool
+  accepted: u32 = 0,  // 1 if the next cycle accepts it
+  uncapped: u32 = 0,  // 1 unless it's the next cycle's, in a format that it caps
+  lateness: u32 = 0,  // its course's place in line
 }
 
+// A course that either cycle accepts, with its position in the pool of each one that does.
+data Place { course: Size, date: Date, here: Size?, next: Size? }
+
 // Courses of one kind can stand in for each other, in this cycle and in the next one's minimums.
-data Kind { is_later: Bool, cap: Size?, minimums: List<Size> }
+data Kind { is_later: Bool, here: Fit?, next: Fit? }
+
+// How a course counts in a cycle that accepts it.
+data Fit { cap: Size?, minimums: List<Size> }
+
+fn Fit.new(candidate: Candidate) -> Fit { Fit { cap: candidate.cap, minimums: candidate.minimums } }
 
 // The unspent hours of one kind, and the later courses among them that make-up could take.
 data Stock { hours: Amount = 0, offers: List<Offer> = [] }
 data Offer { course: Size, hours: Hours, cost: Cost }
 
 // Returns the problem's unspent hours, with those of each later course cut to what the cycle takes.
-// `next_last_day` is the last day of the next cycle.
-pub fn choose(problem: Problem, next_last_day: Date) -> List<Hours> {
-  stocks = stocks_by_kind(problem, next_last_day)
-  spared = spared_hours(problem, stocks)
+pub fn choose(problem: Problem, next: NextCycle) -> List<Hours> {
+  stocks = stocks_by_kind(problem, next)
+  spared = spared_hours(problem, next.rules, stocks)
 
   var network = Network(problem)
   for kind, stock in stocks {
@@ -53,11 +66,17 @@ pub fn choose(problem: Problem, next_last_day: Date) -> List<Hours> {
 // and this cycle together. One flow can't tell whose cap an hour is under when it may serve either
 // cycle, so this only holds each kind to its cap alone. If the choice that it finds keeps the caps
 // anyway, none is better, and `choose` finds it again.
-fn spared_hours(problem: Problem, stocks: Map<Kind, Stock>) -> Map<Kind, Amount> {
-  if not stocks.any((kind, _) => kind.is_later and not kind.minimums.is_empty()) { return Map() }
+fn spared_hours(
+  problem: Problem,
+  next_rules: Rules,
+  stocks: Map<Kind, Stock>,
+) -> Map<Kind, Amount> {
+  if not stocks.any((kind, _) => kind.next is some(fit) and not fit.minimums.is_empty()) {
+    return Map()
+  }
 
   var network = Network(problem), next_nodes = List<Size>(), spare_edges = Map<Kind, Size>()
-  for minimum in problem.rules.minimums {
+  for minimum in next_rules.minimums {
     node = network.add_node()
     network.add_edge(source, node, minimum.hours, Cost { lacking: 1 })
     network.add_edge(node, sink, minimum.hours)
@@ -71,51 +90,76 @@ fn spared_hours(problem: Problem, stocks: Map<Kind, Stock>) -> Map<Kind, Amount>
       node,
       stock.hours,
     )
-    if not kind.is_later { continue }
+    fit = kind.next else continue
 
     spare = network.add_node()
     spare_edges[kind] = network.edges.size
-    network.add_edge(node, spare, most_counted(problem.rules, kind))
-    for minimum in kind.minimums { network.add_edge(spare, next_nodes[minimum], stock.hours) }
+    network.add_edge(node, spare, most_counted(next_rules, kind.next))
+    for minimum in fit.minimums { network.add_edge(spare, next_nodes[minimum], stock.hours) }
   }
 
   carried = network.best_flow()
   Map.of_pairs(spare_edges.map((kind, edge) => (kind, Amount.units(carried[edge]))))
 }
 
-// The most hours of that kind that one cycle could count.
-fn most_counted(rules: Rules, kind: Kind) -> Hours {
-  if kind.cap is some(cap) { min(rules.caps[cap].hours, rules.total) } else { rules.total }
+// The most hours of one kind that a cycle could count.
+fn most_counted(rules: Rules, fit: Fit?) -> Hours {
+  Fit { cap, .. } = fit else return 0
+  if cap is some(at) { min(rules.caps[at].hours, rules.total) } else { rules.total }
+}
+
+// Returns the courses in the order that make-up draws on them. That's by date, and within a day,
+// those that the next cycle accepts come last, in its own order, so that the most useful stay for
+// it.
+fn line(problem: Problem, next: NextCycle) -> List<Place> {
+  var positions = List<Size?>.filled(problem.unspent.size, none)
+  for here, candidate in problem.pool { positions[candidate.course] = here }
+
+  var places = List<Place>()
+  for at, candidate in next.pool {
+    here = positions[candidate.course].take()
+    places.push(Place { course: candidate.course, date: candidate.date, here, next: at })
+  }
+
+  for here, candidate in problem.pool {
+    if positions[candidate.course] is none { continue }
+    places.push(Place { course: candidate.course, date: candidate.date, here, next: none })
+  }
+
+  places.sort_by(place => (place.date, place.next is not none))
+  places
 }
 
 // Within a kind, no course costs less than an earlier one. So this offers only as many hours as the
 // cycle could count, and stocks only as many as it and the next one could.
-fn stocks_by_kind(problem: Problem, next_last_day: Date) -> Map<Kind, Stock> {
+fn stocks_by_kind(problem: Problem, next: NextCycle) -> Map<Kind, Stock> {
   var stocks = Map<Kind, Stock>()
-  for position, candidate in problem.pool {
-    hours = problem.unspent[candidate.course]
+  for position, place in line(problem, next) {
+    hours = problem.unspent[place.course]
     if hours == 0 { continue }
 
-    is_later = candidate.date > problem.last_day
-    kind = Kind { is_later, cap: candidate.cap, minimums: candidate.minimums }
-    most = most_counted(problem.rules, kind)
+    kind = Kind {
+      is_later: place.date > problem.last_day,
+      here: place.here.map(at => Fit(problem.pool[at])),
+      next: place.next.map(at => Fit(next.pool[at])),
+    }
+
+    most = most_counted(problem.rules, kind.here)
+    most_in_both = most + most_counted(next.rules, kind.next)
     edit stock = stocks.get_or_insert(kind, Stock {})
-    if is_later and stock.hours < most {
-      is_preferred = candidate.cap is not none and candidate.date <= next_last_day
+    if kind.is_later and stock.hours < most {
+      is_capped = kind.next?.cap is not none and place.date <= next.last_day
       cost = Cost {
         make_up: 1,
-        uncapped: if is_preferred { 0 } else { 1 },
+        accepted: if kind.next is none { 0 } else { 1 },
+        uncapped: if is_capped { 0 } else { 1 },
         lateness: u32(position),
       }
 
-      stock.offers.push(Offer {
-        course: candidate.course,
-        hours: min(hours, most - stock.hours),
-        cost,
-      })
+      stock.offers.push(Offer { course: place.course, hours: min(hours, most - stock.hours), cost })
     }
 
-    stock.hours = min(stock.hours + hours, most * 2)
+    stock.hours = min(stock.hours + hours, most_in_both)
   }
 
   stocks
@@ -155,7 +199,8 @@ fn Network.new(problem: Problem) -> Network {
 // Returns a new node, from which the kind's hours go to all that they can serve in this cycle.
 fn Network.add_kind(edit self, kind: Kind, stock: Stock) -> Size {
   counted = @add_node()
-  for minimum in kind.minimums { @add_edge(counted, @minimum_nodes[minimum], stock.hours) }
+  fit = kind.here else return counted
+  for minimum in fit.minimums { @add_edge(counted, @minimum_nodes[minimum], stock.hours) }
   @add_edge(counted, elective_node, stock.hours)
   if not kind.is_later { return counted }
 
@@ -169,7 +214,7 @@ fn Network.add_kind(edit self, kind: Kind, stock: Stock) -> Size {
 }
 
 fn Network.format_node(self, kind: Kind) -> Size {
-  if kind.cap is some(cap) { @cap_nodes[cap] } else { source }
+  if kind.here?.cap is some(cap) { @cap_nodes[cap] } else { source }
 }
 
 fn Network.add_node(edit self) -> Size {
@@ -191,6 +236,7 @@ fn Network.best_flow(self) -> List<u32> {
   flows.cheapest(@node_count, edges, most, [
     @costs.map(cost => cost.make_up),
     @costs.map(cost => cost.lacking),
+    @costs.map(cost => cost.accepted),
     @costs.map(cost => cost.uncapped),
     @costs.map(cost => cost.lateness),
   ])

@@ -8,7 +8,7 @@ import ./credits { Basis, Credit }
 import ./cycles { Cycle, Standing }
 import ./eligibility { Candidate, Exclusion }
 import ./entries
-import ./make_up
+import ./make_up { NextCycle }
 import ./promises { carried_out, hours_in_cycles }
 import ./requirements { Credential, Rules }
 import ./schedule { Schedule }
@@ -161,7 +161,9 @@ fn replay_cycle(
   carried: Amount = incoming.sum(credit => credit.hours)
   elective: Hours = rules.elective - carried
   problem = Problem { rules, elective, pool, last_day: period.last_day, unspent }
-  chosen = settle(problem, period.last_day_of_grace, next_last_day, log)
+  later = next.candidates[through(next.candidates, period.last_day).size..]
+  following = NextCycle { rules: next.rules, pool: later, last_day: next_last_day }
+  chosen = settle(problem, period.last_day_of_grace, following, log)
   prove every credit in chosen {
     promises.is_lawful(credit, period, terms, _credential, log, _today)
   }
@@ -228,7 +230,7 @@ spec fn is_chosen_from(credit: Credit, problem: Problem, log: CourseLog) -> Bool
 fn settle(
   problem: Problem,
   last_day_of_grace: Date,
-  next_last_day: Date,
+  next: NextCycle,
   log: CourseLog,
 ) -> List<Credit> {
   claim if succeeds {
@@ -241,13 +243,14 @@ fn settle(
   later = problem.pool[on_time.pool.size..]
   too_early =
     later.partition_point(candidate => not allocation.can_meet(until(problem, candidate.date)))
-  open = if later.get(too_early) is some(completing) {
-    until(problem, max(completing.date, last_day_of_grace))
+  closing_day = later.get(too_early).map(completing => max(completing.date, last_day_of_grace))
+  (open, next_pool) = if closing_day is some(date) {
+    (until(problem, date), through(next.pool, date))
   } else {
-    problem
+    (problem, next.pool)
   }
 
-  allowed = make_up.choose(open, next_last_day)
+  allowed = make_up.choose(open, NextCycle { ..next, pool: next_pool })
   choose_credits(Problem { ..open, unspent: allowed }, log)
 }
 
