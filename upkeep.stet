@@ -50,20 +50,32 @@ pub type Contradiction = requirements.Contradiction
 pub type Mistake = schedule.Mistake
 
 Refusal is Shown {
-  fn text(self) -> Text {
-    why = match @reason {
-      :repeated_name => "it's listed twice"
-      :contradiction(:minimums_above_total) => "its minimums add up to more than its hours"
-      :contradiction(:repeated_subject(subject)) => "it has two minimums for {subject}"
-      :contradiction(:repeated_format(format)) => "it has two caps for {format}"
-      :contradiction(:unpayable) => "no course could ever pay it"
-      :past_calendar => "a cycle or its grace period runs to the end of the year 9999"
-      :entries(:repeated_change(from)) => "it has two changes from {from}"
-      :entries(:repeated_exception(cycle)) => "it has two exceptions for {cycle}"
-      :entries(:ends_too_soon(cycle)) => "the cycle from {cycle} ends before it begins"
-    }
+  fn text(self) -> Text { "{@credential}: {reason_words(@reason)}" }
+}
 
-    "{@credential}: {why}"
+fn reason_words(reason: Reason) -> Text {
+  match reason {
+    :repeated_name => "it's listed twice"
+    :contradiction(contradiction) => contradiction_words(contradiction)
+    :past_calendar => past_calendar_words
+    :entries(:repeated_change(from)) => "it has two changes from {from}"
+    :entries(:repeated_exception(cycle)) => "it has two exceptions for {cycle}"
+    :entries(:ends_too_soon(cycle)) => "the cycle from {cycle} ends before it begins"
+    :entries(:no_such_cycle(cycle)) => "no cycle begins on {cycle}"
+    :entries(:contradiction(cycle, contradiction)) =>
+      "in the cycle from {cycle}, {contradiction_words(contradiction)}"
+    :entries(:past_calendar(cycle)) => "in the cycle from {cycle}, {past_calendar_words}"
+  }
+}
+
+const past_calendar_words = "a cycle or its grace period runs to the end of the year 9999"
+
+fn contradiction_words(contradiction: Contradiction) -> Text {
+  match contradiction {
+    :minimums_above_total => "its minimums add up to more than its hours"
+    :repeated_subject(subject) => "it has two minimums for {subject}"
+    :repeated_format(format) => "it has two caps for {format}"
+    :unpayable => "no course could ever pay it"
   }
 }
 

@@ -14,6 +14,7 @@ import ./requirements { Credential, Rules }
 import ./schedule { Schedule }
 import ./terms { Terms }
 import ./units { Amount, Hours, Name }
+import ./validation
 
 // Where one credential stands.
 pub data Statement {
@@ -52,6 +53,8 @@ pub fn statement(credential: Credential, log: CourseLog, today: Date) -> Stateme
   claim if succeeds { promises.are_kept(result, credential, log, today) }
 
   schedule = Schedule(credential)
+  validation.check_every_cycle(schedule)
+
   var setting = Setting(schedule, credential.start, log, today)
   var unspent = log.courses.map(course => course.hours)
   var history = List<Cycle>(), carrying = List<Credit>()

@@ -1,6 +1,6 @@
 // Which terms each cycle has, after the credential's changes and exceptions.
 import time { Date }
-import ./requirements { Change, Credential, Exception, Months }
+import ./requirements { Change, Contradiction, Credential, Exception, Months }
 import ./terms { Days, Terms }
 
 // A credential, with its entries in a form that's quick to look a cycle up in by its first day.
@@ -13,8 +13,15 @@ pub type Schedule {
 
 data Edition { terms: Terms, cycle_months: Months }
 
-// What's wrong with a credential's changes and exceptions.
-pub type Mistake = repeated_change(Date) | repeated_exception(Date) | ends_too_soon(Date)
+// What's wrong with a credential that has changes or exceptions. Each date but a change's is the
+// first day of a cycle, or was meant to be.
+pub type Mistake =
+  | repeated_change(Date)
+  | repeated_exception(Date)
+  | ends_too_soon(Date)
+  | no_such_cycle(Date)
+  | contradiction(Date, Contradiction)
+  | past_calendar(Date)
 
 pub fn Schedule.new(credential: Credential) -> Schedule fails Mistake {
   if earliest_repeat(credential.changes.map(change => change.from)) is some(from) {

@@ -122,3 +122,53 @@ test "a credential that no course could pay is refused, and one that's just paya
     }
   })
 }
+
+// From 2024, with 20 hours a year, 2 in ethics, and that list of entries.
+fn with_entries(list: Str, entries: Str) -> Text {
+  `[{"name": "CPA", "start": "2024-01-01", "cycle_months": 12, "hours": 20,`
+    + ` "minimums": {"ethics": 2}, "grace_days": 60, "`
+    + list
+    + `": [`
+    + entries
+    + "]}]"
+}
+
+test "a mistake in a change or an exception is refused, whatever the day of the report"
+    with scenarios {
+  mistakes: List<(Text, Text)> = [
+    (
+      with_entries("changes", `{"from": "2030-06-01", "hours": 1}`),
+      "in the cycle from 2031-01-01, its minimums add up to more than its hours",
+    ),
+    (
+      with_entries("exceptions", `{"cycle": "2025-01-01", "formats": []}`),
+      "in the cycle from 2025-01-01, no course could ever pay it",
+    ),
+    (
+      with_entries("changes", `{"from": "2026-01-01"}, {"from": "2026-01-01", "hours": 24}`),
+      "it has two changes from 2026-01-01",
+    ),
+    (
+      with_entries("exceptions", `{"cycle": "2025-01-01"}, {"cycle": "2025-01-01", "hours": 5}`),
+      "it has two exceptions for 2025-01-01",
+    ),
+    (with_entries("exceptions", `{"cycle": "2025-01-02"}`), "no cycle begins on 2025-01-02"),
+    (
+      with_entries("exceptions", `{"cycle": "2025-01-01", "ends": "2024-12-31"}`),
+      "the cycle from 2025-01-01 ends before it begins",
+    ),
+    (
+      with_entries("changes", `{"from": "2030-01-01", "grace_days": 3000000}`),
+      "in the cycle from 2030-01-01, a cycle or its grace period runs to the end of the year 9999",
+    ),
+  ]
+  with_example(() => {
+    for (entered, why) in mistakes {
+      write_file("r.json", entered)
+      for today in ["2024-06-01", "2001-01-01", "2040-01-01"] {
+        expect run_command("r.json c.csv --on {today}")
+          == refusal(1, "in the requirements: CPA: {why}")
+      }
+    }
+  })
+}
