@@ -4,16 +4,33 @@ import ../report
 import ./courses { Course, CourseLog }
 import ./credits { Need }
 import ./cycles { Cycle }
+import ./layout { days_after, first_cycles }
 import ./requirements { Credential }
 import ./samples { course, day, yearly }
 import ./units { Name }
-import ./worlds { World, days_after, world_count }
+import ./worlds { World, world_count }
+
+// An empty list of formats would leave it nothing to accept.
+fn without_caps(drawn: Credential) -> Credential {
+  var credential = Credential { ..drawn, caps: Map(), formats: none }
+  for edit change in credential.changes {
+    change.caps = none
+    if change.formats is some(some([])) { change.formats = none }
+  }
+
+  for edit exception in credential.exceptions {
+    exception.caps = none
+    if exception.formats is some(some([])) { exception.formats = none }
+  }
+
+  credential
+}
 
 // A world for each credential of the drawn one, since each gets advice of its own. Each comes
 // without its caps too, since those bring most of the warnings.
 fn solo_worlds(seed: Int) -> List<World> {
   world = World(seed)
-  uncapped = world.credentials.map(drawn => Credential { ..drawn, caps: Map(), formats: none })
+  uncapped = world.credentials.map(drawn => without_caps(drawn))
   (world.credentials + uncapped).map(only => World { ..world, credentials: [only] })
 }
 
@@ -26,30 +43,34 @@ fn oldest_short(history: [Cycle]) -> Size? {
 // The first day on which a new course could count.
 fn World.soonest(self) -> Date { max(@today, @credentials[0].start) }
 
+fn World.terms(self, number: Int) -> Credential {
+  first_cycles(@credentials[0], number + 1)[number].terms
+}
+
 // Returns the subjects of a course that meets the need.
-fn World.subjects_for(self, need: Need) -> List<Name> {
+fn subjects_for(need: Need, terms: Credential) -> List<Name> {
   if need.subject is some(subject) { return [subject] }
-  listed = @credentials[0].subjects else return []
-  (listed + @credentials[0].minimums.keys())[..1]
+  listed = terms.subjects else return []
+  (listed + terms.minimums.keys())[..1]
 }
 
 // Returns a format that's accepted and has no cap, if there is one.
-fn World.free_format(self) -> Name? {
-  listed = @credentials[0].formats else return "live"
-  capped = @credentials[0].caps.keys().map(format => units.key(format))
+fn free_format(terms: Credential) -> Name? {
+  listed = terms.formats else return "live"
+  capped = terms.caps.keys().map(format => units.key(format))
   listed.first_where(format => not capped.has(units.key(format)))
 }
 
-// Returns the world on that date, with a course for each need in a format that has no cap.
-fn World.after_taking(self, needs: [Need], date: Date) -> World {
+// Returns the world on that date, with a course for each need in a format that the terms don't cap.
+fn World.after_taking(self, needs: [Need], terms: Credential, date: Date) -> World {
   var after = World { ..self, today: date }
   for need in needs {
     after.courses.push(Course {
       date,
       title: "new {after.courses.size}",
       hours: need.hours,
-      format: @free_format() else panic("rule 6 speaks only of such a format"),
-      subjects: @subjects_for(need),
+      format: free_format(terms) else panic("rule 6 speaks only of such a format"),
+      subjects: subjects_for(need, terms),
     })
   }
 
@@ -73,17 +94,17 @@ fn a_little_less(needs: [Need]) -> List<List<Need>> {
 // date.
 fn World.broken_advice(self, date: Date) -> List<List<Cycle>> {
   var broken = List<List<Cycle>>()
-  if @free_format() is none { return broken }
-
   before = @cycles()
   oldest = oldest_short(before) else return broken
   needs = before[oldest].needs
+  terms = @terms(oldest)
+  if free_format(terms) is none { return broken }
 
-  in_full = @after_taking(needs, date).cycles()
+  in_full = @after_taking(needs, terms, date).cycles()
   if not is_paid_through(in_full, oldest) { broken.push(in_full) }
 
   for fewer in a_little_less(needs) {
-    in_part = @without_future().after_taking(fewer, date).cycles()
+    in_part = @without_future().after_taking(fewer, terms, date).cycles()
     if is_paid_through(in_part, oldest) { broken.push(in_part) }
   }
 
@@ -123,7 +144,8 @@ test "I'm warned only while an older cycle is open, and not of the one before if
     if not world.is_warned() { continue }
     history = world.cycles()
     oldest = oldest_short(history) else panic("there was advice")
-    older = if world.credentials[0].caps.is_empty() { oldest - 1 } else { oldest }
+    has_no_caps = world.terms(oldest).caps.is_empty() and world.terms(oldest - 1).caps.is_empty()
+    older = if has_no_caps { oldest - 1 } else { oldest }
     expect history[..older].any(cycle => closing_day(cycle) is some(last) and world.today <= last)
   }
 }
@@ -170,6 +192,7 @@ test "advice that's followed partly today, and partly after the closing day, can
 
   // Whoever logged the law first now takes the rest of what they were told to.
   rest = [Need { subject: "law", hours: 1 }, Need { subject: none, hours: 1 }]
-  after = on_make_up_day(credential, [own, law, ethics]).after_taking(rest, day("2021-03-02"))
+  after =
+    on_make_up_day(credential, [own, law, ethics]).after_taking(rest, credential, day("2021-03-02"))
   expect after.cycles()[1].needs == [Need { subject: "ethics", hours: 1 }]
 }

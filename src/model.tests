@@ -6,16 +6,18 @@ import ./courses { Course, CourseLog }
 import ./credits { Credit }
 import ./cycles { Cycle, Standing }
 import ./eligibility { Exclusion }
+import ./layout { Laid, days_after, first_cycles }
 import ./replay { Statement }
 import ./requirements { Credential }
 import ./samples { day }
 import ./units { Amount, Hours, Name }
-import ./worlds { World, days_after, first_day, world_count }
+import ./worlds { World, plain, world_count, worlds_per_kind }
 
-// Judges one credential of a world. It counts hours in the world's unit.
-type Judge { credential: Credential, log: List<Course>, today: Date, unit: Int }
+// Judges one credential of a world, by one cycle's terms. It counts hours in the world's unit.
+type Judge { terms: read Credential, laid: [Laid], log: [Course], today: Date, unit: Int }
 
-fn plain(name: Str) -> Text { name.trim().lower_ascii() }
+// Returns the judge for the cycle with that number.
+fn Judge.of(self, number: Int) -> Judge { Judge { ..self, terms: @laid[number].terms } }
 
 fn mentions(names: [Name], name: Str) -> Bool { names.any(other => plain(other) == plain(name)) }
 
@@ -32,36 +34,31 @@ fn Judge.limit(self, limits: Map<Name, Hours>, wanted: Str) -> Int? {
   none
 }
 
-fn Judge.minimum(self, subject: Str) -> Int { @limit(@credential.minimums, subject) else 0 }
-fn Judge.total(self) -> Int { @count(@credential.hours) }
+fn Judge.minimum(self, subject: Str) -> Int { @limit(@terms.minimums, subject) else 0 }
+fn Judge.total(self) -> Int { @count(@terms.hours) }
 fn Judge.elective(self) -> Int { @total() - @minimum("ethics") - @minimum("law") }
 
 // Returns the number of the cycle that the date is in, or -1 before the first.
-fn Judge.cycle_of(self, date: Date) -> Int {
-  var number = -1
-  while first_day(@credential, number + 1) <= date { number += 1 }
-  number
-}
+fn Judge.cycle_of(self, date: Date) -> Int { @laid.count(cycle => cycle.first_day <= date) - 1 }
 
 fn Judge.exclusion(self, course: Course) -> Exclusion? {
   if course.date > @today { return :in_the_future }
   if @cycle_of(course.date) < 0 { return :before_first_cycle }
-  if course.credentials.size > 0 and not mentions(course.credentials, @credential.name) {
+  if course.credentials.size > 0 and not mentions(course.credentials, @terms.name) {
     return :not_approved
   }
 
-  if not course.subjects.any(
-    subject => @allows(@credential.subjects, @credential.minimums, subject)
-  ) and @credential.subjects is not none {
+  if not course.subjects.any(subject => @allows(@terms.subjects, @terms.minimums, subject))
+      and @terms.subjects is not none {
     return :subject_not_accepted
   }
 
-  if not @allows(@credential.formats, @credential.caps, course.format) {
-    return :format_not_accepted
-  }
+  if not @allows(@terms.formats, @terms.caps, course.format) { return :format_not_accepted }
 
   none
 }
+
+fn Judge.accepts(self, course: Course) -> Bool { @exclusion(course) is none }
 
 fn Judge.allows(self, listed: List<Name>?, limits: Map<Name, Hours>, name: Str) -> Bool {
   names = listed else return true
@@ -94,15 +91,15 @@ fn Filling.plus(self, subject: Str, format: Str, hours: Int) -> Filling {
 }
 
 // The most that a cycle can count of each. No format can count for more than the total.
-fn Judge.fullest(self) -> Filling {
+fn Judge.fullest(self, number: Int) -> Filling {
   Filling {
     ethics: @minimum("ethics"),
     law: @minimum("law"),
     other: @elective(),
-    web: @limit(@credential.caps, "web") else @total(),
-    video: @limit(@credential.caps, "video") else @total(),
-    next_ethics: @minimum("ethics"),
-    next_law: @minimum("law"),
+    web: @limit(@terms.caps, "web") else @total(),
+    video: @limit(@terms.caps, "video") else @total(),
+    next_ethics: @of(number + 1).minimum("ethics"),
+    next_law: @of(number + 1).minimum("law"),
   }
 }
 
@@ -116,51 +113,74 @@ fn Filling.is_within(self, most: Filling) -> Bool {
     and @next_law <= most.next_law
 }
 
-// Of the hours that a cycle takes as make-up: how many there are, how many aren't the next cycle's
-// in a capped format, and the sum of their places in line. Smaller is better.
-type Cost = (Int, Int, Int)
+// Of the hours that a cycle takes as make-up: how many there are, how many the next cycle accepts,
+// how many aren't its own in a format that it caps, and the sum of their places in line. Smaller is
+// better.
+type Cost = (Int, Int, Int, Int)
+
+const no_cost: Cost = (0, 0, 0, 0)
 
 fn added(a: Cost, b: Cost, times: Int = 1) -> Cost {
-  (a.0 + b.0 * times, a.1 + b.1 * times, a.2 + b.2 * times)
+  (a.0 + b.0 * times, a.1 + b.1 * times, a.2 + b.2 * times, a.3 + b.3 * times)
 }
 
-// Larger is better: hours counted, hours toward minimums, and then the four steps of make-up.
-type Score = (Int, Int, Int, Int, Int, Int)
+// Larger is better: hours counted, hours toward minimums, and then the four steps of make-up, of
+// which the third has two parts.
+type Score = (Int, Int, Int, Int, Int, Int, Int)
 
 fn Filling.score(self, cost: Cost) -> Score {
-  (@ethics + @law + @other, @ethics + @law, -cost.0, @next_ethics + @next_law, -cost.1, -cost.2)
+  spared = @next_ethics + @next_law
+  (@ethics + @law + @other, @ethics + @law, -cost.0, spared, -cost.1, -cost.2, -cost.3)
 }
 
-fn Judge.is_capped(self, course: Course) -> Bool {
-  @limit(@credential.caps, course.format) is not none
-}
+fn Judge.is_capped(self, course: Course) -> Bool { @limit(@terms.caps, course.format) is not none }
 
-// The order in which make-up takes the accepted courses, if nothing else decides.
-fn Judge.line(self) -> List<Int> {
-  List.filled_by(@log.size, at => at).filter(at => @exclusion(@log[at]) is none).sorted_by(at => {
-    served = @log[at].subjects.count(subject => @limit(@credential.minimums, subject) is not none)
-    (@log[at].date, served, not @is_capped(@log[at]), plain(@log[at].title))
+// The order in which make-up takes the courses that either cycle accepts, if nothing else decides.
+fn Judge.line(self, next: Judge) -> List<Int> {
+  accepted =
+    List.filled_by(@log.size, at => at).filter(at => @accepts(@log[at]) or next.accepts(@log[at]))
+  accepted.sorted_by(at => {
+    course = @log[at]
+    judge = if next.accepts(course) { next } else { self }
+    served =
+      course.subjects.count(subject => judge.limit(judge.terms.minimums, subject) is not none)
+    (course.date, next.accepts(course), served, not judge.is_capped(course), plain(course.title))
   })
 }
 
 // What an hour of the course at that position costs the cycle with that number.
 fn Judge.cost(self, at: Int, number: Int) -> Cost {
-  age = @cycle_of(@log[at].date) - number
-  if age <= 0 { return (0, 0, 0) }
+  course = @log[at]
+  age = @cycle_of(course.date) - number
+  if age <= 0 { return no_cost }
 
-  place = @line().find(at) else panic("it's accepted")
-  (1, if age == 1 and @is_capped(@log[at]) { 0 } else { 1 }, place)
+  next = @of(number + 1)
+  place = @line(next).find(at) else panic("it's accepted")
+  if not next.accepts(course) { return (1, 0, 1, place) }
+  (1, 1, if age == 1 and next.is_capped(course) { 0 } else { 1 }, place)
+}
+
+// Returns the subject, the format and the cost of each use for an hour of the course.
+fn Judge.uses_of(self, at: Int, number: Int) -> List<(Text, Text, Cost)> {
+  course = @log[at]
+  cost = @cost(at, number)
+  var found = List<(Text, Text, Cost)>()
+  if @accepts(course) { found.push(("", plain(course.format), cost)) }
+  for subject in ["ethics", "law"] {
+    if not mentions(course.subjects, subject) { continue }
+    if @accepts(course) { found.push((subject, plain(course.format), cost)) }
+    if @is_offered_to_next(course, number) { found.push(("next {subject}", "", no_cost)) }
+  }
+
+  found
+}
+
+fn Judge.is_offered_to_next(self, course: Course, number: Int) -> Bool {
+  @cycle_of(course.date) > number and @of(number + 1).accepts(course)
 }
 
 // Adds each way to use one more hour. `ways` has the least cost that reaches each filling.
-fn try_one_hour(edit ways: Map<Filling, Cost>, most: Filling, course: Course, cost: Cost) {
-  var uses: List<(Text, Text, Cost)> = [("", plain(course.format), cost)]
-  for subject in ["ethics", "law"] {
-    if not mentions(course.subjects, subject) { continue }
-    uses.push((subject, plain(course.format), cost))
-    if cost.0 > 0 { uses.push(("next {subject}", "", (0, 0, 0))) }
-  }
-
+fn try_one_hour(edit ways: Map<Filling, Cost>, most: Filling, uses: [(Text, Text, Cost)]) {
   for filling, so_far in copy ways {
     for (subject, format, more) in uses {
       next = filling.plus(subject, format, 1)
@@ -174,18 +194,20 @@ fn try_one_hour(edit ways: Map<Filling, Cost>, most: Filling, course: Course, co
 // Returns the best score for the cycle, and the positions of the courses that it may choose among.
 fn Judge.best(self, left: [Int], number: Int, carried: Int, grace: Date) -> (Score, List<Int>) {
   start = Filling { other: carried }
-  var ways = Map.of_pairs([(start, (0, 0, 0))]), best = start.score((0, 0, 0))
+  var ways = Map.of_pairs([(start, no_cost)]), best = start.score(no_cost)
   var pool = List<Int>(), closing: Date? = none
-  most = @fullest()
+  most = @fullest(number)
   for at, course in @log {
-    if @cycle_of(course.date) < number or @exclusion(course) is not none { continue }
+    if @cycle_of(course.date) < number { continue }
+    if not (@accepts(course) or @is_offered_to_next(course, number)) { continue }
+
     is_late = @cycle_of(course.date) > number
     is_open = closing is some(last) and course.date <= last
     if is_late and best.0 == @total() and not is_open { break }
 
     pool.push(at)
-    cost = @cost(at, number)
-    for _ in 0..left[at] { try_one_hour(edit ways, most, course, cost) }
+    uses = @uses_of(at, number)
+    for _ in 0..left[at] { try_one_hour(edit ways, most, uses) }
 
     best = ways.map((filling, least) => filling.score(least)).max() else panic("never empty")
     if is_late and best.0 == @total() and closing is none { closing = max(grace, course.date) }
@@ -194,10 +216,11 @@ fn Judge.best(self, left: [Int], number: Int, carried: Int, grace: Date) -> (Sco
   (best, pool)
 }
 
-// No choice among the later courses could run into a cap, in this cycle or the next.
+// No choice among the later courses could run into one of this judge's caps.
 fn Judge.is_free_of_caps(self, left: [Int], number: Int, pool: [Int]) -> Bool {
-  @credential.caps.all((format, cap) => {
-    capped = pool.filter(at => left[at] > 0 and plain(@log[at].format) == plain(format))
+  usable = pool.filter(at => left[at] > 0 and @accepts(@log[at]))
+  @terms.caps.all((format, cap) => {
+    capped = usable.filter(at => plain(@log[at].format) == plain(format))
     capped.all(at => @cycle_of(@log[at].date) == number)
       or min(capped.sum(at => left[at]), @total()) <= @count(cap)
   })
@@ -205,20 +228,21 @@ fn Judge.is_free_of_caps(self, left: [Int], number: Int, pool: [Int]) -> Bool {
 
 // Returns the filling with what's left of the later courses put toward the next cycle's minimums.
 fn Judge.with_spared(self, filling: Filling, left: [Int], number: Int, pool: [Int]) -> Filling {
+  most = @fullest(number)
   var next = copy filling, either = 0
   for at in pool {
-    if @cycle_of(@log[at].date) == number { continue }
+    if not @is_offered_to_next(@log[at], number) { continue }
     match (mentions(@log[at].subjects, "ethics"), mentions(@log[at].subjects, "law")) {
       (true, true) => either += left[at]
-      (true, false) => next.next_ethics = min(next.next_ethics + left[at], @minimum("ethics"))
-      (false, true) => next.next_law = min(next.next_law + left[at], @minimum("law"))
+      (true, false) => next.next_ethics = min(next.next_ethics + left[at], most.next_ethics)
+      (false, true) => next.next_law = min(next.next_law + left[at], most.next_law)
       (false, false) => {}
     }
   }
 
-  to_ethics = min(either, @minimum("ethics") - next.next_ethics)
+  to_ethics = min(either, most.next_ethics - next.next_ethics)
   next.next_ethics += to_ethics
-  next.next_law = min(next.next_law + either - to_ethics, @minimum("law"))
+  next.next_law = min(next.next_law + either - to_ethics, most.next_law)
   next
 }
 
@@ -231,7 +255,7 @@ fn Judge.countable(self, left: [Int], number: Int) -> Int {
     }
   }
 
-  by_format.map((format, hours) => min(hours, @limit(@credential.caps, format) else hours)).sum()
+  by_format.map((format, hours) => min(hours, @limit(@terms.caps, format) else hours)).sum()
 }
 
 fn Judge.carried_hours(self, credited: [Credit]) -> Int {
@@ -241,7 +265,8 @@ fn Judge.carried_hours(self, credited: [Credit]) -> Int {
 // Takes a lawful credit of the cycle with that number from what's left of its course.
 fn Judge.spend(self, edit left: List<Int>, credit: Credit, number: Int) {
   course = @log[credit.course]
-  expect credit.hours > 0 and @exclusion(course) is none
+  earner = if credit.basis is :carried { number - 1 } else { number }
+  expect credit.hours > 0 and @of(earner).accepts(course)
   if credit.subject is some(subject) { expect mentions(course.subjects, subject) }
   match credit.basis {
     :carried => expect @cycle_of(course.date) == number - 1 and credit.subject is none
@@ -254,8 +279,8 @@ fn Judge.spend(self, edit left: List<Int>, credit: Credit, number: Int) {
 }
 
 // The cycle's needs and its room are what the filling leaves.
-fn Judge.check_remainders(self, cycle: Cycle, filling: Filling) {
-  most = @fullest()
+fn Judge.check_remainders(self, cycle: Cycle, number: Int, filling: Filling) {
+  most = @fullest(number)
   var needed = Filling {}
   for need in cycle.needs {
     expect need.hours > 0
@@ -268,7 +293,7 @@ fn Judge.check_remainders(self, cycle: Cycle, filling: Filling) {
     other: most.other - filling.other,
   }
 
-  expect cycle.room.map(cap => cap.format) == @credential.caps.keys()
+  expect cycle.room.map(cap => cap.format) == @terms.caps.keys()
   for cap in cycle.room {
     room = if plain(cap.format) == "web" {
       most.web - filling.web
@@ -280,55 +305,70 @@ fn Judge.check_remainders(self, cycle: Cycle, filling: Filling) {
   }
 }
 
+// The cycle has the dates and the terms that it was laid out with.
+fn Judge.check_terms(self, cycle: Cycle, number: Int) {
+  last_day = days_after(@laid[number + 1].first_day, -1)
+  expect cycle.period.first_day == @laid[number].first_day and cycle.period.last_day == last_day
+  expect cycle.period.last_day_of_grace == days_after(last_day, @terms.grace_days)
+  expect cycle.terms.hours == @terms.hours and cycle.terms.carryover == @terms.carryover
+  expect cycle.terms.minimums == @terms.minimums and cycle.terms.caps == @terms.caps
+  expect cycle.terms.grace_days == @terms.grace_days
+}
+
+// Returns the hours that the cycle should carry out, if `carried` came in.
+fn Judge.check_cycle(self, cycle: Cycle, number: Int, carried: Int, edit left: List<Int>) -> Int {
+  next = @of(number + 1)
+  expect @carried_hours(cycle.credits) == carried
+  (best, pool) = @best(left, number, carried, cycle.period.last_day_of_grace)
+  later = pool.filter(at => @cycle_of(@log[at].date) > number)
+  is_exact = @is_free_of_caps(left, number, pool) and next.is_free_of_caps(left, number, later)
+    or next.total() == next.elective()
+  surplus = carried + @countable(left, number) - @total()
+
+  var filling = Filling {}, cost = no_cost, latest: Date? = none
+  for credit in cycle.credits {
+    @spend(edit left, credit, number)
+    hours = @count(credit.hours)
+    if credit.basis is :make_up {
+      expect pool.has(credit.course)
+      cost = added(cost, @cost(credit.course, number), hours)
+      latest = max(latest else cycle.period.last_day, @log[credit.course].date)
+    }
+
+    format = if credit.basis is :carried { Text("") } else { plain(@log[credit.course].format) }
+    filling = filling.plus(plain(credit.subject else ""), format, hours)
+  }
+
+  expect filling.is_within(@fullest(number))
+  score = @with_spared(filling, left, number, pool).score(cost)
+  expect (score.0, score.1, score.2) == (best.0, best.1, best.2)
+  if is_exact { expect score == best }
+  expect cycle.made_up_on == if best.0 == @total() { latest } else { none }
+  expect cycle.needs.is_empty() == (best.0 == @total())
+  @check_remainders(cycle, number, filling)
+
+  is_on_time = best.0 == @total() and cost.0 == 0
+  if is_on_time { min(surplus, min(@count(@terms.carryover), next.elective())) } else { 0 }
+}
+
 fn Judge.check(self, found: Statement) {
   var left = @log.map(course => @count(course.hours)), carried = 0, standing = Standing.current
-  expect found.credential == @credential.name
+  expect found.credential == @terms.name
   expect found.cycles.size == max(@cycle_of(@today), 0) + 1
 
   for number, cycle in found.cycles {
-    last_day = days_after(first_day(@credential, number + 1), -1)
-    last_day_of_grace = days_after(last_day, @credential.grace_days)
-    expect cycle.period.first_day == first_day(@credential, number)
-    expect cycle.period.last_day == last_day and cycle.period.last_day_of_grace == last_day_of_grace
-
-    expect @carried_hours(cycle.credits) == carried
-    (best, pool) = @best(left, number, carried, last_day_of_grace)
-    is_exact = @is_free_of_caps(left, number, pool) or @total() == @elective()
-    surplus = carried + @countable(left, number) - @total()
-
-    var filling = Filling {}, cost = (0, 0, 0), latest: Date? = none
-    for credit in cycle.credits {
-      @spend(edit left, credit, number)
-      hours = @count(credit.hours)
-      if credit.basis is :make_up {
-        expect pool.has(credit.course)
-        cost = added(cost, @cost(credit.course, number), hours)
-        latest = max(latest else last_day, @log[credit.course].date)
-      }
-
-      format = if credit.basis is :carried { Text("") } else { plain(@log[credit.course].format) }
-      filling = filling.plus(plain(credit.subject else ""), format, hours)
-    }
-
-    expect filling.is_within(@fullest())
-    score = @with_spared(filling, left, number, pool).score(cost)
-    expect (score.0, score.1, score.2) == (best.0, best.1, best.2)
-    if is_exact { expect score == best }
-    expect cycle.made_up_on == if best.0 == @total() { latest } else { none }
-    @check_remainders(cycle, filling)
-
-    is_on_time = best.0 == @total() and cost.0 == 0
-    most_carried = min(@count(@credential.carryover), @elective())
-    carried = if is_on_time { min(surplus, most_carried) } else { 0 }
-    if best.0 < @total() and @today > last_day and standing is :current {
-      standing = if @today <= last_day_of_grace { :in_grace } else { :lapsed }
+    @of(number).check_terms(cycle, number)
+    carried = @of(number).check_cycle(cycle, number, carried, edit left)
+    if not cycle.needs.is_empty() and @today > cycle.period.last_day and standing is not :lapsed {
+      standing = if @today <= cycle.period.last_day_of_grace { :in_grace } else { :lapsed }
     }
   }
 
   expect @carried_hours(found.carrying) == carried and found.standing == standing
   for credit in found.carrying { @spend(edit left, credit, found.cycles.size) }
   for rest in found.uncounted {
-    expect rest.exclusion == @exclusion(@log[rest.course])
+    course = @log[rest.course]
+    expect rest.exclusion == @of(max(@cycle_of(course.date), 0)).exclusion(course)
     left[rest.course] -= @count(rest.hours)
   }
 
@@ -340,7 +380,8 @@ fn check_world(world: World) {
   found = world.statements()
   expect found.size == world.credentials.size
   for at, credential in world.credentials {
-    Judge { credential, log, today: world.today, unit: world.unit }.check(found[at])
+    laid = first_cycles(credential, found[at].cycles.size + 1)
+    Judge { terms: laid[0].terms, laid, log, today: world.today, unit: world.unit }.check(found[at])
   }
 }
 
@@ -348,20 +389,34 @@ test "every cycle is filled lawfully, and as well as it can be" {
   check_world(World(each(0..world_count)))
 }
 
+fn lifted(caps: Map<Name, Hours>, to: Hours) -> Map<Name, Hours> {
+  Map.of_pairs(caps.map((format, _) => (format, to)))
+}
+
 // The drawn caps are so small that they limit most choices.
 test "where no cap limits it, each choice of make-up is the best by all four steps" {
   var world = World(each(0..world_count))
   for edit credential in world.credentials {
-    credential.caps = Map.of_pairs(credential.caps.map((format, _) => (format, credential.hours)))
+    totals = credential.changes.filter_map(change => change.hours)
+      + credential.exceptions.filter_map(exception => exception.hours)
+    most = max(credential.hours, totals.max() else 0)
+    credential.caps = lifted(credential.caps, most)
+    for edit change in credential.changes {
+      change.caps = change.caps.map(caps => lifted(caps, most))
+    }
+
+    for edit exception in credential.exceptions {
+      exception.caps = exception.caps.map(caps => lifted(caps, most))
+    }
   }
 
   check_world(world)
 }
 
-test "both kinds of world reach each standing, carryover and make-up" {
-  first_seed = each(0, world_count / 2)
+test "each kind of world reaches each standing, carryover and make-up" {
+  kind = each(0..3)
   var counts = Map<Text, Int>()
-  for seed in first_seed..first_seed + world_count / 2 {
+  for seed in kind * worlds_per_kind..(kind + 1) * worlds_per_kind {
     for found in World(seed).statements() {
       counts.increment(found.standing.name)
       for cycle in found.cycles {
@@ -375,8 +430,8 @@ test "both kinds of world reach each standing, carryover and make-up" {
     }
   }
 
-  // The varied worlds also reach every exclusion, and the plain ones only a future course.
-  expect counts.size == (if first_seed == 0 { 6 } else { 10 })
+  // The plain worlds exclude only a future course, and the changing ones all but an unapproved one.
+  expect counts.size == [6, 10, 9][kind]
   expect counts.all((_, count) => count >= 50)
 }
 

@@ -32,6 +32,8 @@ fn typed_limits(limits: Map<Name, Hours>) -> Map<Name, Hours> {
   Map.of_pairs(limits.map((name, hours) => (typed(name), hours)))
 }
 
+fn typed_list(names: List<Name>?) -> List<Name>? { names.map(listed => listed.map(typed)) }
+
 // Returns the world with its requirements typed, and the names in its log spelled by `spell`.
 fn World.spelled(self, spell: fn(Name) -> Name) -> World {
   var world = copy self
@@ -39,8 +41,21 @@ fn World.spelled(self, spell: fn(Name) -> Name) -> World {
     credential.name = typed(credential.name)
     credential.minimums = typed_limits(credential.minimums)
     credential.caps = typed_limits(credential.caps)
-    credential.subjects = credential.subjects.map(listed => listed.map(typed))
-    credential.formats = credential.formats.map(listed => listed.map(typed))
+    credential.subjects = typed_list(credential.subjects)
+    credential.formats = typed_list(credential.formats)
+    for edit change in credential.changes {
+      change.minimums = change.minimums.map(typed_limits)
+      change.caps = change.caps.map(typed_limits)
+      change.subjects = change.subjects.map(typed_list)
+      change.formats = change.formats.map(typed_list)
+    }
+
+    for edit exception in credential.exceptions {
+      exception.minimums = exception.minimums.map(typed_limits)
+      exception.caps = exception.caps.map(typed_limits)
+      exception.subjects = exception.subjects.map(typed_list)
+      exception.formats = exception.formats.map(typed_list)
+    }
   }
 
   for edit taken in world.courses {

@@ -1,17 +1,20 @@
-// Small random worlds, and a calendar for them that shares no code with the library's.
+// Small random worlds.
 import random
 import time { Date }
 import ../upkeep
 import ./courses { Course, CourseLog }
+import ./layout { days_after, first_cycles, first_day }
 import ./replay { Statement }
-import ./requirements { Credential }
+import ./requirements { Change, Credential, Exception }
 import ./samples { day, yearly }
 import ./units { Amount, Hours, Name }
 
-pub const world_count = 3000
+// There are this many worlds of each kind: plain, varied, and then with terms that change.
+pub const worlds_per_kind = 1500
+pub const world_count = 3 * worlds_per_kind
 
 const subject_choices: List<List<Name>> = [[], ["tax"], ["ethics"], ["law"], ["ethics", "law"]]
-const formats: List<Name> = ["live", "web", "video"]
+const course_formats: List<Name> = ["live", "web", "video"]
 const credential_names: List<Name> = ["cpa", "bar", "notary"]
 const approvals: List<List<Name>> = [[], [], [], [], ["cpa"], ["bar", "cpa"], ["bar"], ["pilot"]]
 const accepted_subjects: List<List<Name>> = [[], ["tax"], ["art", "law"]]
@@ -25,28 +28,21 @@ pub data World {
   unit: Int,  // All hours are a small multiple of this many hundredths.
 }
 
-// Half of the worlds are plain, since those are the busiest with make-up and carryover.
+// The plain worlds are the busiest with make-up and carryover.
 pub fn World.new(seed: Int) -> World {
   var rng = random.new(u64(seed))
-  if seed < world_count / 2 { plain_world(edit rng) } else { varied_world(edit rng) }
+  match seed / worlds_per_kind {
+    0 => plain_world(edit rng)
+    1 => varied_world(edit rng)
+    else => changing_world(edit rng)
+  }
 }
 
 pub fn World.statements(self) -> List<Statement> {
   upkeep.statements(@credentials, CourseLog(@courses), @today)
 }
 
-// Returns the first day of the cycle with that number, counting from 0.
-pub fn first_day(credential: Credential, number: Int) -> Date {
-  months = credential.start.month - 1 + number * credential.cycle_months
-  for day_of_month in reverse 1..=Int(credential.start.day) {
-    date = Date.of(credential.start.year + months / 12, months % 12 + 1, day_of_month)
-    if date is some(valid) { return valid }
-  }
-
-  panic("every month has a first day")
-}
-
-pub fn days_after(date: Date, days: Int) -> Date { date.plus_days(days) else panic("in range") }
+pub fn plain(name: Str) -> Text { name.trim().lower_ascii() }
 
 fn one_of<T: Copy>(edit rng: random.Rng, choices: [T]) -> T { choices[rng.below(choices.size)] }
 
@@ -76,7 +72,7 @@ fn plain_world(edit rng: random.Rng) -> World {
       date: plain_date(edit rng),
       title: "course {number}",
       hours: any_hours(edit rng, 5),
-      format: formats[rng.below(3)],
+      format: course_formats[rng.below(3)],
       subjects: subject_choices[rng.below(5)],
     })
   }
@@ -159,11 +155,108 @@ fn varied_world(edit rng: random.Rng) -> World {
       date: varied_date(edit rng, credentials),
       title: "course {number}",
       hours: any_hours(edit rng, 5, unit),
-      format: respelled(edit rng, formats[rng.below(3)]),
+      format: respelled(edit rng, course_formats[rng.below(3)]),
       subjects: all_respelled(edit rng, subject_choices[rng.below(5)]),
       credentials: all_respelled(edit rng, approvals[rng.below(approvals.size)]),
     })
   }
 
   World { credentials, courses: taken, today: varied_date(edit rng, credentials), unit }
+}
+
+fn sometimes<T>(edit rng: random.Rng, take value: T) -> T? {
+  if rng.below(3) == 0 { some(value) } else { none }
+}
+
+fn any_list(edit rng: random.Rng, choices: [List<Name>]) -> List<Name>? {
+  if rng.below(4) == 0 { return none }
+  all_respelled(edit rng, choices[rng.below(choices.size)])
+}
+
+fn any_change(edit rng: random.Rng, from: Date, unit: Int) -> Change {
+  Change {
+    from,
+    hours: sometimes(edit rng, any_hours(edit rng, 8, unit)),
+    minimums: sometimes(edit rng, any_limits(edit rng, ["ethics", "law"], 3, unit)),
+    caps: sometimes(edit rng, any_limits(edit rng, ["web", "video"], 4, unit)),
+    carryover: sometimes(edit rng, any_hours(edit rng, 4, unit)),
+    grace_days: sometimes(edit rng, one_of(edit rng, [0, 1, 45, 400])),
+    subjects: sometimes(edit rng, any_list(edit rng, accepted_subjects)),
+    formats: sometimes(edit rng, any_list(edit rng, accepted_formats)),
+  }
+}
+
+// Entries are drawn for this many cycles, and so all later ones have the same terms.
+const changing_cycles = 4
+
+// Adds changes at or beside the starts of the first cycles, and exceptions for some of those.
+fn with_entries(edit rng: random.Rng, take credential: Credential, unit: Int) -> Credential {
+  for number in 0..changing_cycles {
+    for offset in [-1, 0, 1] {
+      from = days_after(first_day(credential, number), offset)
+      if rng.below(5) > 0 or credential.changes.any(other => other.from == from) { continue }
+
+      // It mustn't move the cycle before, which may have an exception already.
+      if number > 0 and from <= first_day(credential, number - 1) { continue }
+      cycle_months = sometimes(edit rng, one_of(edit rng, [1, 6, 12]))
+      credential.changes.push(Change { ..any_change(edit rng, from, unit), cycle_months })
+    }
+
+    if rng.below(3) > 0 { continue }
+    cycle = first_day(credential, number)
+    Change { hours, minimums, caps, carryover, grace_days, subjects, formats, .. } =
+      any_change(edit rng, cycle, unit)
+    ends = sometimes(edit rng, days_after(cycle, one_of(edit rng, [0, 29, 200, 400])))
+    credential.exceptions.push(Exception {
+      cycle,
+      ends,
+      hours,
+      minimums,
+      caps,
+      carryover,
+      grace_days,
+      subjects,
+      formats,
+    })
+  }
+
+  rng.shuffle(edit credential.changes)
+  rng.shuffle(edit credential.exceptions)
+  credential
+}
+
+// Some log could pay each of its cycles, so it won't be refused.
+pub fn can_be_paid(credential: Credential) -> Bool {
+  first_cycles(credential, changing_cycles + 1).all(cycle => {
+    Credential { hours, minimums, caps, subjects, formats, .. } = cycle.terms
+    capped = caps.keys().map(format => plain(format))
+    is_all_capped = formats is some(listed) and listed.all(format => capped.has(plain(format)))
+    minimums.values().sum() <= hours
+      and not (hours > 0 and subjects is some([]) and minimums.is_empty())
+      and not (is_all_capped and caps.values().sum() < hours)
+  })
+}
+
+// One credential with changes and exceptions, and courses at the edges of its cycles.
+fn changing_world(edit rng: random.Rng) -> World {
+  unit = one_of(edit rng, [25, 100])
+  loop {
+    months = one_of(edit rng, [1, 12])
+    credential = with_entries(edit rng, varied_credential(edit rng, "cpa", months, unit), unit)
+    if not can_be_paid(credential) { continue }
+
+    var taken = List<Course>()
+    for number in 0..rng.below(24) {
+      taken.push(Course {
+        date: varied_date(edit rng, [credential]),
+        title: "course {number}",
+        hours: any_hours(edit rng, 4, unit),
+        format: respelled(edit rng, course_formats[rng.below(3)]),
+        subjects: all_respelled(edit rng, subject_choices[rng.below(5)]),
+      })
+    }
+
+    today = varied_date(edit rng, [credential])
+    return World { credentials: [credential], courses: taken, today, unit }
+  }
 }
