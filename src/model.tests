@@ -8,10 +8,10 @@ import ./cycles { Cycle, Standing }
 import ./eligibility { Exclusion }
 import ./layout { Laid, days_after, first_cycles }
 import ./replay { Statement }
-import ./requirements { Credential }
+import ./requirements { Change, Credential, Exception }
 import ./samples { day }
 import ./units { Amount, Hours, Name }
-import ./worlds { World, plain, world_count, worlds_per_kind }
+import ./worlds { World, can_be_paid, plain, world_count, worlds_per_kind }
 
 // Judges one credential of a world, by one cycle's terms. It counts hours in the world's unit.
 type Judge { terms: read Credential, laid: [Laid], log: [Course], today: Date, unit: Int }
@@ -462,6 +462,54 @@ test "choosing afresh never starts or lengthens a cycle's lapse" {
     expect later[at].cycles[open].made_up_on is some(date)
       and date <= max(paid_on, before.cycles[open].period.last_day_of_grace)
   }
+}
+
+// What each cycle that begins before the date lacks in all.
+fn lacking_before(date: Date, world: World, credential: Credential) -> List<(Date, Amount)> {
+  World { ..world, credentials: [credential] }.statements()[0].cycles
+    .filter(cycle => cycle.period.first_day < date)
+    .map(cycle => (cycle.period.last_day, cycle.needs.sum(need => need.hours)))
+}
+
+test "a change or an exception never alters how many hours an earlier cycle lacks" {
+  world = World(each(2 * worlds_per_kind..world_count))
+  entered = world.credentials[0]
+  dates = entered.changes.map(change => change.from) + entered.exceptions.map(only => only.cycle)
+  for date in dates {
+    // The later entries go too, since their cycles might no longer begin when they say.
+    earlier = Credential {
+      ..entered,
+      changes: entered.changes.filter(change => change.from < date),
+      exceptions: entered.exceptions.filter(only => only.cycle < date),
+    }
+
+    if not can_be_paid(earlier) { continue }
+    expect lacking_before(date, world, entered) == lacking_before(date, world, earlier)
+  }
+}
+
+test "the order of the changes and exceptions changes nothing" {
+  world = World(each(2 * worlds_per_kind..world_count))
+  var reordered = copy world
+  reordered.credentials[0].changes.reverse()
+  reordered.credentials[0].exceptions.reverse()
+  expect reordered.statements() == world.statements()
+}
+
+test "an entry that gives no new terms changes no cycle" {
+  world = World(each(0..2 * worlds_per_kind))
+  var restated = copy world
+  for edit credential in restated.credentials {
+    credential.exceptions.push(Exception { cycle: credential.start, caps: credential.caps })
+    credential.changes.push(Change {
+      from: days_after(credential.start, 1),
+      cycle_months: credential.cycle_months,
+      minimums: credential.minimums,
+    })
+  }
+
+  expect restated.statements().map(found => Statement { ..found, has_entries: false })
+    == world.statements()
 }
 
 test "each credential gets the statement that it would get alone, wherever it's listed" {
