@@ -7,7 +7,14 @@ import ./samples { course, day, yearly }
 fn allocated(credential: Credential, taken: List<Course>) -> List<Text> {
   rules = Rules(credential.terms())
   log = CourseLog(taken)
-  pool = eligibility.candidates(credential, credential.terms(), rules, log, day("2030-01-01"))
+  pool = eligibility.candidates(
+    credential,
+    credential.terms(),
+    rules,
+    log,
+    credential.start,
+    day("2030-01-01"),
+  )
   unspent = log.courses.map(entry => entry.hours)
   allocate(Problem { rules, elective: rules.elective, pool, last_day: day("2020-12-31"), unspent })
     .map(share => {

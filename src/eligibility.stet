@@ -88,14 +88,14 @@ pub fn exclusion(credential: Credential, terms: Terms, course: Course, today: Da
   none
 }
 
-// Returns the accepted courses in the order that make-up draws on them. That's by date, and within
-// a day, the most useful come last, so that they stay for the new cycle: those that serve more
-// minimums, and then those with no cap.
+// Returns the accepted courses from `first_day` on. They're by date, and within a day, the most
+// useful to these terms come last: those that serve more minimums, and then those with no cap.
 pub fn candidates(
   credential: Credential,
   terms: Terms,
   rules: Rules,
   log: CourseLog,
+  first_day: Date,
   today: Date,
 ) -> List<Candidate> {
   claim every candidate in result {
@@ -106,23 +106,50 @@ pub fn candidates(
 
   subject_keys = rules.minimums.map(minimum => key(minimum.subject))
   format_keys = rules.caps.map(cap => key(cap.format))
-  var found = List<Candidate>()
+
+  // This runs again whenever the terms change, so each set of labels is matched only once.
+  var matched = Map<Labels, Candidate?>(), found = List<Candidate>()
   for position, course in log.courses {
     invariant every candidate in found {
       is_candidate(candidate, credential, terms, rules, log, today)
     }
 
-    if exclusion(credential, terms, course, today) is not none { continue }
+    invariant every labels, first in matched {
+      if first is some(candidate) {
+        is_candidate(candidate, credential, terms, rules, log, today)
+          and Labels(log.courses[candidate.course]) == labels
+      }
+    }
 
-    var minimums = course.subjects.filter_map(subject => position_of(subject, subject_keys))
-    minimums.sort()
-    minimums.dedup()
-    cap = position_of(course.format, format_keys)
-    found.push(Candidate { course: position, date: course.date, cap, minimums })
+    if not max(first_day, credential.start) <= course.date <= today { continue }
+
+    labels = Labels(course)
+    if matched.get(labels) is some(first) {
+      if first is some(like) {
+        found.push(Candidate { ..like, course: position, date: course.date })
+      }
+    } else if exclusion(credential, terms, course, today) is none {
+      var minimums = course.subjects.filter_map(subject => position_of(subject, subject_keys))
+      minimums.sort()
+      minimums.dedup()
+      cap = position_of(course.format, format_keys)
+      candidate = Candidate { course: position, date: course.date, cap, minimums }
+      matched[labels] = candidate
+      found.push(candidate)
+    } else {
+      matched[labels] = none
+    }
   }
 
   found.sort_by(candidate => (candidate.date, candidate.minimums.size, candidate.cap is none))
   found
+}
+
+// All that decides how a course counts, besides its date and its hours.
+data Labels { format: Name, subjects: List<Name>, credentials: List<Name> }
+
+fn Labels.new(course: Course) -> Labels {
+  Labels { format: course.format, subjects: course.subjects, credentials: course.credentials }
 }
 
 fn position_of(name: Str, keys: [Text]) -> Size? { keys.find(key(name)) }

@@ -41,7 +41,7 @@ test "names are matched to minimums and caps" {
   ])
   date = day("2020-03-01")
   terms = credential.terms()
-  expect candidates(credential, terms, Rules(terms), log, date) == [
+  expect candidates(credential, terms, Rules(terms), log, credential.start, date) == [
     Candidate { course: 2, date, cap: none, minimums: [] },
     Candidate { course: 1, date, cap: 1, minimums: [0, 1] },
   ]

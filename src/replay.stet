@@ -31,7 +31,7 @@ pub data Statement {
 // over a cap, or a surplus that couldn't be carried.
 pub data Uncounted { course: Size, hours: Hours, exclusion: Exclusion? }
 
-// A cycle's terms, and the courses that they accept.
+// A cycle's terms, and the courses that they accept from its first day on.
 data Setting { terms: Terms, rules: Rules, candidates: List<Candidate> }
 
 spec fn is_setting(setting: Setting, credential: Credential, log: CourseLog, today: Date) -> Bool {
@@ -45,7 +45,7 @@ spec fn is_setting(setting: Setting, credential: Credential, log: CourseLog, tod
 fn Setting.new(schedule: Schedule, first_day: Date, log: CourseLog, today: Date) -> Setting {
   terms = schedule.terms(first_day)
   rules = Rules(terms)
-  candidates = eligibility.candidates(schedule.credential, terms, rules, log, today)
+  candidates = eligibility.candidates(schedule.credential, terms, rules, log, first_day, today)
   Setting { terms, rules, candidates }
 }
 
