@@ -14,16 +14,18 @@ pub fn Period.has(self, date: Date) -> Bool { @first_day <= date <= @last_day }
 
 spec fn month_number(date: Date) -> Int { date.year * 12 + date.month }
 
-// Returns the day that the cycle with that number is counted from. The count starts afresh after an
-// `ends`, and with a new length.
-spec fn counted_from(found: [Period], number: Int, credential: Credential) -> Date {
-  if not 0 < number < found.size { return credential.start }
-
-  day = found[number].first_day
-  before = found[number - 1].first_day
-  is_fresh = entries.ends(credential, before) is not none
+// The count starts afresh after an `ends`, and with a new length. The days begin two cycles in a
+// row.
+spec fn starts_afresh(before: Date, day: Date, credential: Credential) -> Bool {
+  entries.ends(credential, before) is not none
     or entries.cycle_months(credential, day) != entries.cycle_months(credential, before)
-  if is_fresh { day } else { counted_from(found, number - 1, credential) }
+}
+
+// Returns the day that a cycle is counted from, if it begins on `day`, after the earlier ones.
+spec fn counted_from(earlier: [Period], day: Date, credential: Credential) -> Date {
+  before = earlier.last() else return day
+  if starts_afresh(before.first_day, day, credential) { return day }
+  counted_from(earlier[..earlier.size - 1], before.first_day, credential)
 }
 
 // Unless an exception ends it, a cycle runs for its months. The next begins on the day of the month
@@ -48,7 +50,7 @@ pub spec fn are_periods_of(found: [Period], credential: Credential, today: Date)
     and found[0].first_day == credential.start
     and today <= found[found.size - 1].last_day
     and every number, period in found {
-      is_period_of(period, counted_from(found, number, credential), credential)
+      is_period_of(period, counted_from(found[..number], period.first_day, credential), credential)
     }
     and every number in 1..found.size {
       epoch_day(found[number].first_day) == epoch_day(found[number - 1].last_day) + 1
@@ -71,14 +73,38 @@ pub proof fn covers_every_day(found: [Period], credential: Credential, today: Da
   prove found[number].first_day <= date
 }
 
+// Nor is any day in two of them.
+pub proof fn cycles_are_apart(
+  found: [Period],
+  credential: Credential,
+  today: Date,
+  earlier: Int,
+  later: Int,
+) {
+  require are_periods_of(found, credential, today), 0 <= earlier < later < found.size
+  claim found[earlier].last_day < found[later].first_day
+  decreases later
+
+  time.epoch_day_is_monotonic(found[later - 1].last_day, found[later].first_day)
+  if earlier < later - 1 {
+    cycles_are_apart(found, credential, today, earlier, later - 1)
+  }
+}
+
 // Where a cycle begins. Counting from one day keeps a short February from moving every later cycle.
-pub data Start { day: Date, counted_from: Date, months_since: Int }
+pub type Start { pub readonly day: Date, counted_from: Date, months_since: Int }
+  claim month_number(@day) == month_number(@counted_from) + @months_since
 
 // A cycle from which the count starts afresh.
 pub fn Start.new(day: Date) -> Start { Start { day, counted_from: day, months_since: 0 } }
 
 // Returns where the next cycle begins, or none if that's off the calendar.
 pub fn Start.next(self, schedule: Schedule) -> Start? {
+  claim if result is some(next) {
+    is_fresh = starts_afresh(@day, next.day, schedule.credential)
+    next.counted_from == (if is_fresh { next.day } else { @counted_from })
+  }
+
   if schedule.ends(@day) is some(last) { return Start(try last.plus_days(1)) }
 
   cycle_months = schedule.cycle_months(@day)
@@ -90,6 +116,13 @@ pub fn Start.next(self, schedule: Schedule) -> Start? {
 
 // Returns the cycle's dates, or none if they run off the calendar.
 pub fn Start.period(self, schedule: Schedule) -> Period? {
+  claim if result is some(period) {
+    period.first_day == @day
+      and is_period_of(period, @counted_from, schedule.credential)
+      and @next(schedule) is some(following)
+      and epoch_day(following.day) == epoch_day(period.last_day) + 1
+  }
+
   next = try @next(schedule)
   last_day = next.day.plus_days(-1) else panic("a cycle ends after it starts")
   last_day_of_grace = try last_day.plus_days(schedule.grace_days(@day))
@@ -103,9 +136,30 @@ pub fn periods(schedule: Schedule, today: Date) -> List<Period> {
 
   var found = List<Period>(), start = Start(schedule.credential.start)
   loop {
+    invariant start.counted_from == counted_from(found, start.day, schedule.credential)
+    invariant if found.is_empty() {
+      start.day == schedule.credential.start
+    } else {
+      found[0].first_day == schedule.credential.start
+        and start.day <= today
+        and epoch_day(start.day) == epoch_day(found[found.size - 1].last_day) + 1
+    }
+
+    invariant every number, period in found {
+      from = counted_from(found[..number], period.first_day, schedule.credential)
+      is_period_of(period, from, schedule.credential)
+    }
+
+    invariant every number in 1..found.size {
+      epoch_day(found[number].first_day) == epoch_day(found[number - 1].last_day) + 1
+        and found[number].first_day <= today
+    }
+
     period = start.period(schedule) else fail PastCalendar {}
     found.push(period)
     if today <= period.last_day { return found }
     start = start.next(schedule) else panic("it begins by today")
+    proof time.epoch_day_is_monotonic(period.last_day, today)
+    proof time.epoch_day_is_monotonic(today, start.day)
   }
 }

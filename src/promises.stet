@@ -34,7 +34,8 @@ pub spec fn are_kept(
     }
 }
 
-// What the cycle counts, needs and carries out is all by its own terms.
+// What the cycle counts, needs and carries out is all by its own terms. What's carried in leaves
+// its minimums their part of the total.
 pub spec fn is_sound(
   cycle: Cycle,
   outgoing: [Credit],
@@ -42,11 +43,14 @@ pub spec fn is_sound(
   log: CourseLog,
   today: Date,
 ) -> Bool {
+  opaque
   cycle.needs.is_empty() == credits.meets(cycle.credits, cycle.terms)
     and has_lawful_credits(cycle, outgoing, credential, log, today)
     and keeps_caps(cycle, outgoing, log)
     and may_carry(cycle, outgoing)
     and credits.hours_carried(outgoing) <= cycle.terms.carryover
+    and credits.hours_carried(cycle.credits) + cycle.terms.minimums.values().sum()
+      <= cycle.terms.hours
 }
 
 // The harm to rule out is being told "current" while owing study. If that's the standing, any day
@@ -136,15 +140,35 @@ pub proof fn no_stray_format_counts(
     incoming = credits.carried(cycle.credits)
     prove carried_out(statement.cycles, statement.carrying, number - 1) == incoming
     if number > 0 {
-      prove has_lawful_credits(statement.cycles[number - 1], incoming, credential, log, today)
+      cycle_has_no_stray_format(statement.cycles[number - 1], incoming, credential, log, today)
     }
 
     outgoing = carried_out(statement.cycles, statement.carrying, number)
-    prove has_lawful_credits(cycle, outgoing, credential, log, today)
+
+    cycle_has_no_stray_format(cycle, outgoing, credential, log, today)
   }
 
   last = statement.cycles[statement.cycles.size - 1]
-  prove has_lawful_credits(last, statement.carrying, credential, log, today)
+  cycle_has_no_stray_format(last, statement.carrying, credential, log, today)
+}
+
+proof fn cycle_has_no_stray_format(
+  cycle: Cycle,
+  outgoing: [Credit],
+  credential: Credential,
+  log: CourseLog,
+  today: Date,
+) {
+  require is_sound(cycle, outgoing, credential, log, today)
+  claim every credit in cycle.credits {
+    credit.basis is :carried or is_in_known_format(credit, cycle.terms, log)
+  }
+
+  claim every credit in outgoing { is_in_known_format(credit, cycle.terms, log) }
+
+  prove has_lawful_credits(cycle, outgoing, credential, log, today) by {
+    unfold is_sound(cycle, outgoing, credential, log, today)
+  }
 }
 
 spec fn is_in_known_format(credit: Credit, terms: Terms, log: CourseLog) -> Bool {

@@ -35,6 +35,7 @@ pub data Uncounted { course: Size, hours: Hours, exclusion: Exclusion? }
 data Setting { terms: Terms, rules: Rules, candidates: List<Candidate> }
 
 spec fn is_setting(setting: Setting, credential: Credential, log: CourseLog, today: Date) -> Bool {
+  opaque
   requirements.are_rules_of(setting.rules, setting.terms)
     and eligibility.is_by_date(setting.candidates)
     and every candidate in setting.candidates {
@@ -43,6 +44,11 @@ spec fn is_setting(setting: Setting, credential: Credential, log: CourseLog, tod
 }
 
 fn Setting.new(schedule: Schedule, first_day: Date, log: CourseLog, today: Date) -> Setting {
+  claim if succeeds {
+    is_setting(result, schedule.credential, log, today)
+      and entries.are_terms_of(result.terms, schedule.credential, first_day)
+  }
+
   terms = schedule.terms(first_day)
   rules = Rules(terms)
   candidates = eligibility.candidates(schedule.credential, terms, rules, log, first_day, today)
@@ -68,6 +74,13 @@ pub fn statement(credential: Credential, log: CourseLog, today: Date) -> Stateme
     }
 
     invariant is_setting(setting, credential, log, today)
+    invariant if periods.get(number) is some(coming) {
+      entries.are_terms_of(setting.terms, credential, coming.first_day)
+    }
+
+    invariant credits.hours_carried(carrying) <= setting.rules.elective
+    invariant every credit in carrying { credit.basis is :carried }
+    invariant carried_out(history, carrying, -1).is_empty()
     invariant every cycle in history {
       entries.are_terms_of(cycle.terms, credential, cycle.period.first_day)
     }
@@ -78,6 +91,7 @@ pub fn statement(credential: Credential, log: CourseLog, today: Date) -> Stateme
 
     // Matching every course takes time, so it's only done again when the entries differ.
     next_day = period.last_day.plus_days(1) else panic("a period ends before the calendar does")
+    prove if periods.get(number + 1) is some(coming) { coming.first_day == next_day }
     changed: Setting? = if schedule.treats_alike(period.first_day, next_day) {
       none
     } else {
@@ -129,6 +143,7 @@ fn replay_cycle(
   edit unspent: List<Hours>,
 ) -> (Cycle, List<Credit>) {
   proved require every credit in incoming { credit.basis is :carried }
+  proved require credits.hours_carried(incoming) <= setting.rules.elective
   proved require is_setting(setting, _credential, log, _today)
 
   claim if succeeds {
@@ -150,6 +165,7 @@ fn replay_cycle(
       and identical(cycle.terms, setting.terms)
       and credits.carried(cycle.credits) == incoming
       and credits.hours_carried(cycle.credits) == credits.hours_carried(incoming)
+      and credits.hours_carried(outgoing) <= next.rules.elective
       and every credit in outgoing { credit.basis is :carried }
   }
 
@@ -191,6 +207,7 @@ fn replay_cycle(
 
   credits.spend(edit unspent, outgoing)
   _ = credits.room_under_caps(room, log, outgoing)  // This panics if they don't fit.
+  proof credits.rules_stand_for_terms(credited, rules, terms)
   (Cycle { period, terms, credits: credited, needs, room, made_up_on }, outgoing)
 }
 

@@ -1,4 +1,5 @@
 // What one cycle demands, and which courses it accepts.
+import ./eligibility { names }
 import ./units { Hours, Name, key }
 
 pub type Days = Int where it >= 0
@@ -54,6 +55,10 @@ internal fn Terms.amended(self, amendment: Amendment) -> Terms {
 }
 
 fn without(earlier: [Name], current: [Name]) -> List<Name> {
+  claim every name: Name {
+    names(result, name) == (names(earlier, name) and not names(current, name))
+  }
+
   keys = Set.of(current.map(name => key(name)))
   earlier.filter(name => not keys.has(key(name)))
 }
