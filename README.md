@@ -43,6 +43,7 @@ wrong option or a file that it can't read, and 3 if it can't write the report.
 | `grace_days` | the days after a short cycle ends before the credential lapses | 0 |
 | `subjects` | the only subjects that count, besides those with a minimum | all count |
 | `formats` | the only formats that count, besides those with a cap | all count |
+| `changes`, `exceptions` | terms that differ from cycle to cycle, as below | none |
 
 **The log** is CSV. Even if it has no courses, its first row names the columns `date`, `title`,
 `hours`, `format`, `subjects` and `credentials`. Any others are ignored. The last two are lists
@@ -55,6 +56,53 @@ invisible characters, and which kind of space or dash was typed. They must other
 for nothing. If a credential has caps and no such list, a line under its heading names the formats
 that were credited with no cap, as in `no cap applied to: live, on-line`.
 
+## Terms that differ from cycle to cycle
+
+A cycle's **terms** are `hours`, `minimums`, `caps`, `carryover`, `grace_days`, `subjects` and
+`formats`. Here the first cycle is short, and the board raises its minimums from 2026:
+
+```json
+[{
+  "name": "CPA", "start": "2024-05-10", "cycle_months": 12, "hours": 20,
+  "minimums": {"ethics": 2}, "grace_days": 60,
+  "exceptions": [{"cycle": "2024-05-10", "ends": "2024-12-31", "hours": 10, "minimums": {}}],
+  "changes": [{"from": "2026-01-01", "hours": 24, "minimums": {"ethics": 4, "law": 1}}]
+}]
+```
+
+If either list has an entry, the report says what each cycle requires. With 10 hours of tax in 2024,
+and 2 of ethics and 18 of tax in 2025:
+
+```text
+As of 2026-07-01
+
+CPA: current
+  2024-05-10 to 2024-12-31: met
+    requires 10 h
+  2025-01-01 to 2025-12-31: met
+    requires 20 h, with 2 h in ethics
+  2026-01-01 to 2026-12-31: in progress
+    requires 24 h, with 4 h in ethics, 1 h in law
+    needs 4 h in ethics, 1 h in law, 19 h in any subject
+```
+
+- A **change** has a date `from`, and any of the terms or `cycle_months`. It applies to every cycle that
+  begins on or after that date, on top of earlier changes.
+- An **exception** has `cycle`, the first day of one cycle, and any of the terms or `ends`, its last
+  day. It applies to that cycle alone, on top of the changes. To waive a cycle, give it `"hours": 0` and
+  `"minimums": {}`.
+- Each list may be in any order. A field that's given replaces the old one whole, and the others stay.
+  But a format or a subject whose cap or minimum is dropped is still accepted, until there's a new
+  `formats` or `subjects`. Give one of those as `null` to let all count again.
+- Cycles are counted afresh from the day after an `ends`, and from the first cycle with a different
+  `cycle_months`.
+- A cycle judges all that it earns, takes as make-up or carries out by its own terms. It carries no more
+  than the next cycle's hours less that cycle's minimums.
+
+Whatever the day of the report, these are refused: two changes with one date, two exceptions for one
+cycle, an exception whose `cycle` begins no cycle or whose `ends` is before it, an unknown field, and
+any cycle, past or future, whose terms would be refused as a credential's own.
+
 ## Make-up
 
 A cycle that ends short chooses its make-up among the courses through its **closing day**. That's its
@@ -64,11 +112,13 @@ order, it:
 1. takes the fewest make-up hours;
 2. leaves the next cycle lacking the fewest hours in its minimums, judged by the courses through the
    closing day;
-3. takes the next cycle's hours in capped formats before any others;
+3. takes any hours that the next cycle doesn't accept, and then its hours in formats that it caps,
+   before any others;
 4. takes the earliest.
 
-It's "made up on" the date of the latest course that it holds as make-up. If its choosing afresh could
-upset what a newer cycle is said to need, the report tells you to check again.
+The next cycle is judged by its own terms. The short one is "made up on" the date of the latest course
+that it holds as make-up. If its choosing afresh could upset what a newer cycle is said to need, the
+report tells you to check again.
 
 This has limits, so **you can still be told "lapsed" when another choice would have paid every cycle:**
 - It looks only one cycle ahead, and at no course after the closing day.
@@ -84,51 +134,65 @@ Start at [upkeep.stet](upkeep.stet). It reads no file and no clock. To use it in
 own, run `stet add THIS_FOLDER study/upkeep` there. Then:
 
 ```stet
-import study/upkeep { Course, CourseLog, Credential }
+import study/upkeep { Change, Course, CourseLog, Credential, Exception }
 import time { Date }
 
 fn main() {
   start = Date.of(2026, 1, 1) else panic("that's a date")
-  cpa = Credential { name: "CPA", start, cycle_months: 12, hours: 20, formats: ["live"] }
+  cpa = Credential {
+    name: "CPA",
+    start,
+    cycle_months: 12,
+    hours: 40,
+    changes: [Change { from: start, formats: ["live"] }],
+    exceptions: [Exception { cycle: start, hours: 20 }],
+  }
+
   log = CourseLog([Course { date: start, title: "Audit", hours: 7.5, format: "live" }])
   for statement in upkeep.statements([cpa], log, today: start) {
-    for need in statement.cycles[0].needs { Console.print("{need.hours}") }  // 12.50
+    cycle = statement.cycles[0]
+    for need in cycle.needs { Console.print("{need.hours} of {cycle.terms.hours}") }  // 12.50 of 20.00
   }
 }
 ```
 
-A credit names its course by its position in `log.courses`, which is in order of date.
+Each cycle has its own `terms`, and a statement's `rules` are those of the running cycle. A credit names
+its course by its position in `log.courses`, which is in order of date.
 `input.read_credentials`, `input.read_log` and `report.text` are the command's readers and its report.
 Import them from `study/upkeep/input` and `study/upkeep/report`.
 
 ## What's proved, and what isn't
 
 The claims are about `upkeep.statements`, which the command calls. Most are spelled out in
-[src/promises.stet](src/promises.stet). The rule numbers are those of [NOTES.md](NOTES.md).
+[src/promises.stet](src/promises.stet) and [src/entries.stet](src/entries.stet). The rule numbers are
+those of [NOTES.md](NOTES.md).
 
 **Proved,** of the statement that each credential gets:
-- Its cycles run without a gap or an overlap from `start` through the day of the report. Each is
-  `cycle_months` long, and its grace period ends `grace_days` after it does.
-- Every credit is of a course that the credential accepts: one taken from `start` through the day of
-  the report, approved for it, and in a subject that it allows. If it lists its formats, no hour
-  counts in one that it neither lists nor caps (rule 8).
+- Every day from `start` through the day of the report is in exactly one of its cycles (rule 5). Each
+  cycle stops at its `ends`, or else runs for the `cycle_months` in force, counted afresh as above. Its
+  grace period ends its own `grace_days` after it does.
+- Each cycle's terms are the credential's, with its changes in order of date and then its exception.
+- Every credit is of a course taken from `start` through the day of the report, and approved for the
+  credential. Its subject and its format are accepted by the cycle that earned it or took it as
+  make-up. If that cycle's terms list formats, no hour counts in one that isn't listed, capped, or
+  capped at some point since that list was given (rule 8).
 - A credit meets a minimum only in one of its course's subjects. Earned hours come from the cycle's
   own dates, and make-up hours from after it. Carried hours come from the cycle just before, and meet
   no minimum.
-- A cycle needs nothing exactly when its credits reach the total and every subject minimum, so no
-  surplus excuses a subject (rule 3).
+- A cycle needs nothing exactly when its credits reach its own total and every subject minimum, so
+  no surplus excuses a subject (rule 3).
 - The credential is current exactly when no cycle that has ended needs anything, and lapsed exactly
-  when one of those is also past its grace period (rule 5).
-- No cycle carries more than the credential allows (rule 4). Nothing is carried into the first
-  cycle, or out of one that's shown as short or made up.
+  when one of those is also past its own grace period (rule 5).
+- No cycle carries out more than its own `carryover`, or receives more than its hours less its minimums
+  (rule 4). Nothing is carried into the first cycle, or out of one that's shown as short or made up.
 - It's the statement that the credential would get alone. Two orders of the same courses give the
   same log, if both are accepted (rule 7).
 
 **Checked on every call,** with a panic if it fails. It's proved that no credit escapes these checks.
 - A course's earned, carried and make-up credits add up to no more than its hours. So no hour counts
   twice, and make-up never counts in the new cycle too (rules 1 and 2).
-- A cycle's earned and make-up hours, with those that it carries out, stay within each of the
-  credential's format caps (rule 4). The room shown is the cap less the earned and make-up hours.
+- A cycle's earned and make-up hours, with those that it carries out, stay within each of its
+  own format caps (rule 4). The room shown is the cap less the earned and make-up hours.
   Hours that are carried in come on top of the cap.
 
 **Where the proofs stop:**
@@ -142,15 +206,19 @@ The claims are about `upkeep.statements`, which the command calls. Most are spel
 **Only tested:**
 - That valid input gets a statement, that each cycle counts as many hours as it can, that make-up
   takes the fewest and none after the closing day, the day on which it's made up, how many hours are
-  needed or carried, and why any didn't count. These are compared with an exhaustive search on 3,000
-  small random cases. Half have up to three credentials, with odd cycles, parts of hours, and lists of
-  subjects, formats and credentials. Steps 2 to 4 of make-up are compared too, where no cap limits the
-  choice.
+  needed or carried, and why any didn't count. These are compared with an exhaustive search on 4,500
+  small random cases. A third have up to three credentials, with odd cycles, parts of hours, and lists
+  of subjects, formats and credentials. Another third have changes and exceptions. Steps 2 to 4 of
+  make-up are compared too, where no cap limits the choice.
+- That a change or an exception never alters whether an earlier cycle is paid, or how many hours it
+  lacks in all (rule 10), on that last third.
 - That a closed cycle keeps its hours, and that choosing afresh adds nothing to its lapse (rule 9), on
   those same cases.
 - That what the oldest short cycle needs will pay it, and that no less will, unless you were warned
   (rule 6), on those cases too. **This can fail** if you take part of it on the day of the report, and
   the rest after the cycle before has closed. NOTES.md states that limit.
-- That a credential is refused exactly if no course could pay it.
+- What's refused: the mistakes in changes and exceptions, and terms that no course could pay. Those
+  aren't caught if every listed format is also capped, which is NOTES.md's open question.
 - Matching names, reading the files and writing the report, with its warnings. A log of 100,000 courses
-  over 50 years takes a second or two, or about 10 if every cycle stays short.
+  over 50 years takes a second or two, or about 10 if every cycle stays short. With different terms in
+  each of 600 cycles, it takes about 3.

@@ -10,4 +10,4 @@ cd "$caller"
 stet new . tool empty
 stet add "$library" study/upkeep
 sed -n '/^```stet$/,/^```$/{/^```/!p;}' "$library/README.md" > src/main.stet
-test "$(stet run src/main.stet)" = 12.50
+test "$(stet run src/main.stet)" = "12.50 of 20.00"

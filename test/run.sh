@@ -1,7 +1,8 @@
 #!/bin/sh
-# Runs the built program, $PROGRAM, on the real clock and on a very long log.
+# Runs the built program, $PROGRAM, on the real clock, the README's changing terms and a very long log.
 set -e
 
+readme=$(cd "$(dirname "$0")/.." && pwd)/README.md
 scratch=$(mktemp -d)
 trap 'rm -rf "$scratch"' EXIT
 cd "$scratch"
@@ -20,6 +21,17 @@ for zone in WEST+12 EAST-14; do
   grep -qx -e "As of $before" -e "As of $after" out
 done
 grep -qx 'CPA: lapsed' out
+
+# The README's short first cycle and change of rules get the report that it shows.
+block() { sed -n '/^```'"$1"'$/,/^```$/{/^```/!p;}' "$readme"; }
+block json > changing.json
+cat courses.csv - > few.csv <<'END'
+2024-12-31,Tax,10,live,tax,
+2025-03-01,Ethics,2,live,ethics,
+2025-06-01,Tax,18,live,tax,
+END
+"$PROGRAM" changing.json few.csv --on 2026-07-01 > out
+block text | diff - out
 
 # 1970 has no courses. Each of the next 50 years has exactly 2,000 hours in 2,000 courses, so each
 # one pays for the year before it and is left empty.
@@ -41,6 +53,24 @@ sed 's/"grace_days": 30/"grace_days": 20000/' requirements.json > long_grace.jso
 grep -qx 'CPA: current' out
 test "$(grep -c ': made up on ' out)" = 50
 grep -q '^    check again ' out
+
+# Every month from 1971 to 9000 is a cycle with a change and an exception of its own. Each month of
+# the log has at least 166 hours.
+awk 'BEGIN {
+  printf "[{\"name\": \"CPA\", \"start\": \"1971-01-01\", \"cycle_months\": 1, \"hours\": 1,"
+  printf "\"formats\": [\"live\"], \"changes\": ["
+  for (n = 0; n < 84360; n++)
+    printf "%s{\"from\": \"%d-%02d-01\", \"caps\": {\"online\": %d}}", n ? ", " : "",
+      1971 + n / 12, n % 12 + 1, 200 + n % 7
+  printf "], \"exceptions\": ["
+  for (n = 0; n < 84360; n++)
+    printf "%s{\"cycle\": \"%d-%02d-01\", \"hours\": %d}", n ? ", " : "",
+      1971 + n / 12, n % 12 + 1, 155 + n % 12
+  print "]}]"
+}' > monthly.json
+"$PROGRAM" monthly.json courses.csv --on 2020-12-31 > out
+test "$(grep -c ': met$' out)" = 600
+test "$(grep -cx '    requires 166 h' out)" = 50
 
 # Each of 2,000 formats has a cap of one hour, and two courses to choose from.
 awk 'BEGIN {
