@@ -85,7 +85,6 @@ pub proof fn cycles_are_apart(
   claim found[earlier].last_day < found[later].first_day
   decreases later
 
-  time.epoch_day_is_monotonic(found[later - 1].last_day, found[later].first_day)
   if earlier < later - 1 {
     cycles_are_apart(found, credential, today, earlier, later - 1)
   }
@@ -160,6 +159,5 @@ pub fn periods(schedule: Schedule, today: Date) -> List<Period> {
     if today <= period.last_day { return found }
     start = start.next(schedule) else panic("it begins by today")
     proof time.epoch_day_is_monotonic(period.last_day, today)
-    proof time.epoch_day_is_monotonic(today, start.day)
   }
 }

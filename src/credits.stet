@@ -61,14 +61,6 @@ pub proof fn rules_stand_for_terms(credits: [Credit], rules: Rules, terms: Terms
   require requirements.are_rules_of(rules, terms)
   claim satisfies(credits, rules) == meets(credits, terms)
   claim rules.elective + terms.minimums.values().sum() == terms.hours
-
-  spec entered = terms.minimums.entry_list()
-  prove rules.minimums.size == entered.size
-  prove every at in 0..entered.size {
-    rules.minimums[at].subject == entered[at].key and rules.minimums[at].hours == entered[at].value
-  }
-
-  prove rules.minimums.map(minimum => minimum.hours) == terms.minimums.values()
 }
 
 // Takes the credits' hours from their courses. It panics if a course hasn't that many left.

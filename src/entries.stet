@@ -135,6 +135,14 @@ internal proof fn amending_adds_an_entry(
       == (names(caps_after(credential, all).keys(), format)
         or entry.formats is none and was_capped(format, credential, given))
   }
+
+  if before.amended(entry) returns after {
+    prove after.hours == latest(credential.hours, all.map(one => one.hours))
+    prove after.carryover == latest(credential.carryover, all.map(one => one.carryover))
+    prove after.grace_days == latest(credential.grace_days, all.map(one => one.grace_days))
+    prove after.subjects == latest(credential.subjects, all.map(one => one.subjects))
+    prove after.formats == latest(credential.formats, all.map(one => one.formats))
+  }
 }
 
 pub proof fn filter_is_prefix(changes: [Change], first_day: Date, count: Int) {

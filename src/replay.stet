@@ -67,23 +67,23 @@ pub fn statement(credential: Credential, log: CourseLog, today: Date) -> Stateme
   periods = calendar.periods(schedule, today)
   for number, period in periods {
     invariant history.map(cycle => cycle.period) == periods[..number]
-    invariant unspent.size == log.courses.size
     invariant every course in 0..log.courses.size {
       hours_in_cycles(history, course) + credits.hours_of(carrying, course) + unspent[course]
         == log.courses[course].hours
     }
 
+    // The setting is that of the cycle to come, and each one so far had its own terms.
     invariant is_setting(setting, credential, log, today)
     invariant if periods.get(number) is some(coming) {
       entries.are_terms_of(setting.terms, credential, coming.first_day)
     }
 
-    invariant credits.hours_carried(carrying) <= setting.rules.elective
-    invariant every credit in carrying { credit.basis is :carried }
-    invariant carried_out(history, carrying, -1).is_empty()
     invariant every cycle in history {
       entries.are_terms_of(cycle.terms, credential, cycle.period.first_day)
     }
+
+    invariant every credit in carrying { credit.basis is :carried }
+    invariant carried_out(history, carrying, -1).is_empty()
 
     invariant every at, cycle in history {
       promises.is_sound(cycle, carried_out(history, carrying, at), credential, log, today)
@@ -91,7 +91,6 @@ pub fn statement(credential: Credential, log: CourseLog, today: Date) -> Stateme
 
     // Matching every course takes time, so it's only done again when the entries differ.
     next_day = period.last_day.plus_days(1) else panic("a period ends before the calendar does")
-    prove if periods.get(number + 1) is some(coming) { coming.first_day == next_day }
     changed: Setting? = if schedule.treats_alike(period.first_day, next_day) {
       none
     } else {

@@ -153,10 +153,6 @@ fn Schedule.changes_by(self, first_day: Date) -> Size {
   claim identical(@changes[..result], entries.changes_for(@credential, first_day))
 
   count = @changes.partition_point(change => change.from <= first_day)
-  prove every later in 0..@changes.size, earlier in 0..later {
-    @changes[earlier].from <= @changes[later].from
-  }
-
   proof entries.filter_is_prefix(@changes, first_day, count)
   count
 }
