@@ -199,8 +199,8 @@ those of [NOTES.md](NOTES.md).
 - They cover calls that return statements, and don't rule out a refusal or a panic.
 - They say that what's credited is lawful, and not that all that could be is. A replay that credited
   nothing would keep them, and wrongly say "lapsed".
-- They take it on trust that `units.key` tells which names match, since the code and the claims both
-  use it.
+- They take it on trust that `units.key` tells which names match, and that `amendment` copies an
+  entry's fields, since the code and the claims both use those. Both are tested.
 - They start at the credentials and courses, and end at the statements.
 
 **Only tested:**
