@@ -210,15 +210,15 @@ those of [NOTES.md](NOTES.md).
   small random cases. A third have up to three credentials, with odd cycles, parts of hours, and lists
   of subjects, formats and credentials. Another third have changes and exceptions. Steps 2 to 4 of
   make-up are compared too, where no cap limits the choice.
-- That a change or an exception never alters whether an earlier cycle is paid, or how many hours it
-  lacks in all (rule 10), on that last third.
 - That a closed cycle keeps its hours, and that choosing afresh adds nothing to its lapse (rule 9), on
   those same cases.
 - That what the oldest short cycle needs will pay it, and that no less will, unless you were warned
   (rule 6), on those cases too. **This can fail** if you take part of it on the day of the report, and
   the rest after the cycle before has closed. NOTES.md states that limit.
-- What's refused: the mistakes in changes and exceptions, and terms that no course could pay. Those
-  aren't caught if every listed format is also capped, which is NOTES.md's open question.
+- That a change or an exception never alters whether an earlier cycle is paid, or how many hours it
+  lacks in all (rule 10), on the cases that have them.
+- What's refused: the mistakes in changes and exceptions, and terms that no course could pay. Such
+  terms slip through if they list formats and cap every one, which is NOTES.md's open question.
 - Matching names, reading the files and writing the report, with its warnings. A log of 100,000 courses
   over 50 years takes a second or two, or about 10 if every cycle stays short. With different terms in
   each of 600 cycles, it takes about 3.
