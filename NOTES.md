@@ -1,13 +1,14 @@
 # Notes
 
 ## Open questions
-- **Should terms be refused if every format that they list is also capped, and the caps add up to
-  less than their hours?** No course could pay `"formats": ["online"], "caps": {"online": 4}` with 10
-  hours, but only an empty `formats` has ever been refused. The owner asked for the checks to stay as
-  they are, so such a cycle is shown as short for ever.
+- **If two rows of one course would both serve a credential, should one of them win?** That's
+  `CPA;Bar` beside `CPA`, or a row that names nothing beside any other. The owner asked for rows to be
+  accepted when their `credentials` differ, but counting both would break rule 1, and nothing says which
+  to count. So they're refused as logged twice, even if the name that they share isn't in the
+  requirements. To get round it, name each credential on just one row.
 
 ## Rules that must always hold
-1. No hour of a course counts twice within one credential.
+1. No hour of a course counts twice within one credential. So at most one of a course's rows serves it.
 2. Hours that make up an old shortfall never count toward the new cycle.
 3. No surplus in the total excuses a missing subject minimum.
 4. No cycle counts more hours in a format than its cap. None carries more than its own carryover, or
@@ -31,6 +32,7 @@
    never starts or lengthens its lapse.
 10. A change or an exception never alters whether an earlier cycle is paid, or how many hours it lacks
     in all.
+11. A row that's only for other credentials never changes a credential's standing or what it needs.
 
 ## Other rules
 - In a change or an exception, `"subjects": null` or `"formats": null` means that all count again. No
@@ -78,7 +80,12 @@
 - Courses before the first cycle, or after the day of the report, count for nothing.
 - Before its first cycle begins, a credential is current, and shows what that cycle will need.
 - A cycle that would start on a day that its month lacks starts on that month's last day.
-- The same title twice on one date is refused. On different dates, both count.
+- Rows with one title and one date are one course. On different dates, they're two, and both count.
+- A row serves the credentials that it names, or all if it names none, whether or not its hours count.
+  So `--details` leaves out a course's other rows even if the one that serves is in the future, isn't
+  accepted or has no hours. A statement's `uncounted` leaves them out too.
+- A course's rows are in order of hours, and then of the credential that each names first in the
+  alphabet. A row with no hours is never listed.
 - A course may name a credential that isn't in the requirements. If that's a misspelling, only
   `--details` shows that it wasn't counted.
 - A row of the log that's blank in all six of its columns is skipped. One of those columns given twice
@@ -86,7 +93,8 @@
 - A credential is refused if a cycle or its grace period runs off the calendar, at the end of 9999.
   A cycle that hasn't begun is held to that only if an entry changes its length or its grace.
 - A credential is refused if no course could ever pay one of its cycles. That's one that needs some
-  hours, and has an empty `subjects` and no minimums, or an empty `formats` and caps that add up to less
-  than its hours. A dropped minimum or cap that's still accepted counts as listed.
+  hours, and has an empty `subjects` and no minimums, or lists `formats`, caps every one that it accepts,
+  and has caps that add up to less than its hours. What might be carried in makes no difference. A dropped
+  minimum or cap that's still accepted counts as listed.
 - Of several mistakes in the two lists, I'm told of a repeated date first, then of an `ends` that's too
   soon, then of a day that begins no cycle, and then of a cycle's terms. Within each, it's the earliest.
