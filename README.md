@@ -45,6 +45,9 @@ wrong option or a file that it can't read, and 3 if it can't write the report.
 | `formats` | the only formats that count, besides those with a cap | all count |
 | `changes`, `exceptions` | terms that differ from cycle to cycle, as below | none |
 
+Terms that no course could ever pay are refused, such as 20 hours with `"formats": ["online"]` and
+`"caps": {"online": 8}`.
+
 **The log** is CSV. Even if it has no courses, its first row names the columns `date`, `title`,
 `hours`, `format`, `subjects` and `credentials`. Any others are ignored. The last two are lists
 separated by `;`, and may be empty. Each hour may go to any one of the course's subjects. A course
@@ -217,8 +220,7 @@ those of [NOTES.md](NOTES.md).
   the rest after the cycle before has closed. NOTES.md states that limit.
 - That a change or an exception never alters whether an earlier cycle is paid, or how many hours it
   lacks in all (rule 10), on the cases that have them.
-- What's refused: the mistakes in changes and exceptions, and terms that no course could pay. Such
-  terms slip through if they list formats and cap every one, which is NOTES.md's open question.
+- What's refused: the mistakes in changes and exceptions, and terms that no course could pay.
 - Matching names, reading the files and writing the report, with its warnings. A log of 100,000 courses
   over 50 years takes a second or two, or about 10 if every cycle stays short. With different terms in
   each of 600 cycles, it takes about 3.

@@ -33,12 +33,20 @@ test "a refusal names its credential" {
 
 test "a credential is refused exactly if plenty of every course wouldn't pay it" {
   lists: List<List<Name>?> = [none, some([]), some(["tax"])]
+  formats: List<List<Name>?> = [
+    none,
+    some([]),
+    ["live"],
+    ["WEB"],
+    ["video", "web"],
+    ["web", "live"],
+  ]
   credential = Credential {
     ..yearly(each(0, 3)),
     minimums: each(Map(), Map.of_pairs([("ethics", 0)])),
     caps: each(Map(), Map.of_pairs([("web", 1), ("video", each(0, 1.99, 2))])),
     subjects: lists[each(0..3)],
-    formats: lists[each(0..3)].map(listed => listed.map(_ => Name("live"))),
+    formats: formats[each(0..formats.size)],
   }
 
   today = day("2020-06-01")

@@ -155,6 +155,10 @@ fn is_unpayable(terms: Terms) -> Bool {
     return true
   }
 
-  capped: Amount = terms.caps.values().sum()
-  terms.formats is some([]) and terms.former_formats.is_empty() and capped < terms.hours
+  listed = terms.formats else return false
+  room: Amount = terms.caps.values().sum()
+  if room >= terms.hours { return false }
+
+  capped = Set.of(terms.caps.map((format, _) => units.key(format)))
+  (listed + terms.former_formats).all(format => capped.has(units.key(format)))
 }

@@ -75,6 +75,20 @@ test "a dropped cap or minimum can pay a cycle, unless the cap has come back" {
   expect Rules(terms_in(credential, 2022)) fails :unpayable
 }
 
+test "a dropped cap can pay a cycle whose listed formats can't, until there's a new list" {
+  credential = Credential {
+    ..yearly(10, caps: [("web", 4), ("video", 6)]),
+    formats: ["web"],
+    changes: [
+      Change { from: day("2021-01-01"), caps: limits([("web", 4)]) },
+      Change { from: day("2022-01-01"), formats: ["web"] },
+    ],
+  }
+
+  expect Rules(terms_in(credential, each(2020, 2021))).elective == 10
+  expect Rules(terms_in(credential, 2022)) fails :unpayable
+}
+
 test "of the dates that are given twice, the earliest is named" {
   dates = [2023, 2022, 2021, 2023, 2022].map(year => day("{year}-01-01"))
   changed = Credential { ..yearly(1), changes: dates.map(from => Change { from }) }

@@ -128,11 +128,16 @@ fn varied_credential(edit rng: random.Rng, name: Name, months: Int, unit: Int) -
     credential.subjects = none
   }
 
-  if listed_formats.is_empty() and credential.caps.values().sum() < credential.hours {
-    credential.formats = none
-  }
+  if is_capped_short(credential) { credential.formats = none }
 
   credential
+}
+
+// The terms list formats and cap every one, and the caps add up to less than the hours.
+fn is_capped_short(terms: Credential) -> Bool {
+  listed = terms.formats else return false
+  capped = terms.caps.keys().map(format => plain(format))
+  listed.all(format => capped.has(plain(format))) and terms.caps.values().sum() < terms.hours
 }
 
 // A day at or beside the start of some cycle, or the end of the grace period of the one before.
@@ -228,12 +233,10 @@ fn with_entries(edit rng: random.Rng, take credential: Credential, unit: Int) ->
 // Some log could pay each of its cycles, so it won't be refused.
 pub fn can_be_paid(credential: Credential) -> Bool {
   first_cycles(credential, changing_cycles + 1).all(cycle => {
-    Credential { hours, minimums, caps, subjects, formats, .. } = cycle.terms
-    capped = caps.keys().map(format => plain(format))
-    is_all_capped = formats is some(listed) and listed.all(format => capped.has(plain(format)))
+    Credential { hours, minimums, subjects, .. } = cycle.terms
     minimums.values().sum() <= hours
       and not (hours > 0 and subjects is some([]) and minimums.is_empty())
-      and not (is_all_capped and caps.values().sum() < hours)
+      and not is_capped_short(cycle.terms)
   })
 }
 

@@ -123,6 +123,44 @@ test "a credential that no course could pay is refused, and one that's just paya
   })
 }
 
+const header = "date,title,hours,format,subjects,credentials\n"
+
+// From 2025, with 20 hours a year, 2 in ethics, 60 days of grace, and then `more` fields.
+fn twenty_hours(more: Str) -> Text {
+  `[{"name": "CPA", "start": "2025-01-01", "cycle_months": 12, "hours": 20,`
+    + ` "minimums": {"ethics": 2}, "grace_days": 60, `
+    + more
+    + "}]"
+}
+
+test "terms that cap every format they accept are refused, unless the caps reach the hours"
+    with scenarios {
+  with_example(() => {
+    write_file("c.csv", header)
+    for carryover in ["", `, "carryover": 20`] {
+      write_file("r.json", twenty_hours(`"formats": ["online"], "caps": {"online": 8}` + carryover))
+      expect run_command("r.json c.csv --on 2025-06-01")
+        == refusal(1, "in the requirements: CPA: no course could ever pay it")
+
+      later = `"formats": ["online"], "changes": [{"from": "2027-01-01", "caps": {"online": 8}}]`
+      write_file("r.json", twenty_hours(later + carryover))
+      expect run_command("r.json c.csv --on 2025-06-01") == refusal(
+        1,
+        "in the requirements: CPA: in the cycle from 2027-01-01, no course could ever pay it",
+      )
+    }
+
+    for payable in [
+      `"formats": ["online"], "caps": {"online": 20}`,
+      `"formats": ["online", "live"], "caps": {"online": 8}`,
+    ] {
+      write_file("r.json", twenty_hours(payable))
+      result = run_command("r.json c.csv --on 2025-06-01")
+      expect result.exit_code == 0 and result.stdout.contains("CPA: current\n")
+    }
+  })
+}
+
 // From 2024, with 20 hours a year, 2 in ethics, and that list of entries.
 fn with_entries(list: Str, entries: Str) -> Text {
   `[{"name": "CPA", "start": "2024-01-01", "cycle_months": 12, "hours": 20,`
