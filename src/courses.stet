@@ -13,7 +13,12 @@ pub data Course {
 }
 
 // Rows in order of date, title and then hours. No credential is served by two rows of one course.
-pub type CourseLog { pub readonly courses: List<Course> }
+pub type CourseLog {
+  pub readonly courses: List<Course>,
+  identities: List<Identity>,  // by row, since matching titles takes time
+}
+
+CourseLog is Equal
 
 pub data RepeatedCourse { title: Name, date: Date }
 
@@ -21,11 +26,13 @@ RepeatedCourse is Shown {
   fn text(self) -> Text { "{@title} is logged twice on {@date}" }
 }
 
-// Rows are of one course if they have the same identity.
-pub fn identity(row: Course) -> (Date, Text) { (row.date, units.key(row.title)) }
+// Rows are of one course if they have the same date and the same key for their titles.
+type Identity = (Date, Text)
+
+fn identity(row: Course) -> Identity { (row.date, units.key(row.title)) }
 
 // No two rows of a course name the same credential, so no two rows of a log tie.
-fn place(row: Course) -> ((Date, Text), Hours, Text) {
+fn place(row: Course) -> (Identity, Hours, Text) {
   (identity(row), row.hours, row.credentials.map(name => units.key(name)).min() else "")
 }
 
@@ -44,31 +51,35 @@ pub fn CourseLog.new(take courses: List<Course>) -> CourseLog fails RepeatedCour
 
   // A course's rows stay as they were entered for now, so that a refusal names the later one.
   courses.sort_by(row => identity(row))
-  if first_repeat(courses) is some(at) {
-    fail RepeatedCourse { title: courses[at].title, date: courses[at].date }
-  }
+  identities = courses.map(row => identity(row))
 
-  courses.sort_by(row => place(row))
-  CourseLog { courses }
-}
-
-// Returns the position of the first row that shares a credential with an earlier row of its course.
-fn first_repeat(rows: [Course]) -> Size? {
-  var named = Set<Text>()  // by the earlier rows of the course
-  for at in 1..rows.size {
-    earlier = rows[at - 1]
-    row = rows[at]
-    if earlier.date != row.date or identity(earlier) != identity(row) {
+  var named = Set<Text>(), has_several_rows = false  // `named` is by the course's earlier rows
+  for at in 1..courses.size {
+    if identities[at - 1] != identities[at] {
       named = Set()
       continue
     }
 
-    if earlier.credentials.is_empty() or row.credentials.is_empty() { return at }
+    earlier = courses[at - 1]
+    row = courses[at]
     named.extend(earlier.credentials.map(name => units.key(name)))
-    if row.credentials.any(name => named.has(units.key(name))) { return at }
+    if earlier.credentials.is_empty()
+        or row.credentials.is_empty()
+        or row.credentials.any(name => named.has(units.key(name))) {
+      fail RepeatedCourse { title: row.title, date: row.date }
+    }
+
+    has_several_rows = true
   }
 
-  none
+  // This moves a row only within its course, so the identities stay in step.
+  if has_several_rows { courses.sort_by(row => place(row)) }
+  CourseLog { courses, identities }
+}
+
+// Returns how many rows each course has, in order.
+internal fn CourseLog.row_counts(self) -> List<Size> {
+  @identities.chunks_by(same => same).map(run => run.size)
 }
 
 // The order in which courses were entered makes no difference to a log, and so to any statement.

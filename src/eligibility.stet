@@ -63,15 +63,17 @@ pub spec fn is_by_date(pool: [Candidate]) -> Bool {
 
 fn includes(listed: [Name], name: Str) -> Bool { listed.any(other => key(other) == key(name)) }
 
+pub fn is_approved(row: Course, credential: Str) -> Bool {
+  row.credentials.is_empty() or includes(row.credentials, credential)
+}
+
 // Returns why the course can't serve a cycle that has those terms, or none if it can.
 pub fn exclusion(credential: Credential, terms: Terms, course: Course, today: Date) -> Exclusion? {
   claim (result is none) == accepts(credential, terms, course, today)
 
   if course.date > today { return :in_the_future }
   if course.date < credential.start { return :before_first_cycle }
-  if not course.credentials.is_empty() and not includes(course.credentials, credential.name) {
-    return :not_approved
-  }
+  if not is_approved(course, credential.name) { return :not_approved }
 
   if terms.subjects is some(listed) {
     accepted = listed + terms.former_subjects + terms.minimums.keys()

@@ -28,7 +28,8 @@ pub data Statement {
 }
 
 // Hours of a course that no cycle has. With no exclusion, the course was accepted, but they were
-// over a cap, or a surplus that couldn't be carried.
+// over a cap, or a surplus that couldn't be carried. A row for other credentials has no entry if
+// its course has a row for this one.
 pub data Uncounted { course: Size, hours: Hours, exclusion: Exclusion? }
 
 // A cycle's terms, and the courses that they accept from its first day on.
@@ -220,7 +221,8 @@ fn uncounted(
   unspent: [Hours],
 ) -> List<Uncounted> {
   var found = List<Uncounted>()
-  for course, hours in unspent {
+  for course in rows_to_explain(credential.name, log) {
+    hours = unspent[course]
     if hours == 0 { continue }
     taken = log.courses[course]
     number = history[1..].partition_point(cycle => cycle.period.first_day <= taken.date)
@@ -229,6 +231,23 @@ fn uncounted(
   }
 
   found
+}
+
+// Returns the position of each course's row for the credential, or of all its rows if it has none.
+fn rows_to_explain(credential: Name, log: CourseLog) -> List<Size> {
+  var positions = List<Size>(), first: Size = 0
+  for count in log.row_counts() {
+    rows = log.courses[first..first + count]
+    if count > 1 and rows.find_where(row => eligibility.is_approved(row, credential)) is some(at) {
+      positions.push(first + at)
+    } else {
+      for at in first..first + count { positions.push(at) }
+    }
+
+    first += count
+  }
+
+  positions
 }
 
 // The credit is of a course in the pool, for a minimum that it can serve, and on its date's basis.
