@@ -41,12 +41,18 @@ fn Judge.elective(self) -> Int { @total() - @minimum("ethics") - @minimum("law")
 // Returns the number of the cycle that the date is in, or -1 before the first.
 fn Judge.cycle_of(self, date: Date) -> Int { @laid.count(cycle => cycle.first_day <= date) - 1 }
 
+fn Judge.is_served_by(self, row: Course) -> Bool {
+  row.credentials.is_empty() or mentions(row.credentials, @terms.name)
+}
+
+fn Judge.rows_of(self, course: Course) -> List<Course> {
+  @log.filter(row => row.date == course.date and plain(row.title) == plain(course.title))
+}
+
 fn Judge.exclusion(self, course: Course) -> Exclusion? {
   if course.date > @today { return :in_the_future }
   if @cycle_of(course.date) < 0 { return :before_first_cycle }
-  if course.credentials.size > 0 and not mentions(course.credentials, @terms.name) {
-    return :not_approved
-  }
+  if not @is_served_by(course) { return :not_approved }
 
   if not course.subjects.any(subject => @allows(@terms.subjects, @terms.minimums, subject))
       and @terms.subjects is not none {
@@ -372,7 +378,14 @@ fn Judge.check(self, found: Statement) {
     left[rest.course] -= @count(rest.hours)
   }
 
-  expect left.all(hours => hours == 0)
+  // Every hour is accounted for, except that a course which serves the credential has no other row.
+  for at, row in @log {
+    is_left_out = not @is_served_by(row) and @rows_of(row).any(other => @is_served_by(other))
+    expect left[at] == if is_left_out { @count(row.hours) } else { 0 }
+  }
+
+  listed = found.uncounted.map(rest => @log[rest.course])
+  expect listed.map(row => (row.date, plain(row.title), row.hours)).is_sorted()
 }
 
 fn check_world(world: World) {
@@ -387,6 +400,11 @@ fn check_world(world: World) {
 
 test "every cycle is filled lawfully, and as well as it can be" {
   check_world(World(each(0..world_count)))
+}
+
+test "that holds when courses have several rows, too" {
+  seed = each(0..world_count)
+  check_world(World(seed).with_rows(seed))
 }
 
 fn lifted(caps: Map<Name, Hours>, to: Hours) -> Map<Name, Hours> {

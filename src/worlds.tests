@@ -169,6 +169,37 @@ fn varied_world(edit rng: random.Rng) -> World {
   World { credentials, courses: taken, today: varied_date(edit rng, credentials), unit }
 }
 
+// Returns the world with most of its courses shared out among several rows, each with labels and
+// hours of its own. No credential is named by two rows of a course, and some are named by none.
+pub fn World.with_rows(self, seed: Int) -> World {
+  var rng = random.new(u64(seed)), rows = List<Course>()
+  for taken in @courses {
+    if rng.below(4) == 0 {
+      rows.push(taken)
+      continue
+    }
+
+    var cells = List.filled(4, List<Name>())
+    for name in credential_names + ["pilot"] {
+      if rng.below(5) > 0 { cells[rng.below(cells.size)].push(name) }
+    }
+
+    for cell in cells.filter(cell => not cell.is_empty()) {
+      rows.push(Course {
+        date: taken.date,
+        title: respelled(edit rng, taken.title),
+        hours: any_hours(edit rng, 5, @unit),
+        format: respelled(edit rng, course_formats[rng.below(3)]),
+        subjects: all_respelled(edit rng, subject_choices[rng.below(5)]),
+        credentials: all_respelled(edit rng, cell),
+      })
+    }
+  }
+
+  rng.shuffle(edit rows)
+  World { ..self, courses: rows }
+}
+
 fn sometimes<T>(edit rng: random.Rng, take value: T) -> T? {
   if rng.below(3) == 0 { some(value) } else { none }
 }
