@@ -1,5 +1,6 @@
 // The log of completed courses.
 import time { Date }
+import ./eligibility { names }
 import ./units { Hours, Name }
 
 // One row of the log. A course that credentials value differently has a row for each.
@@ -17,6 +18,8 @@ pub type CourseLog {
   pub readonly courses: List<Course>,
   identities: List<Identity>,  // by row, since matching titles takes time
 }
+  claim not has_clash(@courses)
+  claim are_identities_of(@identities, @courses)
 
 CourseLog is Equal
 
@@ -29,14 +32,47 @@ RepeatedCourse is Shown {
 // Rows are of one course if they have the same date and the same key for their titles.
 type Identity = (Date, Text)
 
-fn identity(row: Course) -> Identity { (row.date, units.key(row.title)) }
+fn identities_of(rows: [Course]) -> List<Identity> {
+  claim are_identities_of(result, rows)
 
-// No two rows of a course name the same credential, so no two rows of a log tie.
-fn place(row: Course) -> (Identity, Hours, Text) {
-  (identity(row), row.hours, row.credentials.map(name => units.key(name)).min() else "")
+  var found = List<Identity>()
+  for row in rows { found.push((row.date, units.key(row.title))) }
+  found
 }
 
-spec fn comes_before(a: Course, b: Course) -> Bool { place(a) < place(b) }
+spec fn are_identities_of(identities: [Identity], rows: [Course]) -> Bool {
+  identities.size == rows.size
+    and every at, row in rows { identities[at] == (row.date, units.key(row.title)) }
+}
+
+pub spec fn are_one_course(a: Course, b: Course) -> Bool {
+  a.date == b.date and units.key(a.title) == units.key(b.title)
+}
+
+// They're rows of one course, and some credential would be served by both.
+spec fn clash(a: Course, b: Course) -> Bool { are_one_course(a, b) and overlap(a, b) }
+
+spec fn overlap(a: Course, b: Course) -> Bool {
+  a.credentials.is_empty()
+    or b.credentials.is_empty()
+    or any name in b.credentials { names(a.credentials, name) }
+}
+
+spec fn has_clash(rows: [Course]) -> Bool {
+  any later in 0..rows.size, earlier in 0..later { clash(rows[earlier], rows[later]) }
+}
+
+// Returns the key of the row's first credential in the alphabet. A course's rows never tie in that.
+fn first_name(row: Course) -> Text {
+  claim row.credentials.is_empty() or any name in row.credentials { units.key(name) == result }
+
+  row.credentials.map(name => units.key(name)).min() else ""
+}
+
+spec fn comes_before(a: Course, b: Course) -> Bool {
+  (a.date, units.key(a.title), a.hours, first_name(a))
+    < (b.date, units.key(b.title), b.hours, first_name(b))
+}
 
 spec fn is_in_order(courses: [Course]) -> Bool {
   every later in 0..courses.size, earlier in 0..later {
@@ -46,35 +82,125 @@ spec fn is_in_order(courses: [Course]) -> Bool {
 
 // Fails if two rows of a course would serve one credential, which would count its hours twice.
 pub fn CourseLog.new(take courses: List<Course>) -> CourseLog fails RepeatedCourse {
+  claim fails == has_clash(old courses)
   claim if succeeds { is_permutation(result.courses, old courses) }
   claim if succeeds { is_in_order(result.courses) }
 
   // A course's rows stay as they were entered for now, so that a refusal names the later one.
-  courses.sort_by(row => identity(row))
-  identities = courses.map(row => identity(row))
+  courses.sort_by(row => (row.date, units.key(row.title)))
+  proof clashes_in_any_order(courses, old courses)
+  identities = identities_of(courses)
+  if first_clash(courses, identities) is some(at) {
+    fail RepeatedCourse { title: courses[at].title, date: courses[at].date }
+  }
 
-  var named = Set<Text>(), has_several_rows = false  // `named` is by the course's earlier rows
-  for at in 1..courses.size {
-    if identities[at - 1] != identities[at] {
+  // Matching credentials takes time, and is needed only to order a course's several rows.
+  if not has_neighbors_alike(identities) {
+    prove every later in 0..courses.size, earlier in 0..later {
+      identities[earlier] < identities[later]
+    } by {
+      prove identities[earlier] <= identities[later - 1]
+      prove identities[later - 1] < identities[later]
+    }
+
+    return CourseLog { courses, identities }
+  }
+
+  spec by_course = courses
+  courses.sort_by(row => (row.date, units.key(row.title), row.hours, first_name(row)))
+  proof clashes_in_any_order(courses, by_course)
+  proof no_rows_tie(courses)
+  CourseLog { identities: identities_of(courses), courses }
+}
+
+// Returns the position of the first row that clashes with an earlier one.
+fn first_clash(rows: [Course], identities: [Identity]) -> Size? {
+  proved require are_identities_of(identities, rows)
+  proved require every later in 0..rows.size, earlier in 0..later {
+    identities[earlier] <= identities[later]
+  }
+
+  claim (result is not none) == has_clash(rows)
+  claim if result is some(at) { at < rows.size }
+
+  // The course in hand begins at `first`. `named` gathers the credentials of its earlier rows.
+  var named = Set<Text>(), first: Size = 0
+  for at, row in rows {
+    invariant first <= at and (at == 0 or first < at)
+    invariant every before in 0..at {
+      (identities[before] == identities[first]) == (before >= first)
+    }
+
+    invariant every before in first + 1..at { not rows[before].credentials.is_empty() }
+    invariant every later in 0..at, earlier in 0..later { not clash(rows[earlier], rows[later]) }
+    invariant every key: Text {
+      named.has(key) == any before in first..at - 1 {
+        any name in rows[before].credentials { units.key(name) == key }
+      }
+    }
+
+    prove every before in 0..at {
+      are_one_course(rows[before], row) == (identities[before] == identities[at])
+    }
+
+    if at == 0 or identities[at] != identities[first] {
+      prove every before in 0..at { identities[before] != identities[at] }
+      prove every before in 0..at { not clash(rows[before], row) }
       named = Set()
+      first = at
       continue
     }
 
-    earlier = courses[at - 1]
-    row = courses[at]
-    named.extend(earlier.credentials.map(name => units.key(name)))
-    if earlier.credentials.is_empty()
-        or row.credentials.is_empty()
-        or row.credentials.any(name => named.has(units.key(name))) {
-      fail RepeatedCourse { title: row.title, date: row.date }
+    if rows[first].credentials.is_empty() or row.credentials.is_empty() {
+      prove clash(rows[first], row)
+      return at
     }
 
-    has_several_rows = true
+    named.extend(rows[at - 1].credentials.map(name => units.key(name)))
+    prove every name in row.credentials {
+      named.has(units.key(name))
+        == any before in first..at { names(rows[before].credentials, name) }
+    }
+
+    if row.credentials.any(name => named.has(units.key(name))) {
+      prove any before in first..at { overlap(rows[before], row) }
+      prove any before in first..at { clash(rows[before], row) }
+      return at
+    }
+
+    prove every before in first..at { not overlap(rows[before], row) }
+    prove every before in 0..at { not clash(rows[before], row) }
   }
 
-  // This moves a row only within its course, so the identities stay in step.
-  if has_several_rows { courses.sort_by(row => place(row)) }
-  CourseLog { courses, identities }
+  none
+}
+
+fn has_neighbors_alike(identities: [Identity]) -> Bool {
+  claim result == any at in 1..identities.size { identities[at - 1] == identities[at] }
+
+  for at in 1..identities.size {
+    if identities[at - 1] == identities[at] { return true }
+  }
+
+  false
+}
+
+proof fn clashes_in_any_order(rows: [Course], shuffled: [Course]) {
+  require is_permutation(rows, shuffled)
+  claim has_clash(rows) == has_clash(shuffled)
+
+  prove every a: Course, b: Course { clash(a, b) == clash(b, a) }
+
+  permutation_all_pairs(rows, shuffled, (a, b) => not clash(a, b))
+}
+
+proof fn no_rows_tie(rows: [Course]) {
+  require not has_clash(rows)
+  claim every later in 0..rows.size, earlier in 0..later {
+    if are_one_course(rows[earlier], rows[later]) {
+      first_name(rows[earlier]) != first_name(rows[later])
+    }
+  }
 }
 
 // Returns how many rows each course has, in order.

@@ -179,6 +179,68 @@ spec fn is_in_known_format(credit: Credit, terms: Terms, log: CourseLog) -> Bool
     }
 }
 
+// A third is a course that counts twice because it has two rows. All that a credential is credited
+// for one course comes from one row.
+pub proof fn one_row_counts(
+  statement: Statement,
+  credential: Credential,
+  log: CourseLog,
+  today: Date,
+  one: Credit,
+  other: Credit,
+) {
+  require are_kept(statement, credential, log, today)
+  require is_credited(one, statement), is_credited(other, statement)
+  claim log.courses.get(one.course) is some(a)
+    and log.courses.get(other.course) is some(b)
+    and if courses.are_one_course(a, b) { one.course == other.course }
+
+  credit_is_approved(statement, credential, log, today, one)
+  credit_is_approved(statement, credential, log, today, other)
+}
+
+spec fn is_credited(credit: Credit, statement: Statement) -> Bool {
+  statement.carrying.has(credit) or any cycle in statement.cycles { cycle.credits.has(credit) }
+}
+
+proof fn credit_is_approved(
+  statement: Statement,
+  credential: Credential,
+  log: CourseLog,
+  today: Date,
+  credit: Credit,
+) {
+  require are_kept(statement, credential, log, today), is_credited(credit, statement)
+  claim is_approved(credit, credential, log)
+
+  prove every number, cycle in statement.cycles {
+    outgoing = carried_out(statement.cycles, statement.carrying, number)
+    every counted in credits.not_carried(cycle.credits) + outgoing {
+      is_approved(counted, credential, log)
+    }
+  } by {
+    outgoing = carried_out(statement.cycles, statement.carrying, number)
+    prove has_lawful_credits(cycle, outgoing, credential, log, today) by {
+      unfold is_sound(cycle, outgoing, credential, log, today)
+    }
+  }
+
+  prove every number, cycle in statement.cycles {
+    if cycle.credits.has(credit) { is_approved(credit, credential, log) }
+  } by {
+    prove carried_out(statement.cycles, statement.carrying, number - 1)
+      == credits.carried(cycle.credits)
+  }
+
+  prove carried_out(statement.cycles, statement.carrying, statement.cycles.size - 1)
+    == statement.carrying
+}
+
+spec fn is_approved(credit: Credit, credential: Credential, log: CourseLog) -> Bool {
+  log.courses.get(credit.course) is some(row)
+    and (row.credentials.is_empty() or eligibility.names(row.credentials, credential.name))
+}
+
 // That's whether it's earned, carried or make-up.
 spec fn counts_no_hour_twice(statement: Statement, log: CourseLog) -> Bool {
   every course in 0..log.courses.size {
