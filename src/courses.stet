@@ -95,16 +95,7 @@ pub fn CourseLog.new(take courses: List<Course>) -> CourseLog fails RepeatedCour
   }
 
   // Matching credentials takes time, and is needed only to order a course's several rows.
-  if not has_neighbors_alike(identities) {
-    prove every later in 0..courses.size, earlier in 0..later {
-      identities[earlier] < identities[later]
-    } by {
-      prove identities[earlier] <= identities[later - 1]
-      prove identities[later - 1] < identities[later]
-    }
-
-    return CourseLog { courses, identities }
-  }
+  if not has_neighbors_alike(identities) { return CourseLog { courses, identities } }
 
   spec by_course = courses
   courses.sort_by(row => (row.date, units.key(row.title), row.hours, first_name(row)))
@@ -132,29 +123,22 @@ fn first_clash(rows: [Course], identities: [Identity]) -> Size? {
     }
 
     invariant every before in first + 1..at { not rows[before].credentials.is_empty() }
-    invariant every later in 0..at, earlier in 0..later { not clash(rows[earlier], rows[later]) }
     invariant every key: Text {
       named.has(key) == any before in first..at - 1 {
         any name in rows[before].credentials { units.key(name) == key }
       }
     }
 
-    prove every before in 0..at {
-      are_one_course(rows[before], row) == (identities[before] == identities[at])
-    }
+    // No two of the rows so far clash.
+    invariant every later in 0..at, earlier in 0..later { not clash(rows[earlier], rows[later]) }
 
     if at == 0 or identities[at] != identities[first] {
-      prove every before in 0..at { identities[before] != identities[at] }
-      prove every before in 0..at { not clash(rows[before], row) }
       named = Set()
       first = at
       continue
     }
 
-    if rows[first].credentials.is_empty() or row.credentials.is_empty() {
-      prove clash(rows[first], row)
-      return at
-    }
+    if rows[first].credentials.is_empty() or row.credentials.is_empty() { return at }
 
     named.extend(rows[at - 1].credentials.map(name => units.key(name)))
     prove every name in row.credentials {
@@ -162,14 +146,9 @@ fn first_clash(rows: [Course], identities: [Identity]) -> Size? {
         == any before in first..at { names(rows[before].credentials, name) }
     }
 
-    if row.credentials.any(name => named.has(units.key(name))) {
-      prove any before in first..at { overlap(rows[before], row) }
-      prove any before in first..at { clash(rows[before], row) }
-      return at
-    }
+    if row.credentials.any(name => named.has(units.key(name))) { return at }
 
     prove every before in first..at { not overlap(rows[before], row) }
-    prove every before in 0..at { not clash(rows[before], row) }
   }
 
   none
@@ -188,10 +167,6 @@ fn has_neighbors_alike(identities: [Identity]) -> Bool {
 proof fn clashes_in_any_order(rows: [Course], shuffled: [Course]) {
   require is_permutation(rows, shuffled)
   claim has_clash(rows) == has_clash(shuffled)
-
-  prove every a: Course, b: Course { clash(a, b) == clash(b, a) }
-
-  permutation_all_pairs(rows, shuffled, (a, b) => not clash(a, b))
 }
 
 proof fn no_rows_tie(rows: [Course]) {
