@@ -59,6 +59,23 @@ invisible characters, and which kind of space or dash was typed. They must other
 for nothing. If a credential has caps and no such list, a line under its heading names the formats
 that were credited with no cap, as in `no cap applied to: live, on-line`.
 
+## A row for each board
+
+If your boards value a course differently, log it as a row for each, with one title and one date:
+
+```csv
+date,title,hours,format,subjects,credentials
+2025-03-01,Tax forum,6,live,tax,CPA
+2025-03-01,Tax forum,5,live,law,Bar
+```
+
+Each row has its own hours, format and subjects. Here CPA gets 6 hours of tax, and Bar gets 5 of law.
+If one of a course's rows serves a credential, `--details` leaves the others out of that credential's
+`not counted`. If none does, it lists them all, fewest hours first.
+
+No two rows of a course may serve the same credential, since it would count the course twice. So
+`CPA;Bar` beside `CPA` is refused as logged twice, and so is a row that names nothing beside any other.
+
 ## Terms that differ from cycle to cycle
 
 A cycle's **terms** are `hours`, `minimums`, `caps`, `carryover`, `grace_days`, `subjects` and
@@ -160,7 +177,8 @@ fn main() {
 ```
 
 Each cycle has its own `terms`, and a statement's `rules` are those of the running cycle. A credit names
-its course by its position in `log.courses`, which is in order of date.
+its course by its position in `log.courses`, which is in order of date. Each `Course` is one row, and
+`CourseLog` accepts the same rows as the command.
 `input.read_credentials`, `input.read_log` and `report.text` are the command's readers and its report.
 Import them from `study/upkeep/input` and `study/upkeep/report`.
 
@@ -188,11 +206,13 @@ those of [NOTES.md](NOTES.md).
   when one of those is also past its own grace period (rule 5).
 - No cycle carries out more than its own `carryover`, or receives more than its hours less its minimums
   (rule 4). Nothing is carried into the first cycle, or out of one that's shown as short or made up.
-- It's the statement that the credential would get alone. Two orders of the same courses give the
+- All of its credits for one course come from one row (rule 1). `CourseLog` refuses rows exactly when
+  two have one title and one date, and either they share a credential or one names none.
+- It's the statement that the credential would get alone. Two orders of the same rows give the
   same log, if both are accepted (rule 7).
 
 **Checked on every call,** with a panic if it fails. It's proved that no credit escapes these checks.
-- A course's earned, carried and make-up credits add up to no more than its hours. So no hour counts
+- A row's earned, carried and make-up credits add up to no more than its hours. So no hour counts
   twice, and make-up never counts in the new cycle too (rules 1 and 2).
 - A cycle's earned and make-up hours, with those that it carries out, stay within each of its
   own format caps (rule 4). The room shown is the cap less the earned and make-up hours.
@@ -220,6 +240,9 @@ those of [NOTES.md](NOTES.md).
   the rest after the cycle before has closed. NOTES.md states that limit.
 - That a change or an exception never alters whether an earlier cycle is paid, or how many hours it
   lacks in all (rule 10), on the cases that have them.
+- That a row for other credentials changes nothing in a credential's report but `not counted` (rule
+  11), and which rows that lists, in what order. Those are tried on the same 4,500 cases, with most
+  courses shared out among several rows.
 - What's refused: the mistakes in changes and exceptions, and terms that no course could pay.
 - Matching names, reading the files and writing the report, with its warnings. A log of 100,000 courses
   over 50 years takes a second or two, or about 10 if every cycle stays short. With different terms in

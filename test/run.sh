@@ -1,5 +1,5 @@
 #!/bin/sh
-# Runs the built program, $PROGRAM, on the real clock, the README's changing terms and a very long log.
+# Runs the built program, $PROGRAM, on the real clock, the README's examples and very long logs.
 set -e
 
 readme=$(cd "$(dirname "$0")/.." && pwd)/README.md
@@ -32,6 +32,33 @@ cat courses.csv - > few.csv <<'END'
 END
 "$PROGRAM" changing.json few.csv --on 2026-07-01 > out
 block text | diff - out
+
+# The README's pair of rows gives each board its own hours.
+block csv > pair.csv
+cat > boards.json <<'END'
+[{"name": "CPA", "start": "2025-01-01", "cycle_months": 12, "hours": 20},
+ {"name": "Bar", "start": "2025-01-01", "cycle_months": 24, "hours": 12}]
+END
+"$PROGRAM" boards.json pair.csv --on 2025-06-01 --details > out
+test "$(grep -e needs -e 'not counted' out)" = "    needs 14 h in any subject
+    needs 7 h in any subject"
+
+# The same course has 100,000 more rows, each for a board of its own. Bar has none this time.
+grep -v Bar pair.csv > rows.csv
+awk 'BEGIN {
+  for (n = 0; n < 100000; n++) printf "2025-03-01,Tax forum,%d,live,,Board %d\n", n % 9 + 1, n
+}' >> rows.csv
+"$PROGRAM" boards.json rows.csv --on 2025-06-01 --details > out
+grep -qx '    needs 14 h in any subject' out
+test "$(grep -c ' not approved ' out)" = 100001
+grep ' not approved ' out | sort -c
+
+echo '2025-03-01,Tax forum,1,live,,Bar;board 0' >> rows.csv
+status=0
+"$PROGRAM" boards.json rows.csv --on 2025-06-01 > out 2> errors || status=$?
+test "$status" = 1
+test ! -s out
+grep -qx 'upkeep: in the log: Tax forum is logged twice on 2025-03-01' errors
 
 # 1970 has no courses. Each of the next 50 years has exactly 2,000 hours in 2,000 courses, so each
 # one pays for the year before it and is left empty.
