@@ -184,66 +184,72 @@ Import them from `study/upkeep/input` and `study/upkeep/report`.
 
 ## What's proved, and what isn't
 
-The claims are about `upkeep.statements`, which the command calls. Most are spelled out in
-[src/promises.stet](src/promises.stet) and [src/entries.stet](src/entries.stet). The rule numbers are
-those of [NOTES.md](NOTES.md).
+A **statement** is the library's answer for one credential, which the command prints. A **credit** is
+some hours of one course, counted toward one cycle. The claims are about `upkeep.statements`, and most
+are in [src/promises.stet](src/promises.stet) and [src/entries.stet](src/entries.stet). The rule numbers
+are those of [NOTES.md](NOTES.md).
 
-**Proved,** of the statement that each credential gets:
-- Every day from `start` through the day of the report is in exactly one of its cycles (rule 5). Each
-  cycle stops at its `ends`, or else runs for the `cycle_months` in force, counted afresh as above. Its
-  grace period ends its own `grace_days` after it does.
+**Proved,** of every statement:
+- Every day from `start` through the day of the report is in exactly one cycle (rule 5). Each cycle
+  stops at its `ends`, or else runs for its `cycle_months`, counted as above. Its grace period lasts for
+  its own `grace_days`.
 - Each cycle's terms are the credential's, with its changes in order of date and then its exception.
-- Every credit is of a course taken from `start` through the day of the report, and approved for the
-  credential. Its subject and its format are accepted by the cycle that earned it or took it as
-  make-up. If that cycle's terms list formats, no hour counts in one that isn't listed, capped, or
-  capped at some point since that list was given (rule 8).
-- A credit meets a minimum only in one of its course's subjects. Earned hours come from the cycle's
-  own dates, and make-up hours from after it. Carried hours come from the cycle just before, and meet
-  no minimum.
-- A cycle needs nothing exactly when its credits reach its own total and every subject minimum, so
-  no surplus excuses a subject (rule 3).
-- The credential is current exactly when no cycle that has ended needs anything, and lapsed exactly
-  when one of those is also past its own grace period (rule 5).
-- No cycle carries out more than its own `carryover`, or receives more than its hours less its minimums
-  (rule 4). Nothing is carried into the first cycle, or out of one that's shown as short or made up.
-- All of its credits for one course come from one row (rule 1). `CourseLog` refuses rows exactly when
+- A course counts only if it was taken from `start` through the day of the report, and is approved for
+  the credential. The cycle that earns it, or takes it as make-up, accepts its format and one of its
+  subjects (rule 8).
+- Hours meet a minimum only in one of their course's subjects. Earned hours come from the cycle's own
+  dates, and make-up hours from after it. Carried hours come from the cycle just before, and meet no
+  minimum.
+- A cycle needs nothing exactly when its credits reach its total and every subject minimum. So no
+  surplus excuses a subject (rule 3).
+- The credential is current exactly when no cycle that has ended needs anything. It's lapsed exactly
+  when one that does is past its own grace period (rule 5).
+- No cycle carries out more than its `carryover`. None that has begun receives more than its hours less
+  its minimums (rule 4). Nothing is carried into the first cycle, or out of one that's shown as short or
+  made up.
+- A credential counts only one of a course's rows (rule 1). Rows are refused as logged twice exactly when
   two have one title and one date, and either they share a credential or one names none.
-- It's the statement that the credential would get alone. Two orders of the same rows give the
-  same log, if both are accepted (rule 7).
+- A credential gets the statement that it would get alone, from the same log. The order of the rows
+  changes nothing (rule 7).
 
-**Checked on every call,** with a panic if it fails. It's proved that no credit escapes these checks.
-- A row's earned, carried and make-up credits add up to no more than its hours. So no hour counts
-  twice, and make-up never counts in the new cycle too (rules 1 and 2).
-- A cycle's earned and make-up hours, with those that it carries out, stay within each of its
-  own format caps (rule 4). The room shown is the cap less the earned and make-up hours.
-  Hours that are carried in come on top of the cap.
+**Checked on every call.** If one of these failed, the program would panic and give no answer. It's
+proved that no credit escapes the checks.
+- A row's earned, carried and make-up hours add up to no more than it has. So no hour counts twice
+  within a credential, and make-up never counts in the new cycle too (rules 1 and 2).
+- A cycle's earned and make-up hours, with those that it carries out, stay within each of its caps (rule
+  4). The room shown is the cap less the earned and make-up hours. Hours that are carried in come on top
+  of the cap.
 
 **Where the proofs stop:**
-- They cover calls that return statements, and don't rule out a refusal or a panic.
-- They say that what's credited is lawful, and not that all that could be is. A replay that credited
-  nothing would keep them, and wrongly say "lapsed".
-- They take it on trust that `units.key` tells which names match, and that `amendment` copies an
-  entry's fields, since the code and the claims both use those. Both are tested.
-- They start at the credentials and courses, and end at the statements.
+- They show that every hour that's counted may be, but not that every hour that could count does. So
+  they guard against a wrong "current", and only tests guard against a wrong "lapsed".
+- They're about one day's statement, and say nothing of the next. **A cycle that's met can fall short
+  again, with no warning,** if you log a course while an older one can still choose its make-up. That's
+  an open bug, in [REVIEWS.md](REVIEWS.md).
+- They don't rule out a refusal of the requirements, or a panic.
+- They take two jobs on trust, which are tested: telling which names match (`units.key`), and copying the
+  fields of a change or an exception (`amendment`).
+- They don't cover reading the files or writing the report.
 
-**Only tested:**
-- That valid input gets a statement, that each cycle counts as many hours as it can, that make-up
-  takes the fewest and none after the closing day, the day on which it's made up, how many hours are
-  needed or carried, and why any didn't count. These are compared with an exhaustive search on 4,500
-  small random cases. A third have up to three credentials, with odd cycles, parts of hours, and lists
-  of subjects, formats and credentials. Another third have changes and exceptions. Steps 2 to 4 of
-  make-up are compared too, where no cap limits the choice.
-- That a closed cycle keeps its hours, and that choosing afresh adds nothing to its lapse (rule 9), on
-  those same cases.
-- That what the oldest short cycle needs will pay it, and that no less will, unless you were warned
-  (rule 6), on those cases too. **This can fail** if you take part of it on the day of the report, and
-  the rest after the cycle before has closed. NOTES.md states that limit.
-- That a change or an exception never alters whether an earlier cycle is paid, or how many hours it
-  lacks in all (rule 10), on the cases that have them.
-- That a row for other credentials changes nothing in a credential's report but `not counted` (rule
-  11), and which rows that lists, in what order. Those are tried on the same 4,500 cases, with most
-  courses shared out among several rows.
-- What's refused: the mistakes in changes and exceptions, and terms that no course could pay.
-- Matching names, reading the files and writing the report, with its warnings. A log of 100,000 courses
-  over 50 years takes a second or two, or about 10 if every cycle stays short. With different terms in
-  each of 600 cycles, it takes about 3.
+**Only tested,** on 4,500 small random cases. A third have up to three credentials, with odd cycles, parts
+of hours, and lists of subjects, formats and credentials. Another third have changes and exceptions.
+- Valid input gets a statement, and each cycle counts as many hours as it can. Make-up takes the fewest,
+  and none after the closing day. An exhaustive search checks those, and also whether and when a cycle is
+  made up, what it still needs, what it carries, and why any hours didn't count.
+- Make-up follows steps 2 to 4. That's tried with every cap raised too high to matter.
+- Once a cycle and all older ones have closed, it keeps its hours. Choosing afresh adds nothing to its own
+  lapse (rule 9).
+- Unless you were warned, taking what the oldest short cycle needs will pay it, and no less will. That's
+  in a format that it accepts with no cap (rule 6). **This can fail** if you take part on the day of the
+  report, and the rest after the cycle before has closed. NOTES.md states that limit.
+- A change or an exception never alters whether an earlier cycle is paid, or how many hours it lacks in
+  all (rule 10).
+- A row for other credentials changes nothing in a credential's report but `not counted` (rule 11). That
+  lists the right rows, in the right order. For these, most courses are split into several rows.
+
+**Only tested,** in other ways:
+- Refusing mistakes in changes and exceptions, and terms that no course could pay.
+- Matching names, reading the files and writing the report, with its warnings.
+- Speed. With one minimum, a log of 100,000 courses over 50 yearly cycles takes a second or two, or about
+  10 if every cycle stays short. With different terms in each of 600 cycles, it takes about 3. With 20
+  minimums, or 600 cycles that stay short, it can take about a minute.
