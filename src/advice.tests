@@ -1,4 +1,5 @@
 // Follows the advice that statements give, and checks that it was enough and no more than enough.
+import random
 import time { Date }
 import ../report
 import ./courses { Course, CourseLog }
@@ -7,7 +8,7 @@ import ./cycles { Cycle }
 import ./layout { days_after, first_cycles }
 import ./requirements { Credential }
 import ./samples { course, day, yearly }
-import ./units { Name }
+import ./units { Amount, Name }
 import ./worlds { World, world_count }
 
 // An empty list of formats would leave it nothing to accept.
@@ -115,8 +116,28 @@ fn is_paid_through(history: [Cycle], number: Size) -> Bool {
   history[..=number].all(cycle => cycle.needs.is_empty())
 }
 
+// Returns each cycle's "check again" lines, as the report prints them.
+fn World.warnings(self) -> List<List<Text>> {
+  var found = List<List<Text>>()
+  for line in report.text(@statements(), CourseLog(@courses), @today).lines() {
+    if line.starts_with("  20") { found.push([]) }
+    if line.contains("check again") { found[found.size - 1].push(line.trim()) }
+  }
+
+  found
+}
+
+// Whether the oldest short cycle has such a line.
 fn World.is_warned(self) -> Bool {
-  report.text(@statements(), CourseLog(@courses), @today).contains("check again")
+  oldest_short(@cycles()) is some(oldest) and not @warnings()[oldest].is_empty()
+}
+
+// Returns the numbers of the cycles that have none.
+fn World.unwarned(self) -> List<Size> {
+  warnings = @warnings()
+  List
+    .filled_by(warnings.size, number => Size(number))
+    .filter(number => warnings[number].is_empty())
 }
 
 // Returns the last day on which the cycle could choose its make-up afresh, if it was made up.
@@ -147,6 +168,65 @@ test "I'm warned only while an older cycle is open, and not of the one before if
     has_no_caps = world.terms(oldest).caps.is_empty() and world.terms(oldest - 1).caps.is_empty()
     older = if has_no_caps { oldest - 1 } else { oldest }
     expect history[..older].any(cycle => closing_day(cycle) is some(last) and world.today <= last)
+  }
+}
+
+// Today, or a day that's within or beyond a grace period, or in a later cycle.
+fn World.any_day(self, edit rng: random.Rng) -> Date {
+  days_after(@soonest(), rng.choice([0, 0, 1, 30, 45, 400]) else panic("there are some"))
+}
+
+fn lacking(cycle: Cycle) -> Amount { cycle.needs.sum(need => need.hours) }
+
+fn lacking_in_minimums(cycle: Cycle) -> Amount {
+  cycle.needs.filter(need => need.subject is not none).sum(need => need.hours)
+}
+
+test "if a cycle has no warning, no new course makes it lack more, or goes to an older one" {
+  set_time_limit(120s)
+  seed = each(0..world_count)
+  var rng = random.new(u64(seed))
+  for world in solo_worlds(seed) {
+    before = world.cycles()
+    unwarned = world.unwarned()
+    var after = copy world
+    for _ in 0..3 {
+      taken = world.any_course(edit rng, world.any_day(edit rng), "new {after.courses.size}")
+      after.courses.push(taken)
+      after.today = max(after.today, taken.date)
+      (history, log) = (after.cycles(), CourseLog(after.courses).courses)
+      for number in unwarned {
+        expect lacking(history[number]) <= lacking(before[number])
+        expect lacking_in_minimums(history[number]) <= lacking_in_minimums(before[number])
+        expect history[..number].all(
+          older => older.credits.all(credit => not log[credit.course].title.starts_with("new"))
+        )
+      }
+    }
+  }
+}
+
+test "if a cycle has no warning, what it needs pays it, however that's spread over the days" {
+  set_time_limit(120s)
+  seed = each(0..world_count)
+  var rng = random.new(u64(seed))
+  for world in solo_worlds(seed) {
+    before = world.cycles()
+    for number in world.unwarned() {
+      terms = world.terms(number)
+      if before[number].needs.is_empty() or free_format(terms) is none { continue }
+
+      var after = world.without_future()
+      for need in before[number].needs {
+        part = Amount.units(rng.below(need.hours.units + 1))
+        for hours in [part, need.hours - part] {
+          after = after.after_taking([Need { ..need, hours }], terms, world.any_day(edit rng))
+        }
+      }
+
+      after.today = after.courses.map(taken => taken.date).max() else panic("it needed some")
+      expect after.cycles()[number].needs == []
+    }
   }
 }
 

@@ -169,6 +169,17 @@ fn varied_world(edit rng: random.Rng) -> World {
   World { credentials, courses: taken, today: varied_date(edit rng, credentials), unit }
 }
 
+// Returns one more course, like those that the world has.
+pub fn World.any_course(self, edit rng: random.Rng, date: Date, title: Name) -> Course {
+  Course {
+    date,
+    title,
+    hours: any_hours(edit rng, 5, @unit),
+    format: one_of(edit rng, course_formats),
+    subjects: one_of(edit rng, subject_choices),
+  }
+}
+
 // Returns the world with most of its courses shared out among several rows, each with labels and
 // hours of its own. No credential is named by two rows of a course, and some are named by none.
 pub fn World.with_rows(self, seed: Int) -> World {
