@@ -17,14 +17,9 @@
 5. Every day from the start is in exactly one cycle. I'm told that a credential is current only if
    every cycle that has ended meets its own terms. If one doesn't, I'm in grace through the last day of
    its own grace period, and lapsed from the next.
-6. If I go on to take the hours that my oldest short cycle is said to need, in a format that it accepts
-   with no cap, it's paid in full, unless the report warned me. That holds on the day of a make-up too.
-   No fewer would do. Until the older cycles have closed, that speaks of the total hours, since they
-   may yet give back a subject.
-   **Its one limit:** if I take part of the advice on the day of the report, and the rest after the
-   cycle before has closed, I can be left short in a subject, with no warning. That cycle may take
-   today's course in place of one that ties with it. The report is right again as soon as today's
-   course is logged.
+6. If a cycle has no "check again" line, no course from the day of the report on makes it lack more
+   hours. If I take what it's said to need, on any days, in a format that it accepts with no cap, it's
+   paid in full. No fewer would do.
 7. One credential never takes hours from another, and the order of my log changes nothing.
 8. If a cycle's terms list formats, it earns, takes as make-up and carries out no hour in a format
    that isn't listed, capped, or capped at some point since that list was given.
@@ -59,8 +54,6 @@
   short cycle doesn't.
 - Where "the earliest" hours could mean two sets of courses, it's the one that's earlier on average,
   by each hour's place in order of date and then of the ties below.
-- I'm told to check again if a cycle before my oldest short one can still choose afresh, unless that's
-  only the one just before and neither of the two has caps. The warning gives the last closing day.
 - A make-up course in a required subject may push general hours out from under a full cap. Those then
   have to be made up too.
 - Among courses of one day that are otherwise as good, make-up spares those that serve more of the

@@ -19,6 +19,7 @@ Build it with `stet release`. Then:
       2027-01-01 to 2027-12-31: in progress
         needs 2 h in ethics, 16 h in any subject
         room under caps: 8 h online
+        check again whenever you log more: an older cycle may take it
 
     Bar: current
       2023-07-01 to 2025-06-30: made up on 2025-11-03
@@ -137,8 +138,7 @@ order, it:
 4. takes the earliest.
 
 The next cycle is judged by its own terms. The short one is "made up on" the date of the latest course
-that it holds as make-up. If its choosing afresh could upset what a newer cycle is said to need, the
-report tells you to check again.
+that it holds as make-up.
 
 This has limits, so **you can still be told "lapsed" when another choice would have paid every cycle:**
 - It looks only one cycle ahead, and at no course after the closing day.
@@ -147,6 +147,21 @@ This has limits, so **you can still be told "lapsed" when another choice would h
   format's cap, and takes as few of those as it can.
 
 [NOTES.md](NOTES.md) has the finer rules of carryover and make-up.
+
+## "Check again"
+
+A cycle is **open** if it has ended short, or has been made up and the day of the report isn't past its
+closing day. An open cycle chooses its make-up afresh when you log a course, so it may take hours from a
+newer one. That one can then need more than it was said to, or other subjects, even if it was met.
+
+So every cycle that's newer than an open one has one of these lines, whatever its own state:
+- `check again whenever you log more: an older cycle may take it`, if an older cycle is still short.
+- Otherwise `check again if you log more through DATE: an older cycle may take it`, with the last of
+  their closing days.
+
+The line means that what's shown for that cycle isn't final, so run the report after each course. If a
+cycle has no such line, no course from the day of the report on makes it lack more hours. Taking what it
+needs pays it, on any days from `start` on, in a format that it accepts with no cap.
 
 ## The library
 
@@ -185,9 +200,9 @@ Import them from `study/upkeep/input` and `study/upkeep/report`.
 ## What's proved, and what isn't
 
 A **statement** is the library's answer for one credential, which the command prints. A **credit** is
-some hours of one course, counted toward one cycle. The claims are about `upkeep.statements`, and most
-are in [src/promises.stet](src/promises.stet) and [src/entries.stet](src/entries.stet). The rule numbers
-are those of [NOTES.md](NOTES.md).
+some hours of one course, counted toward one cycle. The claims are about `upkeep.statements` and its
+warnings, and most are in [src/promises.stet](src/promises.stet) and [src/entries.stet](src/entries.stet).
+The rule numbers are those of [NOTES.md](NOTES.md).
 
 **Proved,** of every statement:
 - Every day from `start` through the day of the report is in exactly one cycle (rule 5). Each cycle
@@ -204,6 +219,8 @@ are those of [NOTES.md](NOTES.md).
   surplus excuses a subject (rule 3).
 - The credential is current exactly when no cycle that has ended needs anything. It's lapsed exactly
   when one that does is past its own grace period (rule 5).
+- A cycle is given a warning exactly when an older one is open. It's `whenever` exactly when an older one
+  is still short, and otherwise has the last of their closing days. Printing it is only tested.
 - No cycle carries out more than its `carryover`. None that has begun receives more than its hours less
   its minimums (rule 4). Nothing is carried into the first cycle, or out of one that's shown as short or
   made up.
@@ -223,9 +240,8 @@ proved that no credit escapes the checks.
 **Where the proofs stop:**
 - They show that every hour that's counted may be, but not that every hour that could count does. So
   they guard against a wrong "current", and only tests guard against a wrong "lapsed".
-- They're about one day's statement, and say nothing of the next. **A cycle that's met can fall short
-  again, with no warning,** if you log a course while an older one can still choose its make-up. That's
-  an open bug, in [REVIEWS.md](REVIEWS.md).
+- They're about one day's statement, and say nothing of the next. So it's only tested that a cycle with no
+  warning can be relied on.
 - They don't rule out a refusal of the requirements, or a panic.
 - They take two jobs on trust, which are tested: telling which names match (`units.key`), and copying the
   fields of a change or an exception (`amendment`).
@@ -239,9 +255,9 @@ of hours, and lists of subjects, formats and credentials. Another third have cha
 - Make-up follows steps 2 to 4. That's tried with every cap raised too high to matter.
 - Once a cycle and all older ones have closed, it keeps its hours. Choosing afresh adds nothing to its own
   lapse (rule 9).
-- Unless you were warned, taking what the oldest short cycle needs will pay it, and no less will. That's
-  in a format that it accepts with no cap (rule 6). **This can fail** if you take part on the day of the
-  report, and the rest after the cycle before has closed. NOTES.md states that limit.
+- If a cycle has no "check again" line, no new course makes it lack more hours, in all or in its minimums
+  together. Taking what it needs pays it, in parts and on any days, and no less will. That's in a format
+  that it accepts with no cap (rule 6).
 - A change or an exception never alters whether an earlier cycle is paid, or how many hours it lacks in
   all (rule 10).
 - A row for other credentials changes nothing in a credential's report but `not counted` (rule 11). That

@@ -4,6 +4,7 @@ pub module
 
 import printf
 import time { Date }
+import ./src/cycles { Warning }
 import ./src/units
 import ./upkeep {
   Amount, Basis, CourseLog, Credit, Cycle, Exclusion, Name, Need, Standing, Statement, Terms,
@@ -18,11 +19,11 @@ pub fn text(statements: [Statement], log: CourseLog, today: Date, details: Bool 
     uncapped = formats_past_caps(statement, log)
     if not uncapped.is_empty() { lines.push("  no cap applied to: {uncapped.join(", ")}") }
 
-    unsure = unsure_cycle(statement, today)
+    warnings = cycles.warnings(statement.cycles, today)
     for number, cycle in statement.cycles {
       lines.append(cycle_lines(cycle, today, shows_terms: statement.has_entries))
-      if unsure is some((oldest, closing)) and number == oldest {
-        lines.push("    check again if you log more through {closing}: an older cycle may take it")
+      if warnings[number] is some(warning) {
+        lines.push("    check again {warning_words(warning)}: an older cycle may take it")
       }
 
       if details {
@@ -80,21 +81,6 @@ fn courses_past_caps(credited: [Credit], terms: Terms, log: CourseLog) -> List<S
     .filter(position => not capped.has(units.key(log.courses[position].format)))
 }
 
-// Returns the oldest short cycle, if a new course could make an older one choose afresh and leave
-// it needing something else, and the last day on which that could happen.
-fn unsure_cycle(statement: Statement, today: Date) -> (Size, Date)? {
-  oldest = try statement.cycles.find_where(cycle => not cycle.needs.is_empty())
-  open = try statement.cycles[..oldest].find_where(
-    cycle => cycle.closing_day() is some(last) and today <= last
-  )
-
-  // With no caps, a cycle takes as many hours as before, and leaves the next one's minimums no
-  // worse.
-  has_caps = statement.cycles[open..=oldest].any(cycle => not cycle.terms.caps.is_empty())
-  if open == oldest - 1 and not has_caps { return none }
-  (oldest, try statement.cycles[..oldest].filter_map(cycle => cycle.closing_day()).max())
-}
-
 fn cycle_lines(cycle: Cycle, today: Date, shows_terms: Bool) -> List<Text> {
   var lines: List<Text> = [
     "  {cycle.period.first_day} to {cycle.period.last_day}: {outcome(cycle, today)}",
@@ -122,6 +108,13 @@ fn outcome(cycle: Cycle, today: Date) -> Text {
     "short, in grace through {last_day}"
   } else {
     "short, lapsed after {last_day}"
+  }
+}
+
+fn warning_words(warning: Warning) -> Text {
+  match warning {
+    :until_paid => "whenever you log more"
+    :through(closing) => "if you log more through {closing}"
   }
 }
 

@@ -25,9 +25,11 @@ test "each short cycle shows its deadline, its needs and its room" {
       2021-01-01 to 2021-12-31: short, in grace through 2022-01-31
         needs 2 h in ethics, 8 h in any subject
         room under caps: 4 h web
+        check again whenever you log more: an older cycle may take it
       2022-01-01 to 2022-12-31: in progress
         needs 2 h in ethics, 8 h in any subject
         room under caps: 4 h web
+        check again whenever you log more: an older cycle may take it
 
     """
 }
@@ -54,7 +56,7 @@ test "the details account for every hour" {
       """
 }
 
-test "with caps, the next cycle's needs come with a warning through the closing day" {
+test "the next cycle is warned through the closing day of one that was made up" {
   credential = yearly(10, caps: [("web", 4)])
   in_grace = [course("2021-01-10", 12)]
   expect reported(credential, in_grace, each("2021-01-10", "2021-01-31"))
@@ -63,22 +65,32 @@ test "with caps, the next cycle's needs come with a warning through the closing 
 
   late = [course("2021-03-01", 12)]
   expect reported(credential, late, "2021-03-01").count("check again") == 1
-  expect reported(credential, late, each("2021-03-02", "2022-03-01")).count("check again") == 0
-  expect reported(yearly(6, caps: [("web", 4)]), late, "2021-03-01").count("check again") == 0
+  expect reported(credential, late, "2021-03-02").count("check again") == 0
+  a_year_on = reported(credential, late, "2022-03-01")
+  expect a_year_on.count("check again") == 1 and a_year_on.count("check again whenever") == 1
+  expect reported(yearly(6, caps: [("web", 4)]), late, "2021-03-01").count("check again") == 1
 }
 
-test "with none, they do only if a cycle before the last is open" {
-  taken = [course("2022-03-01", 12)]
-  expect reported(yearly(10), taken, "2022-03-01").count("check again") == 0
-  expect reported(yearly(5), taken, "2022-03-01") == """
+test "every cycle after an open one is warned, ahead of its details" {
+  taken = [course("2022-03-01", 12, "tax")]
+  expect reported(yearly(10), taken, "2022-03-01").lines().filter(line => line.contains("check"))
+    == [
+      "    check again if you log more through 2022-03-01: an older cycle may take it",
+      "    check again whenever you log more: an older cycle may take it",
+    ]
+  expect reported(yearly(5), taken, "2022-03-01", details: true) == """
     As of 2022-03-01
 
     CPA: current
       2020-01-01 to 2020-12-31: made up on 2022-03-01
+        - 2022-03-01 live tax (live): 5 h of make-up toward the total
       2021-01-01 to 2021-12-31: made up on 2022-03-01
+        check again if you log more through 2022-03-01: an older cycle may take it
+        - 2022-03-01 live tax (live): 5 h of make-up toward the total
       2022-01-01 to 2022-12-31: in progress
         needs 3 h in any subject
         check again if you log more through 2022-03-01: an older cycle may take it
+        - 2022-03-01 live tax (live): 2 h earned toward the total
 
     """
 }

@@ -160,14 +160,22 @@ test "warned or not, that holds of courses that are taken once the older cycles 
   }
 }
 
-test "I'm warned only while an older cycle is open, and not of the one before if there's no cap" {
+// Returns the lines that a cycle should have, if those are the older ones.
+fn due_warning(older: [Cycle], today: Date) -> List<Text> {
+  if older.any(cycle => cycle.period.last_day < today and not cycle.needs.is_empty()) {
+    return ["check again whenever you log more: an older cycle may take it"]
+  }
+
+  still_open = older.filter_map(cycle => closing_day(cycle)).filter(last => today <= last)
+  last = still_open.max() else return []
+  ["check again if you log more through {last}: an older cycle may take it"]
+}
+
+test "every cycle that's newer than an open one has one warning, and no other has any" {
   for world in solo_worlds(each(0..world_count)) {
-    if not world.is_warned() { continue }
     history = world.cycles()
-    oldest = oldest_short(history) else panic("there was advice")
-    has_no_caps = world.terms(oldest).caps.is_empty() and world.terms(oldest - 1).caps.is_empty()
-    older = if has_no_caps { oldest - 1 } else { oldest }
-    expect history[..older].any(cycle => closing_day(cycle) is some(last) and world.today <= last)
+    expect world.warnings()
+      == List.filled_by(history.size, number => due_warning(history[..number], world.today))
   }
 }
 
@@ -241,7 +249,7 @@ test "a cycle that was made up today leaves the next the course that was meant f
   ])
   one_of_ethics = [Need { subject: "ethics", hours: 1 }]
   expect world.cycles()[0].made_up_on == world.today and world.cycles()[1].needs == one_of_ethics
-  expect not world.is_warned()
+  expect world.is_warned()
 
   world.courses.push(course("2021-03-01", 1, "ethics"))
   expect world.cycles()[0].made_up_on == world.today and world.cycles()[1].needs == []
@@ -260,14 +268,14 @@ test "a cycle that was made up today can give back more hours than it takes" {
   expect world.cycles()[1].needs == [Need { subject: none, hours: 2 }]
 }
 
-// This is the limit that rule 6 states. Each course could have been the first one logged.
-test "advice that's followed partly today, and partly after the closing day, can fall short" {
+// Each course could have been the first one logged.
+test "I'm warned of advice that falls short if it's followed partly after the closing day" {
   credential = yearly(3, [("ethics", 1), ("law", 1)])
   own = course("2020-05-01", 2, "ethics law")
   (law, ethics) = (course("2021-03-01", 1, "law"), course("2021-03-01", 1, "ethics"))
   for first in [law, ethics] {
     world = on_make_up_day(credential, [own, first])
-    expect world.cycles()[1].needs.map(need => need.hours) == [1, 1, 1] and not world.is_warned()
+    expect world.cycles()[1].needs.map(need => need.hours) == [1, 1, 1] and world.is_warned()
   }
 
   // Whoever logged the law first now takes the rest of what they were told to.

@@ -67,6 +67,7 @@ test "a short first cycle, and two changes that first apply to one cycle" {
     "  2026-01-01 to 2027-12-31: in progress",
     "    requires 40 h, with 3 h in ethics",
     "    needs 3 h in ethics, 37 h in any subject",
+    "    check again whenever you log more: an older cycle may take it",
   ]
 }
 
@@ -193,7 +194,7 @@ test "then it takes the hours that the next cycle caps, whether or not it caps t
   expect lines[5] == "    needs 2 h in ethics, 14 h in any subject"
 }
 
-test "make-up spares a minimum that only the next cycle has, and its caps bring the warning" {
+test "make-up spares a minimum that only the next cycle has, with caps or without" {
   change = `"changes": [{"from": "2025-01-01", "minimums": {"ethics": 2, "law": 2}`
   taken = studied(2024, 16) + [course("2025-01-10", 2, "law"), course("2025-01-20", 5, "tax")]
   cycles: List<Text> = [
@@ -203,22 +204,20 @@ test "make-up spares a minimum that only the next cycle has, and its caps bring 
     "    requires 20 h, with 2 h in ethics, 2 h in law",
     "    needs 2 h in ethics, 13 h in any subject",
   ]
-  expect reported(cpa(change + "}]"), taken, "2025-02-01")[1..] == cycles
+  warning: Text = "    check again if you log more through 2025-03-01: an older cycle may take it"
+  expect reported(cpa(change + "}]"), taken, "2025-02-01")[1..] == cycles + [warning]
 
   capped = reported(cpa(change + `, "caps": {"online": 8}}]`), taken, "2025-02-01")
   expect capped[1] == "  no cap applied to: live" and capped[2..7] == cycles
-  expect capped[7..] == [
-    "    room under caps: 8 h online",
-    "    check again if you log more through 2025-03-01: an older cycle may take it",
-  ]
+  expect capped[7..] == ["    room under caps: 8 h online", warning]
 }
 
-test "the caps of the cycle before bring the warning too, but not those of any other" {
+test "the warning is the same whichever cycle has caps" {
   taken = studied(2024, 18) + studied(2025, 16) + [course("2026-01-10", 5)]
   year = each(2024, 2025, 2026, 2027)
   credential = cpa(`"exceptions": [{"cycle": "` + "{year}" + `-01-01", "caps": {"online": 8}}]`)
-  expect reported(credential, taken, "2026-02-01").any(line => line.contains("check again"))
-    == (year is 2025 | 2026)
+  expect reported(credential, taken, "2026-02-01").filter(line => line.contains("check again"))
+    == ["    check again if you log more through 2026-03-01: an older cycle may take it"]
 }
 
 test "make-up needn't spare a subject that the next cycle has from a course that only it accepts" {

@@ -1,4 +1,4 @@
-// What became of one cycle, and the standing that a credential's cycles add up to.
+// What became of one cycle, and the standing and warnings that a credential's cycles add up to.
 import time { Date }
 import ./calendar { Period }
 import ./credits { Credit, Need }
@@ -23,6 +23,48 @@ pub fn Cycle.is_overdue(self, today: Date) -> Bool {
 // The last day whose courses the cycle chooses among, if it has been made up. If that was after its
 // grace period, it was on the first day that it could be.
 pub fn Cycle.closing_day(self) -> Date? { max(try @made_up_on, @period.last_day_of_grace) }
+
+// For how long an older cycle may take a new course, and so change what a newer one has.
+pub type Warning = until_paid | through(Date)
+
+// The cycle can still choose its make-up afresh.
+spec fn is_open(cycle: Cycle, today: Date) -> Bool {
+  has_ended_short(cycle, today)
+    or cycle.made_up_on is some(date) and (today <= date or today <= cycle.period.last_day_of_grace)
+}
+
+spec fn has_ended_short(cycle: Cycle, today: Date) -> Bool {
+  cycle.period.last_day < today and cycle.needs.size > 0
+}
+
+spec fn is_warning_after(warning: Warning?, older: [Cycle], today: Date) -> Bool {
+  (warning is not none) == (any cycle in older { is_open(cycle, today) })
+    and (warning is some(:until_paid)) == (any cycle in older { has_ended_short(cycle, today) })
+    and if warning is some(:through(last)) {
+      (any cycle in older { cycle.closing_day() == last })
+        and not older.any(cycle => cycle.closing_day() is some(closing) and closing > last)
+    }
+}
+
+// Returns each cycle's warning. It has one exactly if an older cycle is open.
+pub fn warnings(cycles: [Cycle], today: Date) -> List<Warning?> {
+  claim result.size == cycles.size
+  claim every number, warning in result { is_warning_after(warning, cycles[..number], today) }
+
+  var found = List<Warning?>(), warning: Warning? = none
+  for cycle in cycles {
+    found.push(warning)
+    if cycle.is_overdue(today) { warning = :until_paid }
+    closing = cycle.closing_day() else continue
+    match warning {
+      none => if today <= closing { warning = :through(closing) }
+      some(:through(last)) => warning = :through(max(last, closing))
+      some(:until_paid) => {}
+    }
+  }
+
+  found
+}
 
 // A cycle that's still running never counts against the holder.
 pub fn standing(cycles: [Cycle], today: Date) -> Standing {

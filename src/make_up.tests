@@ -39,6 +39,7 @@ test "a short cycle gives back the next one's ethics when other hours come withi
     "2025: made up on 2026-01-10",
     "2026: in progress",
     "needs 2 h in ethics, 18 h in any subject",
+    "check again if you log more through 2026-03-01: an older cycle may take it",
   ]
 }
 
@@ -62,6 +63,7 @@ test "a cycle that can't be paid yet spares the next one's minimums too" {
     "needs 2 h in law",
     "2026: in progress",
     "needs 2 h in law, 13 h in any subject",
+    "check again whenever you log more: an older cycle may take it",
   ]
 }
 
@@ -73,7 +75,8 @@ test "a course's title doesn't decide the standing" {
     Course { ..course("2026-03-01", 1, "ethics"), title: each("A", "Z") },
   ]
   paid: List<Text> = ["CPA: current", "2025: made up on 2026-03-01", "2026: met"]
-  expect reported(credential, taken, "2026-03-01") == paid
+  expect reported(credential, taken, "2026-03-01")
+    == paid + ["check again if you log more through 2026-03-01: an older cycle may take it"]
   expect reported(credential, taken, "2027-06-01")[..3] == paid
 }
 

@@ -141,6 +141,7 @@ test "one row can be make-up while the other is earned" {
     "  2025-01-01 to 2025-12-31: made up on 2026-01-10",
     "  2026-01-01 to 2026-12-31: in progress",
     "    needs 2 h in ethics, 16 h in any subject",
+    "    check again if you log more through 2026-03-01: an older cycle may take it",
     "",
     "Bar: current",
     "  2025-01-01 to 2026-12-31: in progress",

@@ -28,6 +28,7 @@ test "the example" with scenarios {
       2027-01-01 to 2027-12-31: in progress
         needs 2 h in ethics, 16 h in any subject
         room under caps: 8 h online
+        check again whenever you log more: an older cycle may take it
 
     Bar: current
       2023-07-01 to 2025-06-30: made up on 2025-11-03
@@ -92,6 +93,7 @@ test "a misspelled format counts for nothing, if the credential lists its own" w
       2026-01-01 to 2026-12-31: in progress
         needs 10 h in any subject
         room under caps: 4 h online
+        check again whenever you log more: an older cycle may take it
       not counted
         - 2025-03-01 Tax (on-line): 7 h in no format that this credential accepts
 
