@@ -128,11 +128,10 @@ test "a credential that no course could pay is refused, and one that's just paya
 const header = "date,title,hours,format,subjects,credentials\n"
 
 // From 2025, with 20 hours a year, 2 in ethics, 60 days of grace, and then `more` fields.
-fn twenty_hours(more: Str) -> Text {
+fn twenty_hours(more: Str = "") -> Text {
   `[{"name": "CPA", "start": "2025-01-01", "cycle_months": 12, "hours": 20,`
-    + ` "minimums": {"ethics": 2}, "grace_days": 60, `
-    + more
-    + "}]"
+    + ` "minimums": {"ethics": 2}, "grace_days": 60`
+    + (if more.is_empty() { "}]" } else { ", {more}}]" })
 }
 
 test "two rows of a course that would serve one credential are refused" with scenarios {
@@ -234,6 +233,47 @@ test "a mistake in a change or an exception is refused, whatever the day of the 
         expect run_command("r.json c.csv --on {today}")
           == refusal(1, "in the requirements: CPA: {why}")
       }
+    }
+  })
+}
+
+// CPA and Bar, each with the terms of `twenty_hours`.
+fn two_boards() -> Text {
+  cpa = twenty_hours().trim_chars(ascii_set("[]"))
+  "[{cpa}, {cpa.replace("CPA", "Bar")}]"
+}
+
+test "a list that's separated by commas is refused" with scenarios {
+  lists: List<(Text, Text)> = [
+    (`ethics,"CPA, Bar"`, "CPA, Bar"),
+    (`ethics,"CFE,cpa"`, "CFE,cpa"),
+    (`"ethics, tax",`, "ethics, tax"),
+    (`"audit;tax, Ethics",`, "tax, Ethics"),
+  ]
+  with_example(() => {
+    write_file("r.json", two_boards())
+    for (cells, name) in lists {
+      write_file("c.csv", "{header}2025-03-01,Forum,20,live,{cells}\n")
+      expect run_command("r.json c.csv --on 2026-03-15") == refusal(
+        1,
+        "in the log: Forum on 2025-03-01 lists \"{name}\" as one name: separate names with ;",
+      )
+    }
+  })
+}
+
+test "any other name may hold a comma" with scenarios {
+  diverse = twenty_hours(`"subjects": ["equity"]`).replace("ethics", "diversity, equity")
+  cases: List<(Text, Text)> = [
+    (twenty_hours(), "ethics;wills, trusts and estates"),
+    (diverse, "Diversity, equity"),
+  ]
+  with_example(() => {
+    for (entered, subjects) in cases {
+      write_file("r.json", entered)
+      write_file("c.csv", "{header}2025-03-01,Forum,20,live,\"{subjects}\",\n")
+      result = run_command("r.json c.csv --on 2026-03-15")
+      expect result.exit_code == 0 and result.stdout.contains("2025-12-31: met\n")
     }
   })
 }
