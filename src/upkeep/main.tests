@@ -1,5 +1,8 @@
 // These tests run the real main on a simulated machine.
+import json
+import random
 import server/scenarios { CommandResult, run_command, write_file }
+import ../worlds { World, plain, world_count }
 
 const requirements: [u8] = embed "../../example/requirements.json"
 const courses: [u8] = embed "../../example/courses.csv"
@@ -274,6 +277,52 @@ test "any other name may hold a comma" with scenarios {
       write_file("c.csv", "{header}2025-03-01,Forum,20,live,\"{subjects}\",\n")
       result = run_command("r.json c.csv --on 2026-03-15")
       expect result.exit_code == 0 and result.stdout.contains("2025-12-31: met\n")
+    }
+  })
+}
+
+const subject_names: List<Text> = ["ethics", " Law", "TAX ", "art", "music"]
+const credential_names: List<Text> = ["CPA", " bar", "Notary ", "pilot"]
+
+// Returns a cell's names, in the groups that semicolons separate. Some are of the wrong kind.
+fn any_groups(edit rng: random.Rng) -> List<List<Text>> {
+  names = subject_names + credential_names + ["web"]
+  List.filled_by(
+    rng.below(3),
+    _ => List.filled_by(1 + rng.below(3), _ => names[rng.below(names.size)]),
+  )
+}
+
+test "commas in a list are refused if they hide one of the requirements' names, or else harmless"
+    with scenarios {
+  seed = each(0..world_count)
+  var rng = random.new(u64(seed))
+  world = World(seed)
+  entered = json.encode(world.credentials)
+  mentioned = entered.split('"').map(word => plain(word))
+
+  is_subjects = rng.below(2) == 0
+  kind = if is_subjects { subject_names } else { credential_names }
+  groups = any_groups(edit rng)
+  hiding = groups.first_where(
+    group => group.size > 1 and group.any(name => kind.has(name) and mentioned.has(plain(name)))
+  )
+
+  with_example(() => {
+    write_file("r.json", entered)
+    results = [",", ";"].map(separator => {
+      cell = "\"{groups.map(group => group.join(separator)).join(";")}\""
+      cells = if is_subjects { "{cell}," } else { "ethics,{cell}" }
+      write_file("c.csv", "{header}{world.today},Forum,1,live,{cells}\n")
+      run_command("r.json c.csv --on {world.today}")
+    })
+
+    expect results[1].exit_code == 0
+    if hiding is some(group) {
+      expect results[0].exit_code == 1 and results[0].stdout == ""
+      expect results[0].stderr.contains("Forum on {world.today} lists \"{group.join(",").trim()}\"")
+    } else {
+      expect results[0] == results[1]
     }
   })
 }
