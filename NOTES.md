@@ -6,6 +6,9 @@
   accepted when their `credentials` differ, but counting both would break rule 1, and nothing says which
   to count. So they're refused as logged twice, even if the name that they share isn't in the
   requirements. To get round it, name each credential on just one row.
+- **Should a name that itself holds a comma be looked for within a longer one?** I took "a part of it
+  between commas" to be one piece, with no comma in it. So if the only subject in the requirements is
+  `diversity, equity`, a course in `"tax, diversity, equity"` isn't refused, and misses that minimum.
 
 ## Rules that must always hold
 1. No hour of a course counts twice within one credential. So at most one of a course's rows serves it.
@@ -81,6 +84,8 @@
   alphabet. A row with no hours is never listed.
 - A course may name a credential that isn't in the requirements. If that's a misspelling, only
   `--details` shows that it wasn't counted.
+- A row is refused for a comma whatever its date and hours, and whichever credential has the subject. Of
+  several, I'm told of the first by date and then title, and of its subjects before its credentials.
 - A row of the log that's blank in all six of its columns is skipped. One of those columns given twice
   is refused.
 - A credential is refused if a cycle or its grace period runs off the calendar, at the end of 9999.

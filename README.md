@@ -54,6 +54,11 @@ Terms that no course could ever pay are refused, such as 20 hours with `"formats
 separated by `;`, and may be empty. Each hour may go to any one of the course's subjects. A course
 that names credentials serves only those.
 
+A row is refused if a comma seems to stand for a `;`, as in `"CPA, Bar"` or `"ethics, tax"`. That's when
+a name in one of those lists matches no name of its kind in the requirements, but a part of it between
+commas does. The subjects there are those in any `minimums` or `subjects`, in changes and exceptions too.
+Any other name may hold a comma.
+
 Hours run from 0 to 1,000,000, with up to two decimal places. Names ignore case, extra spaces,
 invisible characters, and which kind of space or dash was typed. They must otherwise match: a cap on
 `online` doesn't limit a course logged as `on-line`. So list your `formats`, and such a course counts
@@ -193,9 +198,10 @@ fn main() {
 
 Each cycle has its own `terms`, and a statement's `rules` are those of the running cycle. A credit names
 its course by its position in `log.courses`, which is in order of date. Each `Course` is one row, and
-`CourseLog` accepts the same rows as the command.
-`input.read_credentials`, `input.read_log` and `report.text` are the command's readers and its report.
-Import them from `study/upkeep/input` and `study/upkeep/report`.
+`CourseLog` accepts the same rows as the command, except that it takes their lists as given, commas and all.
+`input.read_credentials`, `input.read_log` and `report.text` are the command's readers and its report, and
+`input.check_lists` is its check for commas. Import them from `study/upkeep/input` and
+`study/upkeep/report`.
 
 ## What's proved, and what isn't
 
@@ -264,7 +270,7 @@ of hours, and lists of subjects, formats and credentials. Another third have cha
   lists the right rows, in the right order. For these, most courses are split into several rows.
 
 **Only tested,** in other ways:
-- Refusing mistakes in changes and exceptions, and terms that no course could pay.
+- Refusing mistakes in changes and exceptions, terms that no course could pay, and commas in a list.
 - Matching names, reading the files and writing the report, with its warnings.
 - Speed. With one minimum, a log of 100,000 courses over 50 yearly cycles takes a second or two, or about
   10 if every cycle stays short. With different terms in each of 600 cycles, it takes about 3. With 20

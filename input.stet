@@ -76,3 +76,34 @@ fn check_header(reader: csv.Reader) {
 fn names_in(cell: Str) -> List<Name> {
   cell.split(';').filter_map(part => Name.of(Text(unicode.trim(part))))
 }
+
+// A name in one of a row's lists that looks like several, with commas between them.
+pub data JoinedNames { title: Name, date: Date, name: Name }
+
+JoinedNames is Shown {
+  fn text(self) -> Text {
+    "{@title} on {@date} lists \"{@name}\" as one name: separate names with ;"
+  }
+}
+
+// Fails if a comma hides one of the requirements' credentials or subjects, since the row would then
+// silently miss it. This is for a log that was typed, and `upkeep.statements` doesn't ask it.
+pub fn check_lists(log: CourseLog, credentials: [Credential]) fails JoinedNames {
+  credential_keys = Set.of(credentials.map(credential => units.key(credential.name)))
+  subjects = credentials.flat_map(credential => credential.subjects_named())
+  subject_keys = Set.of(subjects.map(subject => units.key(subject)))
+  for row in log.courses {
+    joined =
+      first_joined(row.subjects, subject_keys) else first_joined(row.credentials, credential_keys)
+    if joined is some(name) { fail JoinedNames { title: row.title, date: row.date, name } }
+  }
+}
+
+// Returns the first name that isn't known, though a part of it between commas is.
+fn first_joined(names: [Name], known: Set<Text>) -> Name? {
+  names.first_where(name => {
+    name.has(',')
+      and not known.has(units.key(name))
+      and name.split(',').any(part => known.has(units.key(part)))
+  })
+}

@@ -81,3 +81,9 @@ test "any input gets statements or a refusal" (
     _ = statements([credential], log, today) catch Refusal(_) { continue }
   }
 }
+
+test "a caller's lists are taken as given, commas and all" {
+  log = CourseLog([Course { ..course("2020-03-01", 10), credentials: ["CPA, Bar"] }])
+  expect statements([yearly(10)], log, day("2020-12-31"))[0].uncounted
+    == [Uncounted { course: 0, hours: 10, exclusion: :not_approved }]
+}

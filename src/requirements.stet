@@ -70,6 +70,19 @@ pub fn Credential.terms(self) -> Terms {
   }
 }
 
+// Returns the subjects in all of its `minimums` and `subjects`, whether or not a cycle has them.
+pub fn Credential.subjects_named(self) -> List<Name> {
+  var found = @minimums.keys() + (@subjects else [])
+  entries =
+    @changes.map(change => change.amendment()) + @exceptions.map(exception => exception.amendment())
+  for entry in entries {
+    if entry.minimums is some(minimums) { found.append(minimums.keys()) }
+    if entry.subjects is some(some(listed)) { found.extend(listed) }
+  }
+
+  found
+}
+
 internal fn Change.amendment(self) -> Amendment {
   Amendment {
     hours: @hours,

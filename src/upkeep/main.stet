@@ -51,6 +51,10 @@ fn run(options: Options) {
     fail Failure { exit_code: invalid_input, message: "in the log: {e}" }
   }
 
+  input.check_lists(log, credentials) catch e {
+    fail Failure { exit_code: invalid_input, message: "in the log: {e}" }
+  }
+
   statements = upkeep.statements(credentials, log, today) catch e {
     fail Failure { exit_code: invalid_input, message: "in the requirements: {e}" }
   }
