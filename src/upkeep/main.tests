@@ -326,3 +326,34 @@ test "commas in a list are refused if they hide one of the requirements' names, 
     }
   })
 }
+
+// A log with 10 hours of tax under each title, on one day. The titles are CSV cells.
+fn titled(titles: [Text]) -> Text {
+  header + titles.map(title => "2025-03-01,{title},10,live,tax,\n").join("")
+}
+
+test "a row that's pasted in again is refused, even with its quotes curled" with scenarios {
+  titles: List<(Text, Text)> = [
+    ("Auditor's duties", "Auditor’s duties"),
+    (`"The ""new"" rules"`, "The “new” rules"),
+  ]
+  with_example(() => {
+    write_file("r.json", twenty_hours().replace(`"ethics": 2`, ""))
+    for (straight, curly) in titles {
+      write_file("c.csv", titled([straight, curly]))
+      expect run_command("r.json c.csv --on 2026-03-15")
+        == refusal(1, "in the log: {curly} is logged twice on 2025-03-01")
+    }
+
+    write_file("c.csv", titled(["Auditor's duties", "Auditors duties"]))
+    expect run_command("r.json c.csv --on 2026-03-15").stdout.contains("2025-12-31: met\n")
+  })
+}
+
+test "a subject meets its minimum, even with its apostrophe curled" with scenarios {
+  with_example(() => {
+    write_file("r.json", twenty_hours().replace("ethics", "lawyers' ethics"))
+    write_file("c.csv", "{header}2025-03-01,Forum,20,live,lawyers’ ethics,\n")
+    expect run_command("r.json c.csv --on 2026-03-15").stdout.contains("2025-12-31: met\n")
+  })
+}
