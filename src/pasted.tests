@@ -1,15 +1,20 @@
-// A name that's pasted from a web page or a certificate often has characters that can't be seen.
+// A name that's pasted from a web page or a certificate often has characters that can't be seen,
+// or that look like others.
 import random
+import ./courses { Course, CourseLog, RepeatedCourse }
+import ./samples { course }
 import ./units { Hours, Name }
 import ./worlds { World, world_count }
 
 const spaces: List<Text> = [" ", "  ", "\t", "\n", "\u{a0}", "\u{2009}", "\u{202f}", "\u{3000}"]
 const hyphens: List<Text> = ["-", "\u{2010}", "\u{2011}", "\u{2013}"]
+const single_marks: List<Text> = ["'", "‘", "’", "‚", "‛", "ʼ"]
+const double_marks: List<Text> = ["\"", "“", "”", "„", "\u{201f}"]
 const unseen: List<Text> = ["", "", "", "\u{ad}", "\u{200b}", "\u{200e}", "\u{2060}", "\u{feff}"]
 
-// The drawn names are single words, so this gives each a space and a hyphen.
+// The drawn names are single words, so this gives each a space, a hyphen and both kinds of mark.
 fn typed(name: Name) -> Name {
-  Name.of("{name.trim()} self-study") else panic("it isn't blank")
+  Name.of("{name.trim()}'s \"self-study\"") else panic("it isn't blank")
 }
 
 // Returns a spelling that a reader would take for the typed one.
@@ -19,6 +24,8 @@ fn pasted(edit rng: random.Rng, name: Name) -> Name {
     spelling.add(match character {
       ' ' => spaces[rng.below(spaces.size)]
       '-' => hyphens[rng.below(hyphens.size)]
+      '\'' => single_marks[rng.below(single_marks.size)]
+      '"' => double_marks[rng.below(double_marks.size)]
       else => "{character}"
     })
 
@@ -74,6 +81,21 @@ test "two logs that read the same get the same statements" {
   world = World(seed)
   expect world.spelled(name => pasted(edit rng, name)).statements()
     == world.spelled(typed).statements()
+}
+
+test "two titles are one course exactly if their marks are both single, both double or both missing" {
+  kinds: List<List<Text>> = [single_marks, double_marks, [""]]
+  (one, other) = (each(0..kinds.size), each(0..kinds.size))
+  rows = [one, other].map(kind => {
+    mark = kinds[kind][each(0..kinds[kind].size)]
+    Course { ..course("2020-03-01", 1), title: Name("Auditor{mark}s duties") }
+  })
+
+  if one == other {
+    expect CourseLog(rows) fails RepeatedCourse { .. }
+  } else {
+    expect CourseLog(rows).courses.size == 2
+  }
 }
 
 test "a name that reads as blank is refused" {
