@@ -86,6 +86,8 @@
   `--details` shows that it wasn't counted.
 - A row is refused for a comma whatever its date and hours, and whichever credential has the subject. Of
   several, I'm told of the first by date and then title, and of its subjects before its credentials.
+- The curly marks are those that open or close a quotation, high or low, and the letter `ʼ`. Accents,
+  primes and angle quotes match only themselves.
 - A row of the log that's blank in all six of its columns is skipped. One of those columns given twice
   is refused.
 - A credential is refused if a cycle or its grace period runs off the calendar, at the end of 9999.

@@ -60,10 +60,11 @@ commas does. The subjects there are those in any `minimums` or `subjects`, in ch
 Any other name may hold a comma.
 
 Hours run from 0 to 1,000,000, with up to two decimal places. Names ignore case, extra spaces,
-invisible characters, and which kind of space or dash was typed. They must otherwise match: a cap on
-`online` doesn't limit a course logged as `on-line`. So list your `formats`, and such a course counts
-for nothing. If a credential has caps and no such list, a line under its heading names the formats
-that were credited with no cap, as in `no cap applied to: live, on-line`.
+invisible characters, which kind of space or dash was typed, and whether an apostrophe or a quotation
+mark is straight or curly. A single mark still differs from a double one, and from none. They must
+otherwise match: a cap on `online` doesn't limit a course logged as `on-line`. So list your `formats`,
+and such a course counts for nothing. If a credential has caps and no such list, a line under its
+heading names the formats that were credited with no cap, as in `no cap applied to: live, on-line`.
 
 ## A row for each board
 

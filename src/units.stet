@@ -21,10 +21,19 @@ pub fn key(name: Str) -> Text {
   var seen = ""
   for character in name.chars {
     if unicode.is_default_ignorable(character) { continue }
-    seen.push_char(if unicode.category(character) is :dash_punctuation { '-' } else { character })
+    seen.push_char(plain_form(character))
   }
 
   unicode.name_key(unicode.words(seen).join(" "))
+}
+
+// Word processors and spreadsheets swap these for one another as they're typed.
+fn plain_form(character: Char) -> Char {
+  match character {
+    '\u{2018}'..='\u{201b}' | '\u{2bc}' => '\''
+    '\u{201c}'..='\u{201f}' => '"'
+    else => if unicode.category(character) is :dash_punctuation { '-' } else { character }
+  }
 }
 
 // Returns the first name that means the same as an earlier one.
