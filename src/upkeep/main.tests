@@ -357,3 +357,58 @@ test "a subject meets its minimum, even with its apostrophe curled" with scenari
     expect run_command("r.json c.csv --on 2026-03-15").stdout.contains("2025-12-31: met\n")
   })
 }
+
+test "a cycle that needs something says which subjects and formats it accepts" with scenarios {
+  terms = `"subjects": ["tax", "Audit"], "formats": ["live"],`
+    + ` "changes": [{"from": "2026-01-01", "subjects": null, "formats": ["online", "live"]}]`
+  stdout = """
+    As of 2026-01-05
+
+    CPA: in grace
+      2025-01-01 to 2025-12-31: short, in grace through 2026-03-01
+        requires 20 h, with 2 h in ethics
+        needs 2 h in any accepted subject
+        subjects accepted: Audit, ethics, tax
+        formats accepted: live
+      2026-01-01 to 2026-12-31: in progress
+        requires 20 h, with 2 h in ethics
+        needs 2 h in ethics, 18 h in any subject
+        formats accepted: live, online
+        check again whenever you log more: an older cycle may take it
+
+    """
+  with_example(() => {
+    write_file("r.json", twenty_hours(terms))
+    write_file("c.csv", "{header}2025-03-01,Ethics,2,live,ethics,\n2025-06-01,Tax,16,live,tax,\n")
+    expect run_command("r.json c.csv --on 2026-01-05") == CommandResult { stdout }
+  })
+}
+
+test "a format that's accepted by its cap is listed, ahead of the room under it" with scenarios {
+  terms = twenty_hours(`"caps": {"online": 2}, "formats": ["live"]`)
+  rows = """
+    2025-03-01,Webinar,2,online,tax,
+    2025-06-01,Tax,14,live,tax,
+    2026-01-10,Conflicts,4,online,ethics,
+    """
+  stdout = """
+    As of 2026-01-25
+
+    CPA: in grace
+      2025-01-01 to 2025-12-31: short, in grace through 2026-03-01
+        needs 2 h in ethics, 2 h in any subject
+        formats accepted: live, online
+        room under caps: 0 h online
+      2026-01-01 to 2026-12-31: in progress
+        needs 2 h in ethics, 16 h in any subject
+        formats accepted: live, online
+        room under caps: 0 h online
+        check again whenever you log more: an older cycle may take it
+
+    """
+  with_example(() => {
+    write_file("r.json", terms.replace(`"ethics": 2`, `"ethics": 4`))
+    write_file("c.csv", header + rows)
+    expect run_command("r.json c.csv --on 2026-01-25") == CommandResult { stdout }
+  })
+}
