@@ -1,7 +1,6 @@
 // Follows the advice that statements give, and checks that it was enough and no more than enough.
 import random
 import time { Date }
-import ../report
 import ./courses { Course, CourseLog }
 import ./credits { Need }
 import ./cycles { Cycle }
@@ -118,13 +117,7 @@ fn is_paid_through(history: [Cycle], number: Size) -> Bool {
 
 // Returns each cycle's "check again" lines, as the report prints them.
 fn World.warnings(self) -> List<List<Text>> {
-  var found = List<List<Text>>()
-  for line in report.text(@statements(), CourseLog(@courses), @today).lines() {
-    if line.starts_with("  20") { found.push([]) }
-    if line.contains("check again") { found[found.size - 1].push(line.trim()) }
-  }
-
-  found
+  @cycle_lines().map(lines => lines.filter(line => line.contains("check again")))
 }
 
 // Whether the oldest short cycle has such a line.

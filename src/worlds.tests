@@ -1,6 +1,7 @@
 // Small random worlds.
 import random
 import time { Date }
+import ../report
 import ../upkeep
 import ./courses { Course, CourseLog }
 import ./layout { days_after, first_cycles, first_day }
@@ -40,6 +41,17 @@ pub fn World.new(seed: Int) -> World {
 
 pub fn World.statements(self) -> List<Statement> {
   upkeep.statements(@credentials, CourseLog(@courses), @today)
+}
+
+// Returns the lines that the report prints under each cycle's dates, without their indents.
+pub fn World.cycle_lines(self) -> List<List<Text>> {
+  var found = List<List<Text>>()
+  for line in report.text(@statements(), CourseLog(@courses), @today).lines() {
+    if line.starts_with("  20") { found.push([]) }
+    if line.starts_with("    ") { found[found.size - 1].push(line.trim()) }
+  }
+
+  found
 }
 
 pub fn plain(name: Str) -> Text { name.trim().lower_ascii() }
