@@ -65,7 +65,8 @@
 - Each hour of a course with several subjects may go to any one of them. A course with fixed hours for
   each subject is logged as one row for each part, and each row needs a title of its own.
 - If a course could fill either of two minimums, the report names one way to finish. Others may exist.
-- "Any subject" in the report means any that the cycle accepts.
+- A name that a cycle accepts under several spellings is shown as its list first spells it, or else as its
+  minimum or cap does. The alphabetical order ignores accents too. A format that's capped at 0 is listed.
 - Needed hours always count if they fit the room shown under their cap. A required subject may count
   beyond it.
 - "No cap applied to" judges each credited hour by the terms that it counted under, and a carried one

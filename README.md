@@ -15,20 +15,27 @@ Build it with `stet release`. Then:
       2025-01-01 to 2025-12-31: met
       2026-01-01 to 2026-12-31: short, in grace through 2027-03-01
         needs 2 h in ethics
+        formats accepted: live, online
         room under caps: 0 h online
       2027-01-01 to 2027-12-31: in progress
         needs 2 h in ethics, 16 h in any subject
+        formats accepted: live, online
         room under caps: 8 h online
         check again whenever you log more: an older cycle may take it
 
     Bar: current
       2023-07-01 to 2025-06-30: made up on 2025-11-03
       2025-07-01 to 2027-06-30: in progress
-        needs 2.5 h in ethics, 5 h in any subject
+        needs 2.5 h in ethics, 5 h in any accepted subject
+        subjects accepted: ethics, law
+        formats accepted: live, online
 
 Without `--on`, it reports as of today. `--details` shows where every hour went, and why any didn't
 count. It exits with 0 after a report, whatever the standings, 1 for a mistake in a file, 2 for a
 wrong option or a file that it can't read, and 3 if it can't write the report.
+
+Where a cycle needs something and its own terms list subjects or formats, the lines under `needs` name all
+that it accepts, including by a minimum or a cap, present or dropped. With no such line, all count.
 
 **The requirements** are a JSON list of credentials, as in [example/](example/requirements.json).
 
@@ -265,6 +272,8 @@ of hours, and lists of subjects, formats and credentials. Another third have cha
 - If a cycle has no "check again" line, no new course makes it lack more hours, in all or in its minimums
   together. Taking what it needs pays it, in parts and on any days, and no less will. That's in a format
   that it accepts with no cap (rule 6).
+- A course fills a need in any subject exactly if the report's lines allow its subject and its format. That's
+  tried on cycles with no warning, where the format has room under its cap.
 - A change or an exception never alters whether an earlier cycle is paid, or how many hours it lacks in
   all (rule 10).
 - A row for other credentials changes nothing in a credential's report but `not counted` (rule 11). That

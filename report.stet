@@ -88,7 +88,15 @@ fn cycle_lines(cycle: Cycle, today: Date, shows_terms: Bool) -> List<Text> {
   if shows_terms { lines.push("    requires {terms_words(cycle.terms)}") }
   if cycle.needs.is_empty() { return lines }
 
-  lines.push("    needs {cycle.needs.map(need => need_words(need)).join(", ")}")
+  lines.push("    needs {cycle.needs.map(need => need_words(need, cycle.terms)).join(", ")}")
+  if cycle.terms.accepted_subjects() is some(subjects) {
+    lines.push("    subjects accepted: {units.alphabetical(subjects).join(", ")}")
+  }
+
+  if cycle.terms.accepted_formats() is some(formats) {
+    lines.push("    formats accepted: {units.alphabetical(formats).join(", ")}")
+  }
+
   if not cycle.room.is_empty() {
     room = cycle.room.map(cap => "{hours(cap.hours)} {cap.format}")
     lines.push("    room under caps: {room.join(", ")}")
@@ -125,7 +133,10 @@ fn terms_words(terms: Terms) -> Text {
   "{hours(terms.hours)}, with {minimums.join(", ")}"
 }
 
-fn need_words(need: Need) -> Text { "{hours(need.hours)} in {need.subject else "any subject"}" }
+fn need_words(need: Need, terms: Terms) -> Text {
+  any_subject = if terms.subjects is none { "any subject" } else { "any accepted subject" }
+  "{hours(need.hours)} in {need.subject else any_subject}"
+}
 
 fn credit_line(credit: Credit, log: CourseLog) -> Text {
   purpose = "{basis_words(credit.basis)} toward {credit.subject else "the total"}"

@@ -116,13 +116,14 @@ test "a cap that's lifted for a year lets its format count in full, unless a new
   fields = `"caps": {"online": 8}, "formats": ["live"], "carryover": 5,`
     + ` "exceptions": [{"cycle": "2024-01-01", "caps": {}`
   taken = studied(2024, 23, "online") + studied(2025, 18, "online")
-  expect reported(cpa(fields + "}]"), taken, "2026-01-15")[..7] == [
+  expect reported(cpa(fields + "}]"), taken, "2026-01-15")[..8] == [
     "CPA: in grace",
     "  2024-01-01 to 2024-12-31: met",
     "    requires 20 h, with 2 h in ethics",
     "  2025-01-01 to 2025-12-31: short, in grace through 2026-03-01",
     "    requires 20 h, with 2 h in ethics",
     "    needs 7 h in any subject",
+    "    formats accepted: live, online",
     "    room under caps: 0 h online",
   ]
 
@@ -135,8 +136,8 @@ const self_study_dropped =
 
 test "carried hours count even if the next cycle wouldn't accept their course" {
   credential = Credential { ..cpa(self_study_dropped), carryover: 5 }
-  expect reported(credential, studied(2024, 23, "self-study"), "2025-06-01").last()
-    == "    needs 2 h in ethics, 13 h in any subject"
+  expect reported(credential, studied(2024, 23, "self-study"), "2025-06-01").last_items(2)
+    == ["    needs 2 h in ethics, 13 h in any subject", "    formats accepted: live"]
 }
 
 test "each hour with no cap is judged by the terms that it counted under" {
@@ -174,6 +175,7 @@ test "make-up follows the old cycle's terms, and first takes what the next one d
     "  2025-01-01 to 2025-12-31: in progress",
     "    requires 20 h, with 2 h in ethics",
     "    needs 2 h in ethics, 14 h in any subject",
+    "    formats accepted: live",
   ]
   expect reported(cpa(self_study_dropped), taken, "2025-06-01", details: true).last()
     == "    - 2025-01-20 self-study tax (self-study): 2 h in no format that this credential accepts"

@@ -75,16 +75,13 @@ pub fn exclusion(credential: Credential, terms: Terms, course: Course, today: Da
   if course.date < credential.start { return :before_first_cycle }
   if not is_approved(course, credential.name) { return :not_approved }
 
-  if terms.subjects is some(listed) {
-    accepted = listed + terms.former_subjects + terms.minimums.keys()
-    if not course.subjects.any(subject => includes(accepted, subject)) {
-      return :subject_not_accepted
-    }
+  if terms.accepted_subjects() is some(accepted)
+      and not course.subjects.any(subject => includes(accepted, subject)) {
+    return :subject_not_accepted
   }
 
-  if terms.formats is some(listed) {
-    accepted = listed + terms.former_formats + terms.caps.keys()
-    if not includes(accepted, course.format) { return :format_not_accepted }
+  if terms.accepted_formats() is some(accepted) and not includes(accepted, course.format) {
+    return :format_not_accepted
   }
 
   none

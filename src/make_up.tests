@@ -86,6 +86,7 @@ test "the next cycle's minimums are spared even in a capped format" {
     "2025: made up on 2026-01-20",
     "2026: in progress",
     "needs 17 h in any subject",
+    "formats accepted: live, online",
     "room under caps: 6 h online",
   ]
 }
@@ -111,6 +112,7 @@ test "a cycle whose cap is full still spares the next one's minimums" {
     "2025: made up on 2026-01-20",
     "2026: in progress",
     "needs 13 h in any subject",
+    "formats accepted: live, online",
     "room under caps: 4 h online",
   ]
 }

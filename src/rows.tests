@@ -104,6 +104,7 @@ test "rows with the same hours keep their order, however their cells are written
 test "a row that counts for nothing still stands for its course" {
   picky = Credential { ..cpa(), subjects: ["law"] }
   expect reported([picky], forum(), "2025-06-01", details: true)[3..] == [
+    "    subjects accepted: ethics, law",
     "  not counted",
     "    - 2025-03-01 Tax forum (live): 6 h in no subject that this credential accepts",
   ]
@@ -121,6 +122,7 @@ test "each row has its own format and subjects" {
     "CPA: current",
     "  2025-01-01 to 2025-12-31: in progress",
     "    needs 18 h in any subject",
+    "    formats accepted: live, online",
     "    room under caps: 0 h online",
     "    - 2025-04-01 Conflicts (online): 2 h earned toward ethics",
     "  not counted",

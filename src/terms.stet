@@ -19,6 +19,16 @@ pub data Terms {
   former_formats: List<Name> = [],
 }
 
+// Returns all the subjects that count, or none if any does. Some may be there twice.
+pub fn Terms.accepted_subjects(self) -> List<Name>? {
+  (try @subjects) + @minimums.keys() + @former_subjects
+}
+
+// The same, of formats.
+pub fn Terms.accepted_formats(self) -> List<Name>? {
+  (try @formats) + @caps.keys() + @former_formats
+}
+
 // The terms that a change or an exception gives. A list that's given as none lets all count.
 internal data Amendment {
   hours: Hours?,

@@ -46,6 +46,24 @@ pub fn first_repeat(names: [Name]) -> Name? {
   none
 }
 
+// Returns the names in alphabetical order, whatever their case and accents. Of those that mean the
+// same, only the first is kept.
+pub fn alphabetical(take names: List<Name>) -> List<Name> {
+  var seen = Set<Text>()
+  names.retain(name => seen.add(key(name)))
+  names.sort_by(name => (without_accents(key(name)), key(name)))
+  names
+}
+
+fn without_accents(text: Str) -> Text {
+  var letters = ""
+  for character in unicode.nfd(text).chars {
+    if unicode.category(character) is not :nonspacing_mark { letters.push_char(character) }
+  }
+
+  letters
+}
+
 // The claims match names by `key` too, so they couldn't catch a mistake in it.
 test "names match whatever their case and spacing, but must be spelled the same" {
   expect key(each("éthique", " ÉTHIQUE", "Éthique\t", "e\u{301}thique")) == key("éthique")
@@ -55,3 +73,6 @@ test "names match whatever their case and spacing, but must be spelled the same"
 
 expect first_repeat(["Law", "ethics"]) is none
 expect first_repeat(["Law", "ethics", " LAW"]) == " LAW"
+
+expect alphabetical(["tax", "Ethics", "Économie", "TAX", "audit", "ethics"])
+  == ["audit", "Économie", "Ethics", "tax"]

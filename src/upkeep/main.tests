@@ -27,16 +27,20 @@ test "the example" with scenarios {
       2025-01-01 to 2025-12-31: met
       2026-01-01 to 2026-12-31: short, in grace through 2027-03-01
         needs 2 h in ethics
+        formats accepted: live, online
         room under caps: 0 h online
       2027-01-01 to 2027-12-31: in progress
         needs 2 h in ethics, 16 h in any subject
+        formats accepted: live, online
         room under caps: 8 h online
         check again whenever you log more: an older cycle may take it
 
     Bar: current
       2023-07-01 to 2025-06-30: made up on 2025-11-03
       2025-07-01 to 2027-06-30: in progress
-        needs 2.5 h in ethics, 5 h in any subject
+        needs 2.5 h in ethics, 5 h in any accepted subject
+        subjects accepted: ethics, law
+        formats accepted: live, online
 
     """
   with_example(() => {
@@ -90,11 +94,13 @@ test "a misspelled format counts for nothing, if the credential lists its own" w
     CPA: lapsed
       2025-01-01 to 2025-12-31: short, lapsed after 2025-12-31
         needs 7 h in any subject
+        formats accepted: LIVE, online
         room under caps: 4 h online
         - 2025-02-01 Audit (live): 2 h earned toward the total
         - 2025-04-01 Fraud (Live): 1 h earned toward the total
       2026-01-01 to 2026-12-31: in progress
         needs 10 h in any subject
+        formats accepted: LIVE, online
         room under caps: 4 h online
         check again whenever you log more: an older cycle may take it
       not counted
