@@ -1,11 +1,6 @@
 # Notes
 
 ## Open questions
-- **If two rows of one course would both serve a credential, should one of them win?** That's
-  `CPA;Bar` beside `CPA`, or a row that names nothing beside any other. The owner asked for rows to be
-  accepted when their `credentials` differ, but counting both would break rule 1, and nothing says which
-  to count. So they're refused as logged twice, even if the name that they share isn't in the
-  requirements. To get round it, name each credential on just one row.
 - **Should a name that itself holds a comma be looked for within a longer one?** I took "a part of it
   between commas" to be one piece, with no comma in it. So if the only subject in the requirements is
   `diversity, equity`, a course in `"tax, diversity, equity"` isn't refused, and misses that minimum.
@@ -31,6 +26,8 @@
 10. A change or an exception never alters whether an earlier cycle is paid, or how many hours it lacks
     in all.
 11. A row that's only for other credentials never changes a credential's standing or what it needs.
+12. No row wins. Two rows of one course are refused as logged twice if they share a credential, even one
+    that isn't in the requirements, or if either names none.
 
 ## Other rules
 - In a change or an exception, `"subjects": null` or `"formats": null` means that all count again. No

@@ -89,6 +89,7 @@ If one of a course's rows serves a credential, `--details` leaves the others out
 
 No two rows of a course may serve the same credential, since it would count the course twice. So
 `CPA;Bar` beside `CPA` is refused as logged twice, and so is a row that names nothing beside any other.
+No row wins, even if the name that they share isn't in the requirements.
 
 ## Terms that differ from cycle to cycle
 
@@ -239,7 +240,7 @@ The rule numbers are those of [NOTES.md](NOTES.md).
   its minimums (rule 4). Nothing is carried into the first cycle, or out of one that's shown as short or
   made up.
 - A credential counts only one of a course's rows (rule 1). Rows are refused as logged twice exactly when
-  two have one title and one date, and either they share a credential or one names none.
+  two have one title and one date, and either they share a credential or one names none (rule 12).
 - A credential gets the statement that it would get alone, from the same log. The order of the rows
   changes nothing (rule 7).
 

@@ -154,6 +154,9 @@ test "two rows of a course that would serve one credential are refused" with sce
     ("CPA;Bar", "CPA"),
     ("CPA;Bar", "CFE;CPA"),
     ("", "CPA"),
+
+    // No row wins, though the requirements have no CFE.
+    ("CPA;CFE", "Bar;CFE"),
   ]
   with_example(() => {
     for (one, other) in cells {
