@@ -48,11 +48,14 @@ pub fn first_repeat(names: [Name]) -> Name? {
 
 // Returns the names in alphabetical order, whatever their case and accents. Of those that mean the
 // same, only the first is kept.
-pub fn alphabetical(take names: List<Name>) -> List<Name> {
-  var seen = Set<Text>()
-  names.retain(name => seen.add(key(name)))
-  names.sort_by(name => (without_accents(key(name)), key(name)))
-  names
+pub fn alphabetical(names: [Name]) -> List<Name> {
+  var by_order = Map<(Text, Text), Name>()
+  for name in names {
+    meaning = key(name)
+    _ = by_order.get_or_insert((without_accents(meaning), meaning), name)
+  }
+
+  by_order.entry_list().sorted_by(entry => entry.key).map(entry => entry.value)
 }
 
 fn without_accents(text: Str) -> Text {

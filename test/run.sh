@@ -114,3 +114,28 @@ awk 'BEGIN {
 "$PROGRAM" many_caps.json many_formats.csv --on 1971-12-31 > out
 grep -qx 'CPA: current' out
 grep -q '^  1970-01-01 to 1970-12-31: made up on ' out
+
+# Every month of the calendar is a short cycle that accepts 20 subjects, and all but the first have
+# a warning.
+awk 'BEGIN {
+  printf "[{\"name\": \"CPA\", \"start\": \"0001-01-01\", \"cycle_months\": 1, \"hours\": 2,"
+  printf "\"subjects\": ["
+  for (n = 29; n >= 10; n--) printf "%s\"Subject %d\"", n < 29 ? ", " : "", n
+  print "]}]"
+}' > every_month.json
+head -n 1 courses.csv > none.csv
+"$PROGRAM" every_month.json none.csv --on 9998-12-31 > out
+test "$(grep -c '^    subjects accepted: Subject 10, Subject 11, ' out)" = 119976
+test "$(grep -c '^    check again whenever ' out)" = 119975
+
+# All 100,000 rows have a harmless comma, and then one more has a comma that hides a subject.
+sed 's/,tax,$/,"wills, trusts",/; s/,ethics;tax,$/,"ethics;wills, trusts",/' courses.csv > commas.csv
+"$PROGRAM" requirements.json commas.csv --on 2020-12-31 > out
+grep -qx 'CPA: current' out
+
+echo '2020-12-31,Forum,1,live,"tax, ethics",' >> commas.csv
+status=0
+"$PROGRAM" requirements.json commas.csv --on 2020-12-31 > out 2> errors || status=$?
+test "$status" = 1
+test ! -s out
+grep -q 'Forum on 2020-12-31 lists "tax, ethics" as one name: separate names with ;$' errors
