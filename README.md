@@ -68,7 +68,7 @@ Any other name may hold a comma.
 
 Hours run from 0 to 1,000,000, with up to two decimal places. Names ignore case, extra spaces,
 invisible characters, which kind of space or dash was typed, and whether an apostrophe or a quotation
-mark is straight or curly. A single mark still differs from a double one, and from none. They must
+mark is straight or curly. A single mark still differs from a double one, and from none. Names must
 otherwise match: a cap on `online` doesn't limit a course logged as `on-line`. So list your `formats`,
 and such a course counts for nothing. If a credential has caps and no such list, a line under its
 heading names the formats that were credited with no cap, as in `no cap applied to: live, on-line`.
@@ -207,7 +207,7 @@ fn main() {
 
 Each cycle has its own `terms`, and a statement's `rules` are those of the running cycle. A credit names
 its course by its position in `log.courses`, which is in order of date. Each `Course` is one row, and
-`CourseLog` accepts the same rows as the command, except that it takes their lists as given, commas and all.
+`CourseLog` accepts the same rows as the command, but takes their lists as given, commas and all.
 `input.read_credentials`, `input.read_log` and `report.text` are the command's readers and its report, and
 `input.check_lists` is its check for commas. Import them from `study/upkeep/input` and
 `study/upkeep/report`.
@@ -235,7 +235,8 @@ The rule numbers are those of [NOTES.md](NOTES.md).
 - The credential is current exactly when no cycle that has ended needs anything. It's lapsed exactly
   when one that does is past its own grace period (rule 5).
 - A cycle is given a warning exactly when an older one is open. It's `whenever` exactly when an older one
-  is still short, and otherwise has the last of their closing days. Printing it is only tested.
+  is still short, and otherwise has the last of their closing days. When a cycle was made up, and
+  printing the warning, are only tested.
 - No cycle carries out more than its `carryover`. None that has begun receives more than its hours less
   its minimums (rule 4). Nothing is carried into the first cycle, or out of one that's shown as short or
   made up.
@@ -273,8 +274,8 @@ of hours, and lists of subjects, formats and credentials. Another third have cha
 - If a cycle has no "check again" line, no new course makes it lack more hours, in all or in its minimums
   together. Taking what it needs pays it, in parts and on any days, and no less will. That's in a format
   that it accepts with no cap (rule 6).
-- A course fills a need in any subject exactly if the report's lines allow its subject and its format. That's
-  tried on cycles with no warning, where the format has room under its cap.
+- A course fills a need in any subject exactly if the report's lines allow its subject and its format.
+  That's tried on cycles with no warning, where the format has room under its cap.
 - A change or an exception never alters whether an earlier cycle is paid, or how many hours it lacks in
   all (rule 10).
 - A row for other credentials changes nothing in a credential's report but `not counted` (rule 11). That

@@ -1,5 +1,8 @@
 # Reviews
 
+Each review speaks of the program as it was then. Both bugs below have since been mended. So have the
+first review's questions 1, 2 and 5, and the second's question 2.
+
 ## 2027-01-07, at 6c7e82a
 
 One bug was found. The program wasn't changed.
