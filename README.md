@@ -64,7 +64,9 @@ that names credentials serves only those.
 A row is refused if a comma seems to stand for a `;`, as in `"CPA, Bar"` or `"ethics, tax"`. That's when
 a name in one of those lists matches no name of its kind in the requirements, but a part of it between
 commas does. The subjects there are those in any `minimums` or `subjects`, in changes and exceptions too.
-Any other name may hold a comma.
+Any other name may hold a comma. The check has a limit: a part between commas is one piece, with no comma
+in it. So if the only subject in the requirements is `diversity, equity`, a course in
+`"tax, diversity, equity"` isn't refused, and misses that minimum.
 
 Hours run from 0 to 1,000,000, with up to two decimal places. Names ignore case, extra spaces,
 invisible characters, which kind of space or dash was typed, and whether an apostrophe or a quotation
@@ -240,8 +242,8 @@ The rule numbers are those of [NOTES.md](NOTES.md).
 - No cycle carries out more than its `carryover`. None that has begun receives more than its hours less
   its minimums (rule 4). Nothing is carried into the first cycle, or out of one that's shown as short or
   made up.
-- A credential counts only one of a course's rows (rule 1). Rows are refused as logged twice exactly when
-  two have one title and one date, and either they share a credential or one names none (rule 12).
+- A credential counts only one of a course's rows. Rows are refused as logged twice exactly when
+  two have one title and one date, and either they share a credential or one names none (rule 1).
 - A credential gets the statement that it would get alone, from the same log. The order of the rows
   changes nothing (rule 7).
 
@@ -278,7 +280,7 @@ of hours, and lists of subjects, formats and credentials. Another third have cha
   That's tried on cycles with no warning, where the format has room under its cap.
 - A change or an exception never alters whether an earlier cycle is paid, or how many hours it lacks in
   all (rule 10).
-- A row for other credentials changes nothing in a credential's report but `not counted` (rule 11). That
+- A row for other credentials changes nothing in a credential's report but `not counted` (rule 7). That
   lists the right rows, in the right order. For these, most courses are split into several rows.
 
 **Only tested,** in other ways:
