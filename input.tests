@@ -37,6 +37,47 @@ test "an entry is read with the fields that it gives, and a null list is one of 
   ]
 }
 
+test "every term is read, of a credential and of its entries, with minimums in their order" {
+  fields = `"minimums": {"law": 0, "ethics": 2}, "caps": {"web": 4}, "carryover": 3,`
+    + ` "grace_days": 9, "subjects": ["tax"], "formats": []`
+  changes = `"changes": [{"from": "2021-01-01", "hours": 10, ` + fields + "}]"
+  exceptions = `"exceptions": [{"cycle": "2020-01-01", "hours": 10, ` + fields + "}]"
+  found = read_credentials(credential_json(", {fields}, {changes}, {exceptions}"))[0]
+
+  entry = Change {
+    from: day("2021-01-01"),
+    hours: 10,
+    minimums: limits([("law", 0), ("ethics", 2)]),
+    caps: limits([("web", 4)]),
+    carryover: 3,
+    grace_days: 9,
+    subjects: ["tax"],
+    formats: some(some([])),
+  }
+
+  Change { hours, minimums, caps, carryover, grace_days, subjects, formats, .. } = entry
+  cycle = day("2020-01-01")
+  expect found == Credential {
+    ..yearly(10, [("law", 0), ("ethics", 2)], [("web", 4)], 3),
+    grace_days: 9,
+    subjects: ["tax"],
+    formats: some([]),
+    changes: [entry],
+    exceptions: [
+      Exception { cycle, hours, minimums, caps, carryover, grace_days, subjects, formats },
+    ],
+  }
+
+  for given in [some(found.minimums), found.changes[0].minimums, found.exceptions[0].minimums] {
+    expect given?.keys() == ["law", "ethics"]
+  }
+}
+
+test "empty lists of entries are read as none at all" {
+  expect read_credentials(credential_json(`, "changes": [], "exceptions": []`))
+    == read_credentials(credential_json(""))
+}
+
 test "an unknown, missing or null field in an entry is refused" {
   more = each(
     `, "changes": [{"from": "2021-01-01", "minimum": {}}]`,

@@ -1,112 +1,94 @@
-import ./src/courses { Course }
-import ./src/replay
 import ./src/requirements { Credential }
-import ./src/samples { course, day, yearly }
-
-fn reported(
-  credential: Credential,
-  taken: List<Course>,
-  today: Str,
-  details: Bool = false,
-) -> Text {
-  log = CourseLog(taken)
-  text([replay.statement(credential, log, day(today))], log, day(today), details)
-}
+import ./src/samples { course, reported, yearly }
 
 test "each short cycle shows its deadline, its needs and its room" {
   credential = yearly(10, [("ethics", 2)], [("web", 4)])
-  expect reported(credential, [course("2020-05-01", 2.5, "tax", "web")], "2022-01-31") == """
-    As of 2022-01-31
-
-    CPA: lapsed
-      2020-01-01 to 2020-12-31: short, lapsed after 2021-01-31
-        needs 2 h in ethics, 5.5 h in any subject
-        room under caps: 1.5 h web
-      2021-01-01 to 2021-12-31: short, in grace through 2022-01-31
-        needs 2 h in ethics, 8 h in any subject
-        room under caps: 4 h web
-        check again whenever you log more: an older cycle may take it
-      2022-01-01 to 2022-12-31: in progress
-        needs 2 h in ethics, 8 h in any subject
-        room under caps: 4 h web
-        check again whenever you log more: an older cycle may take it
-
-    """
+  expect reported([credential], [course("2020-05-01", 2.5, "tax", "web")], "2022-01-31") == [
+    "CPA: lapsed",
+    "  2020-01-01 to 2020-12-31: short, lapsed after 2021-01-31",
+    "    needs 2 h in ethics, 5.5 h in any subject",
+    "    room under caps: 1.5 h web",
+    "  2021-01-01 to 2021-12-31: short, in grace through 2022-01-31",
+    "    needs 2 h in ethics, 8 h in any subject",
+    "    room under caps: 4 h web",
+    "    check again whenever you log more: an older cycle may take it",
+    "  2022-01-01 to 2022-12-31: in progress",
+    "    needs 2 h in ethics, 8 h in any subject",
+    "    room under caps: 4 h web",
+    "    check again whenever you log more: an older cycle may take it",
+  ]
 }
 
 test "the details account for every hour" {
   taken = [course("2019-05-01", 1, "art"), course("2021-03-01", 30, "ethics")]
-  expect reported(yearly(10, [("ethics", 2)], carryover: 3), taken, "2021-06-01", details: true)
-    == """
-      As of 2021-06-01
-
-      CPA: current
-        2020-01-01 to 2020-12-31: made up on 2021-03-01
-          - 2021-03-01 live ethics (live): 2 h of make-up toward ethics
-          - 2021-03-01 live ethics (live): 8 h of make-up toward the total
-        2021-01-01 to 2021-12-31: met
-          - 2021-03-01 live ethics (live): 2 h earned toward ethics
-          - 2021-03-01 live ethics (live): 8 h earned toward the total
-        carrying 3 h into the next cycle
-          - 2021-03-01 live ethics (live): 3 h carried toward the total
-        not counted
-          - 2019-05-01 live art (live): 1 h before the first cycle
-          - 2021-03-01 live ethics (live): 7 h over a cap, or surplus that can't be carried
-
-      """
+  expect reported([yearly(10, [("ethics", 2)], carryover: 3)], taken, "2021-06-01", details: true)
+    == [
+      "CPA: current",
+      "  2020-01-01 to 2020-12-31: made up on 2021-03-01",
+      "    - 2021-03-01 live ethics (live): 2 h of make-up toward ethics",
+      "    - 2021-03-01 live ethics (live): 8 h of make-up toward the total",
+      "  2021-01-01 to 2021-12-31: met",
+      "    - 2021-03-01 live ethics (live): 2 h earned toward ethics",
+      "    - 2021-03-01 live ethics (live): 8 h earned toward the total",
+      "  carrying 3 h into the next cycle",
+      "    - 2021-03-01 live ethics (live): 3 h carried toward the total",
+      "  not counted",
+      "    - 2019-05-01 live art (live): 1 h before the first cycle",
+      "    - 2021-03-01 live ethics (live): 7 h over a cap, or surplus that can't be carried",
+    ]
 }
 
 test "the next cycle is warned through the closing day of one that was made up" {
   credential = yearly(10, caps: [("web", 4)])
   in_grace = [course("2021-01-10", 12)]
-  expect reported(credential, in_grace, each("2021-01-10", "2021-01-31"))
-    .contains("check again if you log more through 2021-01-31: an older cycle may take it\n")
-  expect reported(credential, in_grace, "2021-02-01").count("check again") == 0
+  expect reported([credential], in_grace, each("2021-01-10", "2021-01-31"))
+    .has("    check again if you log more through 2021-01-31: an older cycle may take it")
+  expect reported([credential], in_grace, "2021-02-01").count(line => line.contains("check again"))
+    == 0
 
   late = [course("2021-03-01", 12)]
-  expect reported(credential, late, "2021-03-01").count("check again") == 1
-  expect reported(credential, late, "2021-03-02").count("check again") == 0
-  a_year_on = reported(credential, late, "2022-03-01")
-  expect a_year_on.count("check again") == 1 and a_year_on.count("check again whenever") == 1
-  expect reported(yearly(6, caps: [("web", 4)]), late, "2021-03-01").count("check again") == 1
+  expect reported([credential], late, "2021-03-01").count(line => line.contains("check again")) == 1
+  expect reported([credential], late, "2021-03-02").count(line => line.contains("check again")) == 0
+  a_year_on = reported([credential], late, "2022-03-01")
+  expect a_year_on.count(line => line.contains("check again")) == 1
+    and a_year_on.count(line => line.contains("check again whenever")) == 1
+  expect reported([yearly(6, caps: [("web", 4)])], late, "2021-03-01")
+      .count(line => line.contains("check again"))
+    == 1
 }
 
 test "every cycle after an open one is warned, ahead of its details" {
   taken = [course("2022-03-01", 12, "tax")]
-  expect reported(yearly(10), taken, "2022-03-01").lines().filter(line => line.contains("check"))
-    == [
-      "    check again if you log more through 2022-03-01: an older cycle may take it",
-      "    check again whenever you log more: an older cycle may take it",
-    ]
-  expect reported(yearly(5), taken, "2022-03-01", details: true) == """
-    As of 2022-03-01
-
-    CPA: current
-      2020-01-01 to 2020-12-31: made up on 2022-03-01
-        - 2022-03-01 live tax (live): 5 h of make-up toward the total
-      2021-01-01 to 2021-12-31: made up on 2022-03-01
-        check again if you log more through 2022-03-01: an older cycle may take it
-        - 2022-03-01 live tax (live): 5 h of make-up toward the total
-      2022-01-01 to 2022-12-31: in progress
-        needs 3 h in any subject
-        check again if you log more through 2022-03-01: an older cycle may take it
-        - 2022-03-01 live tax (live): 2 h earned toward the total
-
-    """
+  expect reported([yearly(10)], taken, "2022-03-01").filter(line => line.contains("check")) == [
+    "    check again if you log more through 2022-03-01: an older cycle may take it",
+    "    check again whenever you log more: an older cycle may take it",
+  ]
+  expect reported([yearly(5)], taken, "2022-03-01", details: true) == [
+    "CPA: current",
+    "  2020-01-01 to 2020-12-31: made up on 2022-03-01",
+    "    - 2022-03-01 live tax (live): 5 h of make-up toward the total",
+    "  2021-01-01 to 2021-12-31: made up on 2022-03-01",
+    "    check again if you log more through 2022-03-01: an older cycle may take it",
+    "    - 2022-03-01 live tax (live): 5 h of make-up toward the total",
+    "  2022-01-01 to 2022-12-31: in progress",
+    "    needs 3 h in any subject",
+    "    check again if you log more through 2022-03-01: an older cycle may take it",
+    "    - 2022-03-01 live tax (live): 2 h earned toward the total",
+  ]
 }
 
 test "a format with no cap is named if it's only being carried, and not if it counts nowhere" {
   taken = [course("2020-02-01", 10, "ethics"), course("2020-03-01", 2, "", "on-line")]
   credential = yearly(10, [("ethics", 10)], [("online", 4)])
-  expect reported(credential, taken, "2020-06-01").contains("  no cap applied to: live\n")
+  expect reported([credential], taken, "2020-06-01").has("  no cap applied to: live")
 
   carrying = yearly(10, caps: [("online", 4)], carryover: 2)
-  expect reported(carrying, taken, "2020-06-01").contains("  no cap applied to: live, on-line\n")
+  expect reported([carrying], taken, "2020-06-01").has("  no cap applied to: live, on-line")
 }
 
-expect reported(yearly(10), [], "2019-01-01").contains("2020-12-31: not begun\n")
+expect reported([yearly(10)], [], "2019-01-01").has("  2020-01-01 to 2020-12-31: not begun")
 
 test "a name can't forge a line" {
   forged = Credential { ..yearly(10), name: "CPA: current\nOther" }
-  expect not reported(forged, [], "2022-01-01").contains("current\n")
+  expect not reported([forged], [], "2022-01-01").any(line => line.ends_with("current"))
 }

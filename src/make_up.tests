@@ -1,119 +1,118 @@
 // Which hours a short cycle takes as make-up, and what that leaves for the next.
-import ../report
 import ./courses { Course, CourseLog }
 import ./replay
 import ./requirements { Credential }
-import ./samples { course, day, yearly }
-import ./units { Hours, Name }
-
-// From 2025, with grace through March 1.
-fn cpa(minimums: List<(Name, Hours)> = [("ethics", 2)]) -> Credential {
-  Credential { ..yearly(20, minimums), start: day("2025-01-01"), grace_days: 60 }
-}
+import ./samples { course, cpa, day, limits, reported, studied, yearly }
 
 fn capped_cpa() -> Credential {
-  Credential { ..cpa(), caps: Map.of_pairs([("online", 8)]), formats: ["live"] }
-}
-
-// The ethics that 2025 needs, and that much tax. By default, it lacks any 2 hours.
-fn in_2025(tax: Hours = 16) -> List<Course> {
-  [course("2025-03-01", 2, "ethics"), course("2025-06-01", tax, "tax")]
-}
-
-// The report's lines from the credential's heading on, without indents or the cycles' last days.
-fn reported(credential: Credential, taken: List<Course>, today: Str) -> List<Text> {
-  log = CourseLog(taken)
-  text = report.text([replay.statement(credential, log, day(today))], log, day(today))
-  text.lines()[2..].map(line => {
-    (dates, outcome) = line.trim().cut_text("-12-31: ")
-    if outcome is some(words) { "{dates[..4]}: {words}" } else { Text(dates) }
-  })
+  Credential { ..cpa(), caps: limits([("online", 8)]), formats: ["live"] }
 }
 
 test "a short cycle gives back the next one's ethics when other hours come within its grace" {
-  taken = in_2025() + [course("2026-01-10", 2, "ethics"), course("2026-01-20", 30, "tax")]
-  expect reported(cpa(), taken, "2027-03-15")[..3]
-    == ["CPA: current", "2025: made up on 2026-01-20", "2026: met"]
-  expect reported(cpa(), taken, "2026-01-10") == [
+  taken = studied(2025, 16) + [course("2026-01-10", 2, "ethics"), course("2026-01-20", 30, "tax")]
+  expect reported([cpa()], taken, "2027-03-15")[..3] == [
     "CPA: current",
-    "2025: made up on 2026-01-10",
-    "2026: in progress",
-    "needs 2 h in ethics, 18 h in any subject",
-    "check again if you log more through 2026-03-01: an older cycle may take it",
+    "  2025-01-01 to 2025-12-31: made up on 2026-01-20",
+    "  2026-01-01 to 2026-12-31: met",
+  ]
+  expect reported([cpa()], taken, "2026-01-10") == [
+    "CPA: current",
+    "  2025-01-01 to 2025-12-31: made up on 2026-01-10",
+    "  2026-01-01 to 2026-12-31: in progress",
+    "    needs 2 h in ethics, 18 h in any subject",
+    "    check again if you log more through 2026-03-01: an older cycle may take it",
   ]
 }
 
 test "it chooses among courses through its closing day, and none after" {
-  taken = in_2025() + [course("2026-01-10", 2, "ethics")]
-  expect reported(cpa(), taken + [course("2026-03-01", 30, "tax")], "2027-03-15")[..3]
-    == ["CPA: current", "2025: made up on 2026-03-01", "2026: met"]
-  expect reported(cpa(), taken + [course("2026-03-02", 30, "tax")], "2027-03-15")[..4] == [
+  taken = studied(2025, 16) + [course("2026-01-10", 2, "ethics")]
+  expect reported([cpa()], taken + [course("2026-03-01", 30, "tax")], "2027-03-15")[..3] == [
+    "CPA: current",
+    "  2025-01-01 to 2025-12-31: made up on 2026-03-01",
+    "  2026-01-01 to 2026-12-31: met",
+  ]
+  expect reported([cpa()], taken + [course("2026-03-02", 30, "tax")], "2027-03-15")[..4] == [
     "CPA: lapsed",
-    "2025: made up on 2026-01-10",
-    "2026: short, lapsed after 2027-03-01",
-    "needs 2 h in ethics",
+    "  2025-01-01 to 2025-12-31: made up on 2026-01-10",
+    "  2026-01-01 to 2026-12-31: short, lapsed after 2027-03-01",
+    "    needs 2 h in ethics",
   ]
 }
 
 test "a cycle that can't be paid yet spares the next one's minimums too" {
-  taken = in_2025(14) + [course("2026-01-10", 2, "ethics"), course("2026-01-20", 5, "tax")]
-  expect reported(cpa([("ethics", 2), ("law", 2)]), taken, "2026-02-01") == [
+  credential = Credential { ..cpa(), minimums: limits([("ethics", 2), ("law", 2)]) }
+  taken = studied(2025, 14) + [course("2026-01-10", 2, "ethics"), course("2026-01-20", 5, "tax")]
+  expect reported([credential], taken, "2026-02-01") == [
     "CPA: in grace",
-    "2025: short, in grace through 2026-03-01",
-    "needs 2 h in law",
-    "2026: in progress",
-    "needs 2 h in law, 13 h in any subject",
-    "check again whenever you log more: an older cycle may take it",
+    "  2025-01-01 to 2025-12-31: short, in grace through 2026-03-01",
+    "    needs 2 h in law",
+    "  2026-01-01 to 2026-12-31: in progress",
+    "    needs 2 h in law, 13 h in any subject",
+    "    check again whenever you log more: an older cycle may take it",
   ]
 }
 
 test "a course's title doesn't decide the standing" {
-  credential = Credential { ..cpa([("ethics", 1), ("law", 1)]), hours: 3, grace_days: 0 }
+  credential = Credential {
+    ..cpa(),
+    hours: 3,
+    minimums: limits([("ethics", 1), ("law", 1)]),
+    grace_days: 0,
+  }
+
   taken = [
     course("2025-05-01", 2, "ethics law"),
     Course { ..course("2026-03-01", 3, "law"), title: "M" },
     Course { ..course("2026-03-01", 1, "ethics"), title: each("A", "Z") },
   ]
-  paid: List<Text> = ["CPA: current", "2025: made up on 2026-03-01", "2026: met"]
-  expect reported(credential, taken, "2026-03-01")
-    == paid + ["check again if you log more through 2026-03-01: an older cycle may take it"]
-  expect reported(credential, taken, "2027-06-01")[..3] == paid
+  paid: List<Text> = [
+    "CPA: current",
+    "  2025-01-01 to 2025-12-31: made up on 2026-03-01",
+    "  2026-01-01 to 2026-12-31: met",
+  ]
+  expect reported([credential], taken, "2026-03-01")
+    == paid + ["    check again if you log more through 2026-03-01: an older cycle may take it"]
+  expect reported([credential], taken, "2027-06-01")[..3] == paid
 }
 
 test "the next cycle's minimums are spared even in a capped format" {
-  taken = in_2025() + [course("2026-01-10", 2, "ethics", "online"), course("2026-01-20", 3, "tax")]
-  expect reported(capped_cpa(), taken, "2026-06-01")[1..] == [
-    "2025: made up on 2026-01-20",
-    "2026: in progress",
-    "needs 17 h in any subject",
-    "formats accepted: live, online",
-    "room under caps: 6 h online",
+  taken = studied(2025, 16)
+    + [course("2026-01-10", 2, "ethics", "online"), course("2026-01-20", 3, "tax")]
+  expect reported([capped_cpa()], taken, "2026-06-01")[1..] == [
+    "  2025-01-01 to 2025-12-31: made up on 2026-01-20",
+    "  2026-01-01 to 2026-12-31: in progress",
+    "    needs 17 h in any subject",
+    "    formats accepted: live, online",
+    "    room under caps: 6 h online",
   ]
 }
 
 test "make-up takes the next cycle's capped hours before earlier ones with no cap" {
-  taken = in_2025() + [
+  taken = studied(2025, 16) + [
     course("2026-01-10", 10, "tax"),
     course("2026-01-20", 10, "tax", "online"),
     course("2026-05-01", 2, "ethics"),
   ]
-  expect reported(capped_cpa(), taken, "2027-03-15")[..3]
-    == ["CPA: current", "2025: made up on 2026-01-20", "2026: met"]
+  expect reported([capped_cpa()], taken, "2027-03-15")[..3] == [
+    "CPA: current",
+    "  2025-01-01 to 2025-12-31: made up on 2026-01-20",
+    "  2026-01-01 to 2026-12-31: met",
+  ]
 }
 
 test "a cycle whose cap is full still spares the next one's minimums" {
-  taken = in_2025(8) + [
+  taken = studied(2025, 8) + [
     course("2025-06-01", 8, "tax", "online"),
     course("2026-01-10", 2, "ethics"),
     course("2026-01-15", 4, "tax", "online"),
     course("2026-01-20", 3, "tax"),
   ]
-  expect reported(capped_cpa(), taken, "2026-06-01")[1..] == [
-    "2025: made up on 2026-01-20",
-    "2026: in progress",
-    "needs 13 h in any subject",
-    "formats accepted: live, online",
-    "room under caps: 4 h online",
+  expect reported([capped_cpa()], taken, "2026-06-01")[1..] == [
+    "  2025-01-01 to 2025-12-31: made up on 2026-01-20",
+    "  2026-01-01 to 2026-12-31: in progress",
+    "    needs 13 h in any subject",
+    "    formats accepted: live, online",
+    "    room under caps: 4 h online",
   ]
 }
 

@@ -2,15 +2,10 @@
 import random
 import ../input
 import ../report
-import ../upkeep
-import ./courses { CourseLog }
+import ./courses { Course, CourseLog }
 import ./requirements { Credential }
-import ./samples { day, limits, yearly }
+import ./samples { cpa, day, limits, reported }
 import ./worlds { World, plain, world_count }
-
-fn cpa() -> Credential {
-  Credential { ..yearly(20, [("ethics", 2)]), start: day("2025-01-01"), grace_days: 60 }
-}
 
 fn bar() -> Credential {
   Credential {
@@ -26,24 +21,18 @@ fn forum(date: Str = "2025-03-01") -> List<Text> {
   ["{date},Tax forum,6,live,tax,CPA", "{date},Tax forum,5,live,law,Bar"]
 }
 
-// The report's lines from the first heading on. They have to be the same with the rows reversed.
-fn reported(
-  credentials: [Credential],
-  rows: [Text],
-  today: Str,
-  details: Bool = false,
-) -> List<Text> {
-  texts = [rows.join("\n"), rows.reversed().join("\n")].map(entered => {
-    log = input.read_log("date,title,hours,format,subjects,credentials\n{entered}")
-    report.text(upkeep.statements(credentials, log, day(today)), log, day(today), details)
+// Reads the rows as a log, which has to be the same with them reversed.
+fn logged(rows: [Text]) -> List<Course> {
+  logs = [rows.join("\n"), rows.reversed().join("\n")].map(entered => {
+    input.read_log("date,title,hours,format,subjects,credentials\n{entered}")
   })
 
-  expect texts[0] == texts[1]
-  texts[0].lines()[2..].map(line => Text(line))
+  expect logs[0] == logs[1]
+  logs[0].courses
 }
 
 test "each credential counts its own row, and isn't told of the other" {
-  expect reported([cpa(), bar()], forum(), "2025-06-01", details: true) == [
+  expect reported([cpa(), bar()], logged(forum()), "2025-06-01", details: true) == [
     "CPA: current",
     "  2025-01-01 to 2025-12-31: in progress",
     "    needs 2 h in ethics, 12 h in any subject",
@@ -57,7 +46,7 @@ test "each credential counts its own row, and isn't told of the other" {
 }
 
 test "a course that's yet to come is listed by the credential's own row" {
-  expect reported([cpa(), bar()], forum(), "2025-02-01", details: true) == [
+  expect reported([cpa(), bar()], logged(forum()), "2025-02-01", details: true) == [
     "CPA: current",
     "  2025-01-01 to 2025-12-31: in progress",
     "    needs 2 h in ethics, 18 h in any subject",
@@ -74,7 +63,7 @@ test "a course that's yet to come is listed by the credential's own row" {
 
 test "a credential that no row serves is told of them all, fewest hours first" {
   credentials = [cpa(), bar(), Credential { ..cpa(), name: "CFE" }]
-  expect reported(credentials, forum(), "2025-06-01", details: true)[10..] == [
+  expect reported(credentials, logged(forum()), "2025-06-01", details: true)[10..] == [
     "CFE: current",
     "  2025-01-01 to 2025-12-31: in progress",
     "    needs 2 h in ethics, 18 h in any subject",
@@ -84,7 +73,7 @@ test "a credential that no row serves is told of them all, fewest hours first" {
   ]
 
   shared: List<Text> = ["{forum()[0]};CFE", forum()[1]]
-  expect reported(credentials, shared, "2025-06-01", details: true)[10..] == [
+  expect reported(credentials, logged(shared), "2025-06-01", details: true)[10..] == [
     "CFE: current",
     "  2025-01-01 to 2025-12-31: in progress",
     "    needs 2 h in ethics, 12 h in any subject",
@@ -95,7 +84,7 @@ test "a credential that no row serves is told of them all, fewest hours first" {
 test "rows with the same hours keep their order, however their cells are written" {
   cell = each("Pilot;Bar", "bar; pilot")
   rows: List<Text> = ["2025-03-01,TAX FORUM,5,web,,Notary", "2025-03-01,Tax forum,5,live,,{cell}"]
-  expect reported([cpa()], rows, "2025-06-01", details: true)[4..] == [
+  expect reported([cpa()], logged(rows), "2025-06-01", details: true)[4..] == [
     "    - 2025-03-01 Tax forum (live): 5 h not approved for this credential",
     "    - 2025-03-01 TAX FORUM (web): 5 h not approved for this credential",
   ]
@@ -103,14 +92,14 @@ test "rows with the same hours keep their order, however their cells are written
 
 test "a row that counts for nothing still stands for its course" {
   picky = Credential { ..cpa(), subjects: ["law"] }
-  expect reported([picky], forum(), "2025-06-01", details: true)[3..] == [
+  expect reported([picky], logged(forum()), "2025-06-01", details: true)[3..] == [
     "    subjects accepted: ethics, law",
     "  not counted",
     "    - 2025-03-01 Tax forum (live): 6 h in no subject that this credential accepts",
   ]
 
   worthless: List<Text> = ["2025-03-01,Tax forum,0,live,tax,CPA", forum()[1]]
-  expect reported([cpa()], worthless, "2025-06-01", details: true)[3..] == []
+  expect reported([cpa()], logged(worthless), "2025-06-01", details: true)[3..] == []
 }
 
 test "each row has its own format and subjects" {
@@ -118,7 +107,7 @@ test "each row has its own format and subjects" {
   rows: List<Text> = [
     "2025-04-01,Conflicts,2.4,online,ethics,CPA", "2025-04-01,Conflicts,2,live,law,Bar",
   ]
-  expect reported([capped, bar()], rows, "2025-06-01", details: true) == [
+  expect reported([capped, bar()], logged(rows), "2025-06-01", details: true) == [
     "CPA: current",
     "  2025-01-01 to 2025-12-31: in progress",
     "    needs 18 h in any subject",
@@ -138,7 +127,7 @@ test "each row has its own format and subjects" {
 test "one row can be make-up while the other is earned" {
   rows =
     forum("2026-01-10") + ["2025-03-01,Ethics,2,live,ethics,CPA", "2025-06-01,Tax,14,live,tax,CPA"]
-  expect reported([cpa(), bar()], rows, "2026-02-01") == [
+  expect reported([cpa(), bar()], logged(rows), "2026-02-01") == [
     "CPA: current",
     "  2025-01-01 to 2025-12-31: made up on 2026-01-10",
     "  2026-01-01 to 2026-12-31: in progress",

@@ -1,6 +1,8 @@
-// Short ways to write the tests' inputs.
+// Short ways to write the tests' inputs, and to read what becomes of them.
 import time { Date }
-import ./courses { Course }
+import ../report
+import ../upkeep
+import ./courses { Course, CourseLog }
 import ./requirements { Credential }
 import ./units { Hours, Name }
 
@@ -27,6 +29,12 @@ pub fn yearly(
   }
 }
 
+// The owner's usual example. It needs 20 hours a year from 2025, with 2 in ethics, and has 60 days
+// of grace, which is through March 1.
+pub fn cpa() -> Credential {
+  Credential { ..yearly(20, [("ethics", 2)]), start: day("2025-01-01"), grace_days: 60 }
+}
+
 // A course whose title is made from its other fields. `subjects` is separated by spaces.
 pub fn course(date: Str, hours: Hours, subjects: Str = "", format: Name = "live") -> Course {
   Course {
@@ -36,4 +44,23 @@ pub fn course(date: Str, hours: Hours, subjects: Str = "", format: Name = "live"
     format,
     subjects: subjects.words().map(subject => Name.of(Text(subject)) else panic("it's a word")),
   }
+}
+
+// Two hours of ethics in the year, and that much tax. With 16, `cpa` lacks any 2 hours.
+pub fn studied(year: Int, tax: Hours, format: Name = "live") -> List<Course> {
+  [course("{year}-03-01", 2, "ethics", format), course("{year}-06-01", tax, "tax", format)]
+}
+
+// Returns the report's lines, as they're printed, from the first credential's heading on.
+pub fn reported(
+  credentials: [Credential],
+  taken: List<Course>,
+  today: Str,
+  details: Bool = false,
+) -> List<Text> {
+  log = CourseLog(taken)
+  text = report.text(upkeep.statements(credentials, log, day(today)), log, day(today), details)
+  lines = text.lines()[2..].map(line => Text(line))
+  expect text == "As of {today}\n\n{lines.join("\n")}\n"
+  lines
 }

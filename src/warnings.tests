@@ -1,31 +1,12 @@
 // When I'm told to check again.
-import ../report
-import ./courses { Course, CourseLog }
-import ./replay
+import ./courses { Course }
 import ./requirements { Change, Credential }
-import ./samples { course, day, limits, yearly }
+import ./samples { course, cpa, day, limits, reported, studied }
 
 const whenever: Text = "    check again whenever you log more: an older cycle may take it"
 
 fn through(date: Str) -> Text {
   "    check again if you log more through {date}: an older cycle may take it"
-}
-
-// From 2025, with 20 hours a year, 2 in ethics, and grace through March 1.
-fn cpa() -> Credential {
-  Credential { ..yearly(20, [("ethics", 2)]), start: day("2025-01-01"), grace_days: 60 }
-}
-
-// These leave 2025 short of any 2 hours.
-fn in_2025() -> List<Course> {
-  [course("2025-03-01", 2, "ethics"), course("2025-06-01", 16, "tax")]
-}
-
-// The report's lines from the credential's heading on.
-fn reported(credential: Credential, taken: List<Course>, today: Str) -> List<Text> {
-  log = CourseLog(taken)
-  text = report.text([replay.statement(credential, log, day(today))], log, day(today))
-  text.lines()[2..].map(line => Text(line))
 }
 
 fn warnings(lines: [Text]) -> List<Text> { lines.filter(line => line.contains("check again")) }
@@ -43,11 +24,11 @@ test "I'm warned that a short cycle may take what the next one is said to need" 
     course("2025-06-01", 14, "tax"),
     course("2026-01-10", 4, "ethics", "online"),
   ]
-  lines = reported(credential, taken, "2026-01-25")
+  lines = reported([credential], taken, "2026-01-25")
   expect warnings(lines) == [whenever] and lines.last() == whenever
 
   listed: List<Course> = [course("2026-02-01", 4, "ethics"), course("2026-02-01", 18, "tax")]
-  expect reported(credential, taken + listed, "2026-02-01")[2..4]
+  expect reported([credential], taken + listed, "2026-02-01")[2..4]
     == ["  2026-01-01 to 2026-12-31: in progress", "    needs 2 h in ethics"]
 }
 
@@ -58,7 +39,7 @@ test "I'm warned that a cycle which is met can fall short, while an older one is
     formats: ["live"],
   }
 
-  taken = in_2025() + [
+  taken = studied(2025, 16) + [
     course("2026-01-10", 2, "ethics", "self-study"),
     course("2026-01-15", 10, "tax", "online"),
     course("2026-01-20", 10, "tax"),
@@ -69,13 +50,13 @@ test "I'm warned that a cycle which is met can fall short, while an older one is
     "  2026-01-01 to 2026-12-31: met",
   ]
   for today in ["2026-01-25", "2026-03-01"] {
-    expect reported(credential, taken, today) == cycles + [through("2026-03-01")]
+    expect reported([credential], taken, today) == cycles + [through("2026-03-01")]
   }
 
-  expect reported(credential, taken, "2026-03-02") == cycles
+  expect reported([credential], taken, "2026-03-02") == cycles
 
   webinar = course("2026-02-01", 2, "ethics", "online")
-  expect reported(credential, taken + [webinar], "2026-02-01")[2..4]
+  expect reported([credential], taken + [webinar], "2026-02-01")[2..4]
     == ["  2026-01-01 to 2026-12-31: in progress", "    needs 2 h in any subject"]
 }
 
@@ -93,7 +74,7 @@ test "every cycle after a short one is warned, whatever its own state" {
     course("2026-01-10", 2, "ethics"),
     course("2026-06-01", 25, "tax"),
   ]
-  expect reported(credential, taken, "2027-03-10") == [
+  expect reported([credential], taken, "2027-03-10") == [
     "CPA: lapsed",
     "  2025-01-01 to 2025-12-31: short, lapsed after 2026-03-01",
     "    requires 20 h, with 2 h in ethics, 2 h in law",
@@ -110,7 +91,7 @@ test "every cycle after a short one is warned, whatever its own state" {
 
 // Returns the warning of 2026, if 2025 is made up on that date. It has to be the only one.
 fn warning_of_2026(made_up_on: Str, today: Str) -> Text? {
-  lines = reported(cpa(), in_2025() + [course(made_up_on, 2, "tax")], today)
+  lines = reported([cpa()], studied(2025, 16) + [course(made_up_on, 2, "tax")], today)
   expect warnings(lines[..lines.size - 1]).is_empty()
   warnings(lines).first()
 }
