@@ -1,9 +1,8 @@
-import ./src/samples { day, limits, yearly }
+import ./src/samples { day, header, limits, yearly }
 import ./upkeep { Change, Exception }
 
-const header = "date,title,hours,format,subjects,credentials\n"
-
-// A list of one credential, with the required fields and then `more`.
+// A list of one credential, with the required fields and then `more`. The JSON is written by hand
+// only here, where reading it is what's tested. Other tests build a Credential, and encode that.
 fn credential_json(more: Str) -> Text {
   `[{"name": "CPA", "start": "2020-01-01", "cycle_months": 12, "hours": 10` + more + `}]`
 }

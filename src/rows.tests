@@ -4,7 +4,7 @@ import ../input
 import ../report
 import ./courses { Course, CourseLog }
 import ./requirements { Credential }
-import ./samples { cpa, day, limits, reported }
+import ./samples { cpa, day, header, limits, reported }
 import ./worlds { World, plain, world_count }
 
 fn bar() -> Credential {
@@ -23,10 +23,7 @@ fn forum(date: Str = "2025-03-01") -> List<Text> {
 
 // Reads the rows as a log, which has to be the same with them reversed.
 fn logged(rows: [Text]) -> List<Course> {
-  logs = [rows.join("\n"), rows.reversed().join("\n")].map(entered => {
-    input.read_log("date,title,hours,format,subjects,credentials\n{entered}")
-  })
-
+  logs = [rows, rows.reversed()].map(entered => input.read_log(header + entered.join("\n")))
   expect logs[0] == logs[1]
   logs[0].courses
 }

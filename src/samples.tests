@@ -6,6 +6,9 @@ import ./courses { Course, CourseLog }
 import ./requirements { Credential }
 import ./units { Hours, Name }
 
+// The first row of a log.
+pub const header = "date,title,hours,format,subjects,credentials\n"
+
 pub fn day(text: Str) -> Date { Date.read(text) else panic("not a date") }
 
 pub fn limits(pairs: List<(Name, Hours)>) -> Map<Name, Hours> { Map.of_pairs(pairs) }

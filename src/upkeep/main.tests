@@ -2,17 +2,23 @@
 import json
 import random
 import server/scenarios { CommandResult, run_command, write_file }
+import ../requirements { Change, Credential, Exception }
+import ../samples { cpa, day, header, limits }
 import ../worlds { World, plain, world_count }
 
-const requirements: [u8] = embed "../../example/requirements.json"
-const courses: [u8] = embed "../../example/courses.csv"
+const example_requirements: [u8] = embed "../../example/requirements.json"
+const example_log: [u8] = embed "../../example/courses.csv"
 
 fn with_example(scene: fn()) {
   scenarios.run(main, autostart: false, () => {
-    write_file("r.json", requirements)
-    write_file("c.csv", courses)
+    write_file("r.json", example_requirements)
+    write_file("c.csv", example_log)
     scene()
   })
+}
+
+fn write_requirements(credentials: List<Credential>) {
+  write_file("r.json", json.encode(credentials))
 }
 
 fn refusal(exit_code: u8, message: Str) -> CommandResult {
@@ -56,19 +62,18 @@ test "each mistake has its message and its exit code" with scenarios {
     expect run_command("r.json nope") == refusal(2, `"nope": no such file or folder`)
     expect run_command("r.json c.csv --on 2027-02-30").exit_code == 2
 
-    write_file("twice.csv", concat([courses, "2027-01-04,fraud cases,5,live,audit,\n"]))
+    write_file("twice.csv", concat([example_log, "2027-01-04,fraud cases,5,live,audit,\n"]))
     expect run_command("r.json twice.csv --on 2027-01-06")
       == refusal(1, "in the log: fraud cases is logged twice on 2027-01-04")
 
-    write_file("over.json", requirements.replace(`"ethics": 3`, `"ethics": 13`))
-    expect run_command("over.json c.csv --on 2027-01-06")
+    write_requirements([cpa(), Credential { ..cpa(), name: "Bar", hours: 1 }])
+    expect run_command("r.json c.csv --on 2027-01-06")
       == refusal(1, "in the requirements: Bar: its minimums add up to more than its hours")
   })
 }
 
-// A credential that needs 10 hours a year, with no minimums and no grace, and then `more` fields.
-fn ten_hours(more: Str) -> Text {
-  `[{"name": "CPA", "start": "2025-01-01", "cycle_months": 12, "hours": 10, ` + more + `}]`
+fn capping_online() -> Credential {
+  Credential { ..cpa(), hours: 10, minimums: Map(), caps: limits([("online", 4)]), grace_days: 0 }
 }
 
 const misspelled_log = """
@@ -80,7 +85,7 @@ const misspelled_log = """
 
 test "a misspelled format is named under the heading, if the credential lists none" with scenarios {
   with_example(() => {
-    write_file("r.json", ten_hours(`"caps": {"online": 4}`))
+    write_requirements([capping_online()])
     write_file("c.csv", misspelled_log)
     expect run_command("r.json c.csv --on 2026-01-05").stdout
       .contains("\nCPA: current\n  no cap applied to: live, on-line\n  2025-01-01 to")
@@ -108,7 +113,7 @@ test "a misspelled format counts for nothing, if the credential lists its own" w
 
     """
   with_example(() => {
-    write_file("r.json", ten_hours(`"caps": {"online": 4}, "formats": ["LIVE"]`))
+    write_requirements([Credential { ..capping_online(), formats: ["LIVE"] }])
     write_file("c.csv", misspelled_log)
     expect run_command("r.json c.csv --on 2026-01-05 --details") == CommandResult { stdout }
   })
@@ -116,31 +121,26 @@ test "a misspelled format counts for nothing, if the credential lists its own" w
 
 test "a credential that no course could pay is refused, and one that's just payable isn't"
     with scenarios {
+  simple = Credential { ..cpa(), hours: 10, minimums: Map() }
   with_example(() => {
-    for more in [`"subjects": []`, `"formats": [], "caps": {"online": 4, "live": 5.99}`] {
-      write_file("r.json", ten_hours(more))
+    for unpayable in [
+      Credential { ..simple, subjects: some([]) },
+      Credential { ..simple, formats: some([]), caps: limits([("online", 4), ("live", 5.99)]) },
+    ] {
+      write_requirements([unpayable])
       expect run_command("r.json c.csv --on 2026-01-05")
         == refusal(1, "in the requirements: CPA: no course could ever pay it")
     }
 
     for payable in [
-      ten_hours(`"formats": [], "caps": {"online": 4, "live": 6}`),
-      ten_hours(`"subjects": [], "minimums": {"ethics": 1}`),
-      ten_hours(`"subjects": []`).replace(`"hours": 10`, `"hours": 0`),
+      Credential { ..simple, formats: some([]), caps: limits([("online", 4), ("live", 6)]) },
+      Credential { ..simple, subjects: some([]), minimums: limits([("ethics", 1)]) },
+      Credential { ..simple, subjects: some([]), hours: 0 },
     ] {
-      write_file("r.json", payable)
+      write_requirements([payable])
       expect run_command("r.json c.csv --on 2026-01-05").exit_code == 0
     }
   })
-}
-
-const header = "date,title,hours,format,subjects,credentials\n"
-
-// From 2025, with 20 hours a year, 2 in ethics, 60 days of grace, and then `more` fields.
-fn twenty_hours(more: Str = "") -> Text {
-  `[{"name": "CPA", "start": "2025-01-01", "cycle_months": 12, "hours": 20,`
-    + ` "minimums": {"ethics": 2}, "grace_days": 60`
-    + (if more.is_empty() { "}]" } else { ", {more}}]" })
 }
 
 test "two rows of a course that would serve one credential are refused" with scenarios {
@@ -173,15 +173,17 @@ test "two rows of a course that would serve one credential are refused" with sce
 
 test "terms that cap every format they accept are refused, unless the caps reach the hours"
     with scenarios {
+  caps = limits([("online", 8)])
   with_example(() => {
     write_file("c.csv", header)
-    for carryover in ["", `, "carryover": 20`] {
-      write_file("r.json", twenty_hours(`"formats": ["online"], "caps": {"online": 8}` + carryover))
+    online_only = Credential { ..cpa(), formats: ["online"] }
+    for credential in [online_only, Credential { ..online_only, carryover: 20 }] {
+      write_requirements([Credential { ..credential, caps }])
       expect run_command("r.json c.csv --on 2025-06-01")
         == refusal(1, "in the requirements: CPA: no course could ever pay it")
 
-      later = `"formats": ["online"], "changes": [{"from": "2027-01-01", "caps": {"online": 8}}]`
-      write_file("r.json", twenty_hours(later + carryover))
+      later = Change { from: day("2027-01-01"), caps }
+      write_requirements([Credential { ..credential, changes: [later] }])
       expect run_command("r.json c.csv --on 2025-06-01") == refusal(
         1,
         "in the requirements: CPA: in the cycle from 2027-01-01, no course could ever pay it",
@@ -189,70 +191,58 @@ test "terms that cap every format they accept are refused, unless the caps reach
     }
 
     for payable in [
-      `"formats": ["online"], "caps": {"online": 20}`,
-      `"formats": ["online", "live"], "caps": {"online": 8}`,
+      Credential { ..online_only, caps: limits([("online", 20)]) },
+      Credential { ..cpa(), formats: ["online", "live"], caps },
     ] {
-      write_file("r.json", twenty_hours(payable))
+      write_requirements([payable])
       result = run_command("r.json c.csv --on 2025-06-01")
       expect result.exit_code == 0 and result.stdout.contains("CPA: current\n")
     }
   })
 }
 
-// From 2024, with 20 hours a year, 2 in ethics, and that list of entries.
-fn with_entries(list: Str, entries: Str) -> Text {
-  `[{"name": "CPA", "start": "2024-01-01", "cycle_months": 12, "hours": 20,`
-    + ` "minimums": {"ethics": 2}, "grace_days": 60, "`
-    + list
-    + `": [`
-    + entries
-    + "]}]"
-}
-
 test "a mistake in a change or an exception is refused, whatever the day of the report"
     with scenarios {
-  mistakes: List<(Text, Text)> = [
+  (cycle, from) = (day("2026-01-01"), day("2027-01-01"))
+  mistakes: List<(Credential, Text)> = [
     (
-      with_entries("changes", `{"from": "2030-06-01", "hours": 1}`),
+      Credential { ..cpa(), changes: [Change { from: day("2030-06-01"), hours: 1 }] },
       "in the cycle from 2031-01-01, its minimums add up to more than its hours",
     ),
     (
-      with_entries("exceptions", `{"cycle": "2025-01-01", "formats": []}`),
-      "in the cycle from 2025-01-01, no course could ever pay it",
+      Credential { ..cpa(), exceptions: [Exception { cycle, formats: some(some([])) }] },
+      "in the cycle from 2026-01-01, no course could ever pay it",
     ),
     (
-      with_entries("changes", `{"from": "2026-01-01"}, {"from": "2026-01-01", "hours": 24}`),
-      "it has two changes from 2026-01-01",
+      Credential { ..cpa(), changes: [Change { from }, Change { from, hours: 24 }] },
+      "it has two changes from 2027-01-01",
     ),
     (
-      with_entries("exceptions", `{"cycle": "2025-01-01"}, {"cycle": "2025-01-01", "hours": 5}`),
-      "it has two exceptions for 2025-01-01",
-    ),
-    (with_entries("exceptions", `{"cycle": "2025-01-02"}`), "no cycle begins on 2025-01-02"),
-    (
-      with_entries("exceptions", `{"cycle": "2025-01-01", "ends": "2024-12-31"}`),
-      "the cycle from 2025-01-01 ends before it begins",
+      Credential { ..cpa(), exceptions: [Exception { cycle }, Exception { cycle, hours: 5 }] },
+      "it has two exceptions for 2026-01-01",
     ),
     (
-      with_entries("changes", `{"from": "2030-01-01", "grace_days": 3000000}`),
+      Credential { ..cpa(), exceptions: [Exception { cycle: day("2026-01-02") }] },
+      "no cycle begins on 2026-01-02",
+    ),
+    (
+      Credential { ..cpa(), exceptions: [Exception { cycle, ends: day("2025-12-31") }] },
+      "the cycle from 2026-01-01 ends before it begins",
+    ),
+    (
+      Credential { ..cpa(), changes: [Change { from: day("2030-01-01"), grace_days: 3_000_000 }] },
       "in the cycle from 2030-01-01, a cycle or its grace period runs to the end of the year 9999",
     ),
   ]
   with_example(() => {
     for (entered, why) in mistakes {
-      write_file("r.json", entered)
-      for today in ["2024-06-01", "2001-01-01", "2040-01-01"] {
+      write_requirements([entered])
+      for today in ["2025-06-01", "2001-01-01", "2040-01-01"] {
         expect run_command("r.json c.csv --on {today}")
           == refusal(1, "in the requirements: CPA: {why}")
       }
     }
   })
-}
-
-// CPA and Bar, each with the terms of `twenty_hours`.
-fn two_boards() -> Text {
-  cpa = twenty_hours().trim_chars(ascii_set("[]"))
-  "[{cpa}, {cpa.replace("CPA", "Bar")}]"
 }
 
 test "a list that's separated by commas is refused" with scenarios {
@@ -263,7 +253,7 @@ test "a list that's separated by commas is refused" with scenarios {
     (`"audit;tax, Ethics",`, "tax, Ethics"),
   ]
   with_example(() => {
-    write_file("r.json", two_boards())
+    write_requirements([cpa(), Credential { ..cpa(), name: "Bar" }])
     for (cells, name) in lists {
       write_file("c.csv", "{header}2025-03-01,Forum,20,live,{cells}\n")
       expect run_command("r.json c.csv --on 2026-03-15") == refusal(
@@ -275,14 +265,19 @@ test "a list that's separated by commas is refused" with scenarios {
 }
 
 test "any other name may hold a comma" with scenarios {
-  diverse = twenty_hours(`"subjects": ["equity"]`).replace("ethics", "diversity, equity")
-  cases: List<(Text, Text)> = [
-    (twenty_hours(), "ethics;wills, trusts and estates"),
+  diverse = Credential {
+    ..cpa(),
+    minimums: limits([("diversity, equity", 2)]),
+    subjects: ["equity"],
+  }
+
+  cases: List<(Credential, Text)> = [
+    (cpa(), "ethics;wills, trusts and estates"),
     (diverse, "Diversity, equity"),
   ]
   with_example(() => {
     for (entered, subjects) in cases {
-      write_file("r.json", entered)
+      write_requirements([entered])
       write_file("c.csv", "{header}2025-03-01,Forum,20,live,\"{subjects}\",\n")
       result = run_command("r.json c.csv --on 2026-03-15")
       expect result.exit_code == 0 and result.stdout.contains("2025-12-31: met\n")
@@ -307,8 +302,7 @@ test "commas in a list are refused if they hide one of the requirements' names, 
   seed = each(0..world_count)
   var rng = random.new(u64(seed))
   world = World(seed)
-  entered = json.encode(world.credentials)
-  mentioned = entered.split('"').map(word => plain(word))
+  mentioned = json.encode(world.credentials).split('"').map(word => plain(word))
 
   is_subjects = rng.below(2) == 0
   kind = if is_subjects { subject_names } else { credential_names }
@@ -318,7 +312,7 @@ test "commas in a list are refused if they hide one of the requirements' names, 
   )
 
   with_example(() => {
-    write_file("r.json", entered)
+    write_requirements(world.credentials)
     results = [",", ";"].map(separator => {
       cell = "\"{groups.map(group => group.join(separator)).join(";")}\""
       cells = if is_subjects { "{cell}," } else { "ethics,{cell}" }
@@ -347,7 +341,7 @@ test "a row that's pasted in again is refused, even with its quotes curled" with
     (`"The ""new"" rules"`, "The “new” rules"),
   ]
   with_example(() => {
-    write_file("r.json", twenty_hours().replace(`"ethics": 2`, ""))
+    write_requirements([Credential { ..cpa(), minimums: Map() }])
     for (straight, curly) in titles {
       write_file("c.csv", titled([straight, curly]))
       expect run_command("r.json c.csv --on 2026-03-15")
@@ -361,15 +355,21 @@ test "a row that's pasted in again is refused, even with its quotes curled" with
 
 test "a subject meets its minimum, even with its apostrophe curled" with scenarios {
   with_example(() => {
-    write_file("r.json", twenty_hours().replace("ethics", "lawyers' ethics"))
+    write_requirements([Credential { ..cpa(), minimums: limits([("lawyers' ethics", 2)]) }])
     write_file("c.csv", "{header}2025-03-01,Forum,20,live,lawyers’ ethics,\n")
     expect run_command("r.json c.csv --on 2026-03-15").stdout.contains("2025-12-31: met\n")
   })
 }
 
 test "a cycle that needs something says which subjects and formats it accepts" with scenarios {
-  terms = `"subjects": ["tax", "Audit"], "formats": ["live"],`
-    + ` "changes": [{"from": "2026-01-01", "subjects": null, "formats": ["online", "live"]}]`
+  change = Change { from: day("2026-01-01"), subjects: some(none), formats: ["online", "live"] }
+  credential = Credential {
+    ..cpa(),
+    subjects: ["tax", "Audit"],
+    formats: ["live"],
+    changes: [change],
+  }
+
   stdout = """
     As of 2026-01-05
 
@@ -387,14 +387,20 @@ test "a cycle that needs something says which subjects and formats it accepts" w
 
     """
   with_example(() => {
-    write_file("r.json", twenty_hours(terms))
+    write_requirements([credential])
     write_file("c.csv", "{header}2025-03-01,Ethics,2,live,ethics,\n2025-06-01,Tax,16,live,tax,\n")
     expect run_command("r.json c.csv --on 2026-01-05") == CommandResult { stdout }
   })
 }
 
 test "a format that's accepted by its cap is listed, ahead of the room under it" with scenarios {
-  terms = twenty_hours(`"caps": {"online": 2}, "formats": ["live"]`)
+  credential = Credential {
+    ..cpa(),
+    minimums: limits([("ethics", 4)]),
+    caps: limits([("online", 2)]),
+    formats: ["live"],
+  }
+
   rows = """
     2025-03-01,Webinar,2,online,tax,
     2025-06-01,Tax,14,live,tax,
@@ -416,7 +422,7 @@ test "a format that's accepted by its cap is listed, ahead of the room under it"
 
     """
   with_example(() => {
-    write_file("r.json", terms.replace(`"ethics": 2`, `"ethics": 4`))
+    write_requirements([credential])
     write_file("c.csv", header + rows)
     expect run_command("r.json c.csv --on 2026-01-25") == CommandResult { stdout }
   })
