@@ -9,11 +9,6 @@ import ./worlds { World, plain, world_count }
 const subjects: List<Name> = ["ethics", "law", "tax", "art", "music"]
 const formats: List<Name> = ["live", "web", "video", "tape"]
 
-fn alone(seed: Int) -> List<World> {
-  world = World(seed)
-  world.credentials.map(only => World { ..world, credentials: [only] })
-}
-
 // Returns the names after that label, if one of the lines has it.
 fn names_after(label: Str, lines: [Text]) -> List<Text>? {
   line = try lines.first_where(line => line.starts_with(label))
@@ -30,7 +25,7 @@ test "a course fills a need in any subject exactly if the report allows its subj
   set_time_limit(120s)
   seed = each(0..world_count)
   var rng = random.new(u64(seed))
-  for world in alone(seed) {
+  for world in World(seed).each_alone() {
     history = world.statements()[0].cycles
     number = history.find_where(cycle => not cycle.needs.is_empty()) else continue
     (cycle, lines) = (history[number], world.cycle_lines()[number])
@@ -61,7 +56,7 @@ fn due_lines(label: Str, listed: List<Name>?, limited: List<Name>) -> List<Text>
 }
 
 test "just the cycles with needs and lists name all that they accept, once each and in order" {
-  for world in alone(each(0..world_count)) {
+  for world in World(each(0..world_count)).each_alone() {
     history = world.statements()[0].cycles
     laid = first_cycles(world.credentials[0], history.size)
     spellings = json.encode(world.credentials).split('"').map(word => Text(word.trim()))

@@ -27,11 +27,12 @@ fn without_caps(drawn: Credential) -> Credential {
 }
 
 // A world for each credential of the drawn one, since each gets advice of its own. Each comes
-// without its caps too, since those bring most of the warnings.
+// without its caps too. The drawn ones are so small that they'd limit most choices of make-up, and
+// some leave no format that rule 6 speaks of.
 fn solo_worlds(seed: Int) -> List<World> {
   world = World(seed)
   uncapped = world.credentials.map(drawn => without_caps(drawn))
-  (world.credentials + uncapped).map(only => World { ..world, credentials: [only] })
+  World { ..world, credentials: world.credentials + uncapped }.each_alone()
 }
 
 fn World.cycles(self) -> List<Cycle> { @statements()[0].cycles }

@@ -532,7 +532,7 @@ test "an entry that gives no new terms changes no cycle" {
 
 test "each credential gets the statement that it would get alone, wherever it's listed" {
   world = World(each(0..world_count))
-  alone = world.credentials.flat_map(only => World { ..world, credentials: [only] }.statements())
+  alone = world.each_alone().flat_map(solo => solo.statements())
   expect world.statements() == alone
   expect World { ..world, credentials: world.credentials.reversed() }.statements()
     == alone.reversed()

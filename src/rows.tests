@@ -144,13 +144,12 @@ fn World.report(self) -> Text {
 test "a row that's only for other credentials changes nothing but what's not counted" {
   seed = each(0..world_count)
   world = World(seed).with_rows(seed)
-  for credential in world.credentials {
+  for alone in world.each_alone() {
     own = world.courses.filter(row => {
       row.credentials.is_empty()
-        or row.credentials.any(name => plain(name) == plain(credential.name))
+        or row.credentials.any(name => plain(name) == plain(alone.credentials[0].name))
     })
 
-    alone = World { ..world, credentials: [credential] }
     expect alone.report().cut_text("  not counted\n").0
       == World { ..alone, courses: own }.report().cut_text("  not counted\n").0
   }

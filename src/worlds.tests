@@ -43,6 +43,11 @@ pub fn World.statements(self) -> List<Statement> {
   upkeep.statements(@credentials, CourseLog(@courses), @today)
 }
 
+// Returns a world for each credential, with that one alone.
+pub fn World.each_alone(self) -> List<World> {
+  @credentials.map(only => World { ..self, credentials: [only] })
+}
+
 // Returns the lines that the report prints under each cycle's dates, without their indents.
 pub fn World.cycle_lines(self) -> List<List<Text>> {
   var found = List<List<Text>>()
@@ -62,6 +67,19 @@ fn any_hours(edit rng: random.Rng, below: Int, unit: Int = 100) -> Hours {
   Amount.units(rng.below(below) * unit)
 }
 
+// How a world's courses are drawn. Each has fewer than `below` units of hours.
+data CourseStyle { unit: Int, below: Int = 5, is_respelled: Bool = true }
+
+// Returns a course that serves every credential.
+fn CourseStyle.draw(self, edit rng: random.Rng, date: Date, title: Name) -> Course {
+  hours = any_hours(edit rng, @below, @unit)
+  var format = one_of(edit rng, course_formats)
+  if @is_respelled { format = respelled(edit rng, format) }
+  var subjects = one_of(edit rng, subject_choices)
+  if @is_respelled { subjects = all_respelled(edit rng, subjects) }
+  Course { date, title, hours, format, subjects }
+}
+
 fn plain_date(edit rng: random.Rng) -> Date {
   ends = ["01-01", "01-31", "02-01", "12-31"]
   day("{2020 + rng.below(3)}-{ends[rng.below(4)]}")
@@ -78,16 +96,11 @@ fn plain_world(edit rng: random.Rng) -> World {
     any_hours(edit rng, 4),
   )
 
-  var taken = List<Course>()
-  for number in 0..rng.below(16) {
-    taken.push(Course {
-      date: plain_date(edit rng),
-      title: "course {number}",
-      hours: any_hours(edit rng, 5),
-      format: course_formats[rng.below(3)],
-      subjects: subject_choices[rng.below(5)],
-    })
-  }
+  style = CourseStyle { unit: 100, is_respelled: false }
+  taken = List.filled_by(
+    rng.below(16),
+    number => style.draw(edit rng, plain_date(edit rng), "course {number}"),
+  )
 
   World { credentials: [credential], courses: taken, today: plain_date(edit rng), unit: 100 }
 }
@@ -166,30 +179,18 @@ fn varied_world(edit rng: random.Rng) -> World {
   credentials =
     credential_names[..=rng.below(3)].map(name => varied_credential(edit rng, name, months, unit))
 
-  var taken = List<Course>()
-  for number in 0..rng.below(24) {
-    taken.push(Course {
-      date: varied_date(edit rng, credentials),
-      title: "course {number}",
-      hours: any_hours(edit rng, 5, unit),
-      format: respelled(edit rng, course_formats[rng.below(3)]),
-      subjects: all_respelled(edit rng, subject_choices[rng.below(5)]),
-      credentials: all_respelled(edit rng, approvals[rng.below(approvals.size)]),
-    })
-  }
+  style = CourseStyle { unit }
+  taken = List.filled_by(rng.below(24), number => {
+    drawn = style.draw(edit rng, varied_date(edit rng, credentials), "course {number}")
+    Course { ..drawn, credentials: all_respelled(edit rng, one_of(edit rng, approvals)) }
+  })
 
   World { credentials, courses: taken, today: varied_date(edit rng, credentials), unit }
 }
 
 // Returns one more course, like those that the world has.
 pub fn World.any_course(self, edit rng: random.Rng, date: Date, title: Name) -> Course {
-  Course {
-    date,
-    title,
-    hours: any_hours(edit rng, 5, @unit),
-    format: one_of(edit rng, course_formats),
-    subjects: one_of(edit rng, subject_choices),
-  }
+  CourseStyle { unit: @unit, is_respelled: false }.draw(edit rng, date, title)
 }
 
 // Returns the world with most of its courses shared out among several rows, each with labels and
@@ -208,14 +209,9 @@ pub fn World.with_rows(self, seed: Int) -> World {
     }
 
     for cell in cells.filter(cell => not cell.is_empty()) {
-      rows.push(Course {
-        date: taken.date,
-        title: respelled(edit rng, taken.title),
-        hours: any_hours(edit rng, 5, @unit),
-        format: respelled(edit rng, course_formats[rng.below(3)]),
-        subjects: all_respelled(edit rng, subject_choices[rng.below(5)]),
-        credentials: all_respelled(edit rng, cell),
-      })
+      drawn =
+        CourseStyle { unit: @unit }.draw(edit rng, taken.date, respelled(edit rng, taken.title))
+      rows.push(Course { ..drawn, credentials: all_respelled(edit rng, cell) })
     }
   }
 
@@ -302,16 +298,11 @@ fn changing_world(edit rng: random.Rng) -> World {
     credential = with_entries(edit rng, varied_credential(edit rng, "cpa", months, unit), unit)
     if not can_be_paid(credential) { continue }
 
-    var taken = List<Course>()
-    for number in 0..rng.below(24) {
-      taken.push(Course {
-        date: varied_date(edit rng, [credential]),
-        title: "course {number}",
-        hours: any_hours(edit rng, 4, unit),
-        format: respelled(edit rng, course_formats[rng.below(3)]),
-        subjects: all_respelled(edit rng, subject_choices[rng.below(5)]),
-      })
-    }
+    style = CourseStyle { unit, below: 4 }
+    taken = List.filled_by(
+      rng.below(24),
+      number => style.draw(edit rng, varied_date(edit rng, [credential]), "course {number}"),
+    )
 
     today = varied_date(edit rng, [credential])
     return World { credentials: [credential], courses: taken, today, unit }
