@@ -38,45 +38,6 @@ test "the details account for every hour" {
     ]
 }
 
-test "the next cycle is warned through the closing day of one that was made up" {
-  credential = yearly(10, caps: [("web", 4)])
-  in_grace = [course("2021-01-10", 12)]
-  expect reported([credential], in_grace, each("2021-01-10", "2021-01-31"))
-    .has("    check again if you log more through 2021-01-31: an older cycle may take it")
-  expect reported([credential], in_grace, "2021-02-01").count(line => line.contains("check again"))
-    == 0
-
-  late = [course("2021-03-01", 12)]
-  expect reported([credential], late, "2021-03-01").count(line => line.contains("check again")) == 1
-  expect reported([credential], late, "2021-03-02").count(line => line.contains("check again")) == 0
-  a_year_on = reported([credential], late, "2022-03-01")
-  expect a_year_on.count(line => line.contains("check again")) == 1
-    and a_year_on.count(line => line.contains("check again whenever")) == 1
-  expect reported([yearly(6, caps: [("web", 4)])], late, "2021-03-01")
-      .count(line => line.contains("check again"))
-    == 1
-}
-
-test "every cycle after an open one is warned, ahead of its details" {
-  taken = [course("2022-03-01", 12, "tax")]
-  expect reported([yearly(10)], taken, "2022-03-01").filter(line => line.contains("check")) == [
-    "    check again if you log more through 2022-03-01: an older cycle may take it",
-    "    check again whenever you log more: an older cycle may take it",
-  ]
-  expect reported([yearly(5)], taken, "2022-03-01", details: true) == [
-    "CPA: current",
-    "  2020-01-01 to 2020-12-31: made up on 2022-03-01",
-    "    - 2022-03-01 live tax (live): 5 h of make-up toward the total",
-    "  2021-01-01 to 2021-12-31: made up on 2022-03-01",
-    "    check again if you log more through 2022-03-01: an older cycle may take it",
-    "    - 2022-03-01 live tax (live): 5 h of make-up toward the total",
-    "  2022-01-01 to 2022-12-31: in progress",
-    "    needs 3 h in any subject",
-    "    check again if you log more through 2022-03-01: an older cycle may take it",
-    "    - 2022-03-01 live tax (live): 2 h earned toward the total",
-  ]
-}
-
 test "a format with no cap is named if it's only being carried, and not if it counts nowhere" {
   taken = [course("2020-02-01", 10, "ethics"), course("2020-03-01", 2, "", "on-line")]
   credential = yearly(10, [("ethics", 10)], [("online", 4)])

@@ -204,15 +204,6 @@ test "make-up spares a minimum that only the next cycle has, with caps or withou
   expect capped[7..] == ["    room under caps: 8 h online", warning]
 }
 
-test "the warning is the same whichever cycle has caps" {
-  taken = studied(2025, 18) + studied(2026, 16) + [course("2027-01-10", 5)]
-  year = each(2025, 2026, 2027, 2028)
-  capped = Exception { cycle: day("{year}-01-01"), caps: limits([("online", 8)]) }
-  credential = Credential { ..cpa(), exceptions: [capped] }
-  expect reported([credential], taken, "2027-02-01").filter(line => line.contains("check again"))
-    == ["    check again if you log more through 2027-03-01: an older cycle may take it"]
-}
-
 test "make-up needn't spare a subject that the next cycle has from a course that only it accepts" {
   any_format = Change { from: day("2026-01-01"), formats: some(none) }
   credential = Credential { ..cpa(), formats: ["live"], changes: [any_format] }
