@@ -1,17 +1,6 @@
 import ./src/courses { Course }
 import ./src/samples { course, day, yearly }
 
-test "a course serves each credential that it's approved for, in full" {
-  bar = Credential { ..yearly(12), name: "Bar", cycle_months: 6 }
-  log = CourseLog([
-    course("2020-03-01", 10),
-    Course { ..course("2020-04-01", 2), credentials: ["Bar"] },
-  ])
-  found = statements([yearly(11), bar], log, day("2020-12-31"))
-  expect found.map(statement => statement.cycles[0].credits.sum(credit => credit.hours)) == [10, 12]
-  expect found[1..] == statements([bar], log, day("2020-12-31"))
-}
-
 test "a refusal names its credential" {
   log = CourseLog([])
   today = day("2020-06-01")

@@ -1,6 +1,11 @@
-// What I'm told when the terms differ from cycle to cycle.
+// Rule 10, Changes: what I'm told when the terms differ from cycle to cycle.
+import time { Date }
+import ./layout { days_after }
+import ./replay { Statement }
 import ./requirements { Change, Credential, Exception }
 import ./samples { course, cpa, day, limits, reported, studied }
+import ./units { Amount }
+import ./worlds { World, can_be_paid, world_count, worlds_per_kind }
 
 test "a raised minimum leaves the years that I met alone" {
   raised = Change {
@@ -213,4 +218,52 @@ test "make-up needn't spare a subject that the next cycle has from a course that
     course("2026-03-01", 2, "ethics", "web"),
   ]
   expect reported([credential], taken, "2026-06-01")[1].ends_with("made up on 2026-01-10")
+}
+
+// What each cycle that begins before the date lacks in all.
+fn lacking_before(date: Date, world: World, credential: Credential) -> List<(Date, Amount)> {
+  World { ..world, credentials: [credential] }.statements()[0].cycles
+    .filter(cycle => cycle.period.first_day < date)
+    .map(cycle => (cycle.period.last_day, cycle.needs.sum(need => need.hours)))
+}
+
+test "a change or an exception never alters how many hours an earlier cycle lacks" {
+  world = World(each(2 * worlds_per_kind..world_count))
+  entered = world.credentials[0]
+  dates = entered.changes.map(change => change.from) + entered.exceptions.map(only => only.cycle)
+  for date in dates {
+    // The later entries go too, since their cycles might no longer begin when they say.
+    earlier = Credential {
+      ..entered,
+      changes: entered.changes.filter(change => change.from < date),
+      exceptions: entered.exceptions.filter(only => only.cycle < date),
+    }
+
+    if not can_be_paid(earlier) { continue }
+    expect lacking_before(date, world, entered) == lacking_before(date, world, earlier)
+  }
+}
+
+test "the order of the changes and exceptions changes nothing" {
+  world = World(each(2 * worlds_per_kind..world_count))
+  var reordered = copy world
+  reordered.credentials[0].changes.reverse()
+  reordered.credentials[0].exceptions.reverse()
+  expect reordered.statements() == world.statements()
+}
+
+test "an entry that gives no new terms changes no cycle" {
+  world = World(each(0..2 * worlds_per_kind))
+  var restated = copy world
+  for edit credential in restated.credentials {
+    credential.exceptions.push(Exception { cycle: credential.start, caps: credential.caps })
+    credential.changes.push(Change {
+      from: days_after(credential.start, 1),
+      cycle_months: credential.cycle_months,
+      minimums: credential.minimums,
+    })
+  }
+
+  expect restated.statements().map(found => Statement { ..found, has_entries: false })
+    == world.statements()
 }

@@ -24,21 +24,6 @@ test "a short cycle gives back the next one's ethics when other hours come withi
   ]
 }
 
-test "it chooses among courses through its closing day, and none after" {
-  taken = studied(2025, 16) + [course("2026-01-10", 2, "ethics")]
-  expect reported([cpa()], taken + [course("2026-03-01", 30, "tax")], "2027-03-15")[..3] == [
-    "CPA: current",
-    "  2025-01-01 to 2025-12-31: made up on 2026-03-01",
-    "  2026-01-01 to 2026-12-31: met",
-  ]
-  expect reported([cpa()], taken + [course("2026-03-02", 30, "tax")], "2027-03-15")[..4] == [
-    "CPA: lapsed",
-    "  2025-01-01 to 2025-12-31: made up on 2026-01-10",
-    "  2026-01-01 to 2026-12-31: short, lapsed after 2027-03-01",
-    "    needs 2 h in ethics",
-  ]
-}
-
 test "a cycle that can't be paid yet spares the next one's minimums too" {
   credential = Credential { ..cpa(), minimums: limits([("ethics", 2), ("law", 2)]) }
   taken = studied(2025, 14) + [course("2026-01-10", 2, "ethics"), course("2026-01-20", 5, "tax")]

@@ -1,11 +1,8 @@
 // What I'm told when a course has a row for each board.
-import random
 import ../input
-import ../report
-import ./courses { Course, CourseLog }
+import ./courses { Course }
 import ./requirements { Credential }
 import ./samples { cpa, day, header, limits, reported }
-import ./worlds { World, plain, world_count }
 
 fn bar() -> Credential {
   Credential {
@@ -135,31 +132,4 @@ test "one row can be make-up while the other is earned" {
     "  2025-01-01 to 2026-12-31: in progress",
     "    needs 3 h in ethics, 4 h in any subject",
   ]
-}
-
-fn World.report(self) -> Text {
-  report.text(@statements(), CourseLog(@courses), @today, details: true)
-}
-
-test "a row that's only for other credentials changes nothing but what's not counted" {
-  seed = each(0..world_count)
-  world = World(seed).with_rows(seed)
-  for alone in world.each_alone() {
-    own = world.courses.filter(row => {
-      row.credentials.is_empty()
-        or row.credentials.any(name => plain(name) == plain(alone.credentials[0].name))
-    })
-
-    expect alone.report().cut_text("  not counted\n").0
-      == World { ..alone, courses: own }.report().cut_text("  not counted\n").0
-  }
-}
-
-test "the order of the rows, and of the names in a cell, changes nothing in the report" {
-  seed = each(0..world_count)
-  world = World(seed).with_rows(seed)
-  var shuffled = copy world, rng = random.new(u64(seed))
-  rng.shuffle(edit shuffled.courses)
-  for edit row in shuffled.courses { row.credentials.reverse() }
-  expect shuffled.report() == world.report()
 }

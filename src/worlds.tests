@@ -61,6 +61,10 @@ pub fn World.cycle_lines(self) -> List<List<Text>> {
 
 pub fn plain(name: Str) -> Text { name.trim().lower_ascii() }
 
+pub fn mentions(names: [Name], name: Str) -> Bool {
+  names.any(other => plain(other) == plain(name))
+}
+
 fn one_of<T: Copy>(edit rng: random.Rng, choices: [T]) -> T { choices[rng.below(choices.size)] }
 
 fn any_hours(edit rng: random.Rng, below: Int, unit: Int = 100) -> Hours {
@@ -307,4 +311,26 @@ fn changing_world(edit rng: random.Rng) -> World {
     today = varied_date(edit rng, [credential])
     return World { credentials: [credential], courses: taken, today, unit }
   }
+}
+
+test "each kind of world reaches each standing, carryover and make-up" {
+  kind = each(0..3)
+  var counts = Map<Text, Int>()
+  for seed in kind * worlds_per_kind..(kind + 1) * worlds_per_kind {
+    for found in World(seed).statements() {
+      counts.increment(found.standing.name)
+      for cycle in found.cycles {
+        if cycle.made_up_on is not none { counts.increment("made up") }
+        if cycle.credits.any(credit => credit.basis is :carried) { counts.increment("carried") }
+      }
+
+      for rest in found.uncounted {
+        if rest.exclusion is some(reason) { counts.increment(reason.name) }
+      }
+    }
+  }
+
+  // The plain worlds exclude only a future course, and the changing ones all but an unapproved one.
+  expect counts.size == [6, 10, 9][kind]
+  expect counts.all((_, count) => count >= 50)
 }

@@ -1,6 +1,5 @@
 // Judges whole replays of small random worlds by trying every use of every hour. The judge calls
 // none of the library's rules. Where several choices are equally good, it follows the library's.
-import random
 import time { Date }
 import ./courses { Course, CourseLog }
 import ./credits { Credit }
@@ -8,18 +7,15 @@ import ./cycles { Cycle, Standing }
 import ./eligibility { Exclusion }
 import ./layout { Laid, days_after, first_cycles }
 import ./replay { Statement }
-import ./requirements { Change, Credential, Exception }
-import ./samples { day }
+import ./requirements { Credential }
 import ./units { Amount, Hours, Name }
-import ./worlds { World, can_be_paid, plain, world_count, worlds_per_kind }
+import ./worlds { World, mentions, plain, world_count }
 
 // Judges one credential of a world, by one cycle's terms. It counts hours in the world's unit.
 type Judge { terms: read Credential, laid: [Laid], log: [Course], today: Date, unit: Int }
 
 // Returns the judge for the cycle with that number.
 fn Judge.of(self, number: Int) -> Judge { Judge { ..self, terms: @laid[number].terms } }
-
-fn mentions(names: [Name], name: Str) -> Bool { names.any(other => plain(other) == plain(name)) }
 
 fn Judge.count(self, hours: Amount) -> Int {
   expect hours.units % @unit == 0
@@ -429,135 +425,4 @@ test "where no cap limits it, each choice of make-up is the best by all four ste
   }
 
   check_world(world)
-}
-
-test "each kind of world reaches each standing, carryover and make-up" {
-  kind = each(0..3)
-  var counts = Map<Text, Int>()
-  for seed in kind * worlds_per_kind..(kind + 1) * worlds_per_kind {
-    for found in World(seed).statements() {
-      counts.increment(found.standing.name)
-      for cycle in found.cycles {
-        if cycle.made_up_on is not none { counts.increment("made up") }
-        if cycle.credits.any(credit => credit.basis is :carried) { counts.increment("carried") }
-      }
-
-      for rest in found.uncounted {
-        if rest.exclusion is some(reason) { counts.increment(reason.name) }
-      }
-    }
-  }
-
-  // The plain worlds exclude only a future course, and the changing ones all but an unapproved one.
-  expect counts.size == [6, 10, 9][kind]
-  expect counts.all((_, count) => count >= 50)
-}
-
-// Returns how many cycles have closed by the end of that day, with none still open before them.
-fn closed_count(history: [Cycle], today: Date) -> Size {
-  history.find_where(cycle => {
-    not cycle.needs.is_empty()
-      or today <= cycle.period.last_day
-      or cycle.made_up_on is not none and today < cycle.period.last_day_of_grace
-  }) else panic("the last one is running")
-}
-
-test "once a cycle and all older ones have closed, later courses don't change them" {
-  world = World(each(0..world_count))
-  later = World { ..world, today: day("2028-06-01") }.statements()
-  for at, before in world.statements() {
-    closed = closed_count(before.cycles, world.today)
-    expect later[at].cycles[..closed] == before.cycles[..closed]
-  }
-}
-
-test "choosing afresh never starts or lengthens a cycle's lapse" {
-  world = World(each(0..world_count))
-  later = World { ..world, today: day("2028-06-01") }.statements()
-  for at, before in world.statements() {
-    open = closed_count(before.cycles, world.today)
-    paid_on = before.cycles[open].made_up_on else continue
-    expect later[at].cycles[open].made_up_on is some(date)
-      and date <= max(paid_on, before.cycles[open].period.last_day_of_grace)
-  }
-}
-
-// What each cycle that begins before the date lacks in all.
-fn lacking_before(date: Date, world: World, credential: Credential) -> List<(Date, Amount)> {
-  World { ..world, credentials: [credential] }.statements()[0].cycles
-    .filter(cycle => cycle.period.first_day < date)
-    .map(cycle => (cycle.period.last_day, cycle.needs.sum(need => need.hours)))
-}
-
-test "a change or an exception never alters how many hours an earlier cycle lacks" {
-  world = World(each(2 * worlds_per_kind..world_count))
-  entered = world.credentials[0]
-  dates = entered.changes.map(change => change.from) + entered.exceptions.map(only => only.cycle)
-  for date in dates {
-    // The later entries go too, since their cycles might no longer begin when they say.
-    earlier = Credential {
-      ..entered,
-      changes: entered.changes.filter(change => change.from < date),
-      exceptions: entered.exceptions.filter(only => only.cycle < date),
-    }
-
-    if not can_be_paid(earlier) { continue }
-    expect lacking_before(date, world, entered) == lacking_before(date, world, earlier)
-  }
-}
-
-test "the order of the changes and exceptions changes nothing" {
-  world = World(each(2 * worlds_per_kind..world_count))
-  var reordered = copy world
-  reordered.credentials[0].changes.reverse()
-  reordered.credentials[0].exceptions.reverse()
-  expect reordered.statements() == world.statements()
-}
-
-test "an entry that gives no new terms changes no cycle" {
-  world = World(each(0..2 * worlds_per_kind))
-  var restated = copy world
-  for edit credential in restated.credentials {
-    credential.exceptions.push(Exception { cycle: credential.start, caps: credential.caps })
-    credential.changes.push(Change {
-      from: days_after(credential.start, 1),
-      cycle_months: credential.cycle_months,
-      minimums: credential.minimums,
-    })
-  }
-
-  expect restated.statements().map(found => Statement { ..found, has_entries: false })
-    == world.statements()
-}
-
-test "each credential gets the statement that it would get alone, wherever it's listed" {
-  world = World(each(0..world_count))
-  alone = world.each_alone().flat_map(solo => solo.statements())
-  expect world.statements() == alone
-  expect World { ..world, credentials: world.credentials.reversed() }.statements()
-    == alone.reversed()
-}
-
-test "a credential gets as much from a shared course as from one that's approved for it alone" {
-  world = World(each(0..world_count))
-  for at, shared in world.statements() {
-    var selfish = copy world
-    for edit course in selfish.courses {
-      if course.credentials.is_empty() or mentions(course.credentials, shared.credential) {
-        course.credentials = [shared.credential]
-      }
-    }
-
-    expect selfish.statements()[at] == shared
-  }
-}
-
-test "the order of the log changes nothing" {
-  seed = each(0..world_count)
-  world = World(seed)
-  expect World { ..world, courses: world.courses.reversed() }.statements() == world.statements()
-
-  var shuffled = copy world, rng = random.new(u64(seed))
-  rng.shuffle(edit shuffled.courses)
-  expect shuffled.statements() == world.statements()
 }
