@@ -38,15 +38,6 @@ test "the details account for every hour" {
     ]
 }
 
-test "a format with no cap is named if it's only being carried, and not if it counts nowhere" {
-  taken = [course("2020-02-01", 10, "ethics"), course("2020-03-01", 2, "", "on-line")]
-  credential = yearly(10, [("ethics", 10)], [("online", 4)])
-  expect reported([credential], taken, "2020-06-01").has("  no cap applied to: live")
-
-  carrying = yearly(10, caps: [("online", 4)], carryover: 2)
-  expect reported([carrying], taken, "2020-06-01").has("  no cap applied to: live, on-line")
-}
-
 expect reported([yearly(10)], [], "2019-01-01").has("  2020-01-01 to 2020-12-31: not begun")
 
 test "a name can't forge a line" {

@@ -133,22 +133,6 @@ test "carried hours count even if the next cycle wouldn't accept their course" {
     == ["    needs 2 h in ethics, 13 h in any subject", "    formats accepted: live"]
 }
 
-test "each hour with no cap is judged by the terms that it counted under" {
-  new_cap = Change { from: day("2026-01-01"), caps: limits([("online", 8)]) }
-  capped_later = Credential { ..cpa(), carryover: 5, changes: [new_cap] }
-  expect not reported([capped_later], studied(2025, 23), "2026-06-01")[1].contains("no cap")
-
-  // The live hours are only carried, and the video is make-up.
-  old_cap = Exception { cycle: day("2025-01-01"), caps: limits([("online", 20)]) }
-  capped_first = Credential { ..cpa(), carryover: 5, exceptions: [old_cap] }
-  carried =
-    studied(2025, 18, "online") + [course("2025-09-01", 3), course("2026-02-01", 3, "", "a")]
-  expect reported([capped_first], carried, "2026-06-01")[1] == "  no cap applied to: live"
-
-  made_up = studied(2025, 17, "online") + [course("2026-02-01", 3, "", "video")]
-  expect reported([capped_first], made_up, "2026-06-01")[1] == "  no cap applied to: video"
-}
-
 test "an exception can lengthen one cycle's grace, and a newer cycle can lapse within it" {
   cycle = day("2025-01-01")
   credential = Credential { ..cpa(), exceptions: [Exception { cycle, grace_days: 180 }] }

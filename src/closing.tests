@@ -1,7 +1,7 @@
 // Rule 9, Closing: a short cycle chooses afresh through its closing day, and then keeps its hours.
 import time { Date }
 import ./cycles { Cycle }
-import ./samples { course, cpa, day, reported, studied }
+import ./samples { course, cpa, day, needs_of, replayed, reported, studied, yearly }
 import ./worlds { World, world_count }
 
 test "a short cycle chooses among courses through its closing day, and none after" {
@@ -17,6 +17,20 @@ test "a short cycle chooses among courses through its closing day, and none afte
     "  2026-01-01 to 2026-12-31: short, lapsed after 2027-03-01",
     "    needs 2 h in ethics",
   ]
+}
+
+test "after its grace, one more course can close a cycle sooner, with hours that the next one needed" {
+  credential = yearly(4, [("ethics", 1), ("law", 1)], [("web", 3)])
+  taken = [
+    course("2020-05-01", 3, "law", "web"),
+    course("2021-01-10", 1, "law"),
+    course("2021-03-10", 4, "ethics"),
+  ]
+  expect replayed(credential, taken, "2022-06-01").standing == :current
+
+  found = replayed(credential, taken + [course("2021-02-10", 1, "ethics", "web")], "2022-06-01")
+  expect found.cycles[0].made_up_on == day("2021-02-10")
+  expect found.standing == :lapsed and needs_of(found)[1] == "1.00 law"
 }
 
 // Returns how many cycles have closed by the end of that day, with none still open before them.

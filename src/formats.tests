@@ -1,9 +1,37 @@
-// No format escapes a credential's caps without the holder's say or a word in the report.
+// Rule 8, Formats: none escapes a credential's caps without the holder's say or a word in the
+// report.
 import ../report
 import ./courses { CourseLog }
 import ./layout { first_cycles }
+import ./requirements { Change, Credential, Exception }
+import ./samples { course, cpa, day, limits, reported, studied, yearly }
 import ./units { Name }
 import ./worlds { World, plain, world_count }
+
+test "a format with no cap is named if it's only being carried, and not if it counts nowhere" {
+  taken = [course("2020-02-01", 10, "ethics"), course("2020-03-01", 2, "", "on-line")]
+  credential = yearly(10, [("ethics", 10)], [("online", 4)])
+  expect reported([credential], taken, "2020-06-01").has("  no cap applied to: live")
+
+  carrying = yearly(10, caps: [("online", 4)], carryover: 2)
+  expect reported([carrying], taken, "2020-06-01").has("  no cap applied to: live, on-line")
+}
+
+test "each hour with no cap is judged by the terms that it counted under" {
+  new_cap = Change { from: day("2026-01-01"), caps: limits([("online", 8)]) }
+  capped_later = Credential { ..cpa(), carryover: 5, changes: [new_cap] }
+  expect not reported([capped_later], studied(2025, 23), "2026-06-01")[1].contains("no cap")
+
+  // The live hours are only carried, and the video is make-up.
+  old_cap = Exception { cycle: day("2025-01-01"), caps: limits([("online", 20)]) }
+  capped_first = Credential { ..cpa(), carryover: 5, exceptions: [old_cap] }
+  carried =
+    studied(2025, 18, "online") + [course("2025-09-01", 3), course("2026-02-01", 3, "", "a")]
+  expect reported([capped_first], carried, "2026-06-01")[1] == "  no cap applied to: live"
+
+  made_up = studied(2025, 17, "online") + [course("2026-02-01", 3, "", "video")]
+  expect reported([capped_first], made_up, "2026-06-01")[1] == "  no cap applied to: video"
+}
 
 test "hours count only in a format that's capped, listed, or named under the heading" {
   seed = each(0..world_count)

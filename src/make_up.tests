@@ -1,11 +1,39 @@
-// Which hours a short cycle takes as make-up, and what that leaves for the next.
+// Rule 2, Make-up: which hours a short cycle takes as make-up, and what that leaves for the next.
 import ./courses { Course, CourseLog }
-import ./replay
+import ./credits { Credit }
 import ./requirements { Credential }
-import ./samples { course, cpa, day, limits, reported, studied, yearly }
+import ./samples { course, cpa, day, limits, needs_of, replayed, reported, studied, yearly }
 
 fn capped_cpa() -> Credential {
   Credential { ..cpa(), caps: limits([("online", 8)]), formats: ["live"] }
+}
+
+test "make-up pays the old cycle first, and isn't counted in the new one" {
+  taken = [course("2020-05-01", 7), course("2021-01-10", 5)]
+  expect replayed(yearly(10), taken, "2021-01-09").standing == :in_grace
+
+  found = replayed(yearly(10), taken, "2021-01-10")
+  expect found.standing == :current
+  expect needs_of(found) == ["", "8.00 any"]
+  expect found.cycles[0].made_up_on == day("2021-01-10")
+  expect found.cycles[0].credits[1]
+    == Credit { course: 1, subject: none, hours: 3, basis: :make_up }
+}
+
+test "make-up is held to the old cycle's cap, and leaves the new one's free" {
+  taken = [course("2020-05-01", 3, "", "web"), course("2021-01-10", 9, "", "web")]
+  expect needs_of(replayed(yearly(10, caps: [("web", 4)]), taken, "2021-01-10"))
+    == ["6.00 any", "6.00 any"]
+}
+
+test "a required subject can be made up in a format whose cap general hours had filled" {
+  taken = [
+    course("2020-05-01", 8, "", "web"),
+    course("2021-01-05", 2),
+    course("2021-01-10", 2, "ethics", "web"),
+  ]
+  found = replayed(yearly(10, [("ethics", 2)], [("web", 8)]), taken, "2021-01-10")
+  expect needs_of(found) == ["", "2.00 ethics, 8.00 any"]
 }
 
 test "a short cycle gives back the next one's ethics when other hours come within its grace" {
@@ -104,7 +132,7 @@ test "a cycle whose cap is full still spares the next one's minimums" {
 // The make-up that the first cycle holds, as "date:hours".
 fn make_up(credential: Credential, taken: List<Course>) -> List<Text> {
   log = CourseLog(taken)
-  replay.statement(credential, log, day("2030-01-01")).cycles[0].credits
+  replayed(credential, taken, "2030-01-01").cycles[0].credits
     .filter(credit => credit.basis is :make_up)
     .map(credit => "{log.courses[credit.course].date}:{credit.hours}")
 }
@@ -146,4 +174,33 @@ test "the largest hours can be made up" {
   credential = yearly(1_000_000, [("ethics", 500_000)])
   taken = List.filled_by(30, at => course("2021-01-{(at + 1).zero_pad(2)}", 1_000_000, "ethics"))
   expect make_up(credential, taken) == ["2021-01-01:500000.00", "2021-01-01:500000.00"]
+}
+
+test "make-up spares a subject that's still required, if other hours come by its closing day" {
+  credential = yearly(10, [("ethics", 2)])
+  taken = [course("2020-05-01", 8, "ethics"), course("2021-01-10", 2, "ethics")]
+  in_time = course(each("2021-01-10", "2021-01-11", "2021-01-31"), 2, "tax")
+  expect needs_of(replayed(credential, taken + [in_time], "2021-02-01")) == ["", "8.00 any"]
+  expect needs_of(replayed(credential, taken + [course("2021-02-01", 2, "tax")], "2021-02-01"))
+    == ["", "2.00 ethics, 6.00 any"]
+}
+
+test "of two courses on one day, make-up spares the one that no cap limits" {
+  taken = [
+    course("2020-05-01", 2),
+    course("2021-01-10", 2),
+    course("2021-01-10", 2, "", "web"),
+    course("2021-02-01", 2, "", "web"),
+  ]
+  expect needs_of(replayed(yearly(4, caps: [("web", 2)]), taken, "2021-02-01")) == ["", ""]
+}
+
+test "between two courses of one day that are as useful, make-up takes the first by title" {
+  credential = yearly(3, [("ethics", 1), ("law", 1)])
+  taken = [course("2020-05-01", 2, "ethics law"), course("2021-03-01", 1, "law")]
+  ethics = course("2021-03-01", 1, "ethics")
+  expect needs_of(replayed(credential, taken + [Course { ..ethics, title: "A" }], "2021-06-01"))
+    == ["", "1.00 ethics, 1.00 any"]
+  expect needs_of(replayed(credential, taken + [Course { ..ethics, title: "Z" }], "2021-06-01"))
+    == ["", "1.00 law, 1.00 any"]
 }

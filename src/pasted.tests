@@ -2,7 +2,7 @@
 // or that look like others.
 import random
 import ./courses { Course, CourseLog, RepeatedCourse }
-import ./samples { course }
+import ./samples { course, replayed, yearly }
 import ./units { Hours, Name }
 import ./worlds { World, world_count }
 
@@ -100,4 +100,10 @@ test "two titles are one course exactly if their marks are both single, both dou
 
 test "a name that reads as blank is refused" {
   expect Name.of(unseen[each(0..unseen.size)] + spaces[each(0..spaces.size)]) is none
+}
+
+test "a cap binds a format that was pasted with a no-break space" {
+  credential = yearly(10, caps: [("self study", 4)])
+  taken = [course("2020-05-01", 10, "", "self\u{a0}study")]
+  expect replayed(credential, taken, "2021-06-01").standing == :lapsed
 }

@@ -3,6 +3,7 @@ import time { Date }
 import ../report
 import ../upkeep
 import ./courses { Course, CourseLog }
+import ./replay { Statement }
 import ./requirements { Credential }
 import ./units { Hours, Name }
 
@@ -52,6 +53,22 @@ pub fn course(date: Str, hours: Hours, subjects: Str = "", format: Name = "live"
 // Two hours of ethics in the year, and that much tax. With 16, `cpa` lacks any 2 hours.
 pub fn studied(year: Int, tax: Hours, format: Name = "live") -> List<Course> {
   [course("{year}-03-01", 2, "ethics", format), course("{year}-06-01", tax, "tax", format)]
+}
+
+// One of several rows of a course, which is for those credentials.
+pub fn forum_row(hours: Hours, credentials: List<Name>) -> Course {
+  Course { ..course("2020-01-01", hours), title: "Forum", credentials }
+}
+
+pub fn replayed(credential: Credential, taken: List<Course>, today: Str) -> Statement {
+  upkeep.statements([credential], CourseLog(taken), day(today))[0]
+}
+
+// What each cycle needs, as in ["", "2.00 ethics, 3.00 any"].
+pub fn needs_of(statement: Statement) -> List<Text> {
+  statement.cycles.map(
+    cycle => cycle.needs.map(need => "{need.hours} {need.subject else "any"}").join(", ")
+  )
 }
 
 // Returns the report's lines, as they're printed, from the first credential's heading on.

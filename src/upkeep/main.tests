@@ -143,34 +143,6 @@ test "a credential that no course could pay is refused, and one that's just paya
   })
 }
 
-test "two rows of a course that would serve one credential are refused" with scenarios {
-  cells: List<(Text, Text)> = [
-    ("CPA", "CPA"),
-    ("", ""),
-    ("CPA;Bar", "bar; cpa"),
-    ("CPA;CPA", "C\u{200b}PA;"),
-
-    // These differ, but CPA would count the forum twice.
-    ("CPA;Bar", "CPA"),
-    ("CPA;Bar", "CFE;CPA"),
-    ("", "CPA"),
-
-    // No row wins, though the requirements have no CFE.
-    ("CPA;CFE", "Bar;CFE"),
-  ]
-  with_example(() => {
-    for (one, other) in cells {
-      tax = "2025-03-01,Tax forum,6,live,tax,{one}\n"
-      law = "2025-03-01,Tax forum,5,live,law,{other}\n"
-      for rows in [tax + law, law + tax] {
-        write_file("c.csv", "{header}{rows}")
-        expect run_command("r.json c.csv --on 2025-06-01")
-          == refusal(1, "in the log: Tax forum is logged twice on 2025-03-01")
-      }
-    }
-  })
-}
-
 test "terms that cap every format they accept are refused, unless the caps reach the hours"
     with scenarios {
   caps = limits([("online", 8)])
@@ -326,6 +298,34 @@ test "commas in a list are refused if they hide one of the requirements' names, 
       expect results[0].stderr.contains("Forum on {world.today} lists \"{group.join(",").trim()}\"")
     } else {
       expect results[0] == results[1]
+    }
+  })
+}
+
+test "two rows of a course that would serve one credential are refused" with scenarios {
+  cells: List<(Text, Text)> = [
+    ("CPA", "CPA"),
+    ("", ""),
+    ("CPA;Bar", "bar; cpa"),
+    ("CPA;CPA", "C\u{200b}PA;"),
+
+    // These differ, but CPA would count the forum twice.
+    ("CPA;Bar", "CPA"),
+    ("CPA;Bar", "CFE;CPA"),
+    ("", "CPA"),
+
+    // No row wins, though the requirements have no CFE.
+    ("CPA;CFE", "Bar;CFE"),
+  ]
+  with_example(() => {
+    for (one, other) in cells {
+      tax = "2025-03-01,Tax forum,6,live,tax,{one}\n"
+      law = "2025-03-01,Tax forum,5,live,law,{other}\n"
+      for rows in [tax + law, law + tax] {
+        write_file("c.csv", "{header}{rows}")
+        expect run_command("r.json c.csv --on 2025-06-01")
+          == refusal(1, "in the log: Tax forum is logged twice on 2025-03-01")
+      }
     }
   })
 }
