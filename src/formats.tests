@@ -33,6 +33,32 @@ test "each hour with no cap is judged by the terms that it counted under" {
   expect reported([capped_first], made_up, "2026-06-01")[1] == "  no cap applied to: video"
 }
 
+test "a format that's capped at 0 counts in full once its cap is dropped, unless there's a new list" {
+  var credential = Credential {
+    ..cpa(),
+    minimums: Map(),
+    caps: limits([("self-study", 0)]),
+    formats: ["live"],
+  }
+
+  expect reported([credential], [], "2025-06-01")[3..]
+    == ["    formats accepted: live, self-study", "    room under caps: 0 h self-study"]
+
+  credential.changes = [Change { from: day("2026-01-01"), caps: limits([("online", 8)]) }]
+  taken = [course("2025-03-01", 20, "tax"), course("2026-03-01", 20, "tax", "self-study")]
+  expect reported([credential], taken, "2026-06-01") == [
+    "CPA: current",
+    "  2025-01-01 to 2025-12-31: met",
+    "    requires 20 h",
+    "  2026-01-01 to 2026-12-31: met",
+    "    requires 20 h",
+  ]
+
+  credential.changes[0].formats = ["live"]
+  expect reported([credential], taken, "2026-06-01")[5..7]
+    == ["    needs 20 h in any subject", "    formats accepted: live, online"]
+}
+
 test "hours count only in a format that's capped, listed, or named under the heading" {
   seed = each(0..world_count)
   var world = World(seed)

@@ -129,6 +129,31 @@ test "a cycle whose cap is full still spares the next one's minimums" {
   ]
 }
 
+test "with two caps, make-up can take hours that the next cycle needs, and leave others over a cap" {
+  credential = Credential {
+    ..cpa(),
+    minimums: Map(),
+    caps: limits([("online", 8), ("self-study", 8)]),
+    formats: ["live"],
+  }
+
+  taken = studied(2025, 16) + [
+    course("2026-01-10", 2, "tax", "self-study"),
+    course("2026-01-15", 10, "tax", "online"),
+    course("2026-01-20", 10, "tax"),
+  ]
+  expect reported([credential], taken, "2027-03-15")[..4] == [
+    "CPA: lapsed",
+    "  2025-01-01 to 2025-12-31: made up on 2026-01-10",
+    "  2026-01-01 to 2026-12-31: short, lapsed after 2027-03-01",
+    "    needs 2 h in any subject",
+  ]
+  expect reported([credential], taken, "2027-03-15", details: true).last_items(2) == [
+    "  not counted",
+    "    - 2026-01-15 online tax (online): 2 h over a cap, or surplus that can't be carried",
+  ]
+}
+
 // The make-up that the first cycle holds, as "date:hours".
 fn make_up(credential: Credential, taken: List<Course>) -> List<Text> {
   log = CourseLog(taken)

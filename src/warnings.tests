@@ -154,6 +154,30 @@ test "the warning is the same whichever cycle has caps" {
   expect warnings(reported([credential], taken, "2027-02-01")) == [through("2027-03-01")]
 }
 
+test "a cycle that closes after the next one does keeps both newer ones warned" {
+  long_grace = Exception { cycle: day("2025-01-01"), grace_days: 500 }
+  credential = Credential { ..cpa(), exceptions: [long_grace] }
+  taken = studied(2025, 16) + [
+    course("2026-01-10", 2, "tax"),
+    course("2026-03-05", 2, "ethics"),
+    course("2026-06-01", 16, "tax"),
+    course("2027-01-10", 2, "tax"),
+  ]
+  expect reported([credential], taken, "2027-02-01") == [
+    "CPA: current",
+    "  2025-01-01 to 2025-12-31: made up on 2026-01-10",
+    "    requires 20 h, with 2 h in ethics",
+    "  2026-01-01 to 2026-12-31: made up on 2027-01-10",
+    "    requires 20 h, with 2 h in ethics",
+    through("2027-05-15"),
+    "  2027-01-01 to 2027-12-31: in progress",
+    "    requires 20 h, with 2 h in ethics",
+    "    needs 2 h in ethics, 18 h in any subject",
+    through("2027-05-15"),
+  ]
+  expect warnings(reported([credential], taken, "2027-05-16")) == []
+}
+
 fn on_make_up_day(credential: Credential, taken: List<Course>) -> World {
   World { credentials: [credential], courses: taken, today: day("2021-03-01"), unit: 100 }
 }

@@ -22,6 +22,12 @@ for zone in WEST+12 EAST-14; do
 done
 grep -qx 'CPA: lapsed' out
 
+# A report that can't be written, as on a full disk, has an exit code of its own.
+status=0
+"$PROGRAM" requirements.json courses.csv --on 1970-06-01 > /dev/full 2> errors || status=$?
+test "$status" = 3
+grep -q '^upkeep: the report is incomplete:' errors
+
 # The README's short first cycle and change of rules get the report that it shows.
 block() { sed -n '/^```'"$1"'$/,/^```$/{/^```/!p;}' "$readme"; }
 block json > changing.json

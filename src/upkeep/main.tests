@@ -257,6 +257,32 @@ test "any other name may hold a comma" with scenarios {
   })
 }
 
+test "a name that holds a comma isn't looked for within a longer one" with scenarios {
+  with_example(() => {
+    write_requirements([Credential { ..cpa(), minimums: limits([("diversity, equity", 2)]) }])
+    write_file("c.csv", header + `2025-03-01,Forum,20,live,"tax, diversity, equity",`)
+    result = run_command("r.json c.csv --on 2025-07-01")
+    expect result.exit_code == 0 and result.stdout.ends_with("    needs 2 h in diversity, equity\n")
+  })
+}
+
+test "of several lists with commas, I'm told of the first by date and title, subjects first"
+    with scenarios {
+  rows = """
+    2025-06-01,Audit,2,live,"ethics, audit",
+    2025-03-01,Tax,2,live,"tax, ethics",
+    2025-03-01,Forum,0,live,"law, ethics","CPA, Bar"
+    """
+  with_example(() => {
+    write_requirements([cpa()])
+    write_file("c.csv", header + rows)
+    expect run_command("r.json c.csv --on 2025-01-15") == refusal(
+      1,
+      `in the log: Forum on 2025-03-01 lists "law, ethics" as one name: separate names with ;`,
+    )
+  })
+}
+
 const subject_names: List<Text> = ["ethics", " Law", "TAX ", "art", "music"]
 const credential_names: List<Text> = ["CPA", " bar", "Notary ", "pilot"]
 
@@ -350,6 +376,28 @@ test "a row that's pasted in again is refused, even with its quotes curled" with
 
     write_file("c.csv", titled(["Auditor's duties", "Auditors duties"]))
     expect run_command("r.json c.csv --on 2026-03-15").stdout.contains("2025-12-31: met\n")
+  })
+}
+
+test "two ditto marks make one quoted cell, which swallows a row" with scenarios {
+  log = """
+    date,title,hours,format,subjects,credentials,notes
+    2025-03-01,Ethics,2,live,ethics,,"
+    2025-06-01,Tax,18,live,tax,,"
+    """
+  stdout = """
+    As of 2025-07-01
+
+    CPA: current
+      2025-01-01 to 2025-12-31: in progress
+        needs 18 h in any subject
+        - 2025-03-01 Ethics (live): 2 h earned toward ethics
+
+    """
+  with_example(() => {
+    write_requirements([cpa()])
+    write_file("c.csv", log)
+    expect run_command("r.json c.csv --on 2025-07-01 --details") == CommandResult { stdout }
   })
 }
 
