@@ -261,7 +261,7 @@ proved that no credit escapes the checks.
 - They're about one day's statement, and say nothing of the next. So it's only tested that a cycle with no
   warning can be relied on.
 - They don't rule out a refusal of the requirements, or a panic.
-- They take two jobs on trust, which are tested: telling which names match (`units.key`), and copying the
+- They take two jobs on trust, which are tested: telling which names match (`naming.key`), and copying the
   fields of a change or an exception (`amendment`).
 - They don't cover reading the files or writing the report.
 

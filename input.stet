@@ -6,7 +6,7 @@ import csv
 import json
 import time { Date }
 import unicode
-import ./src/units
+import ./src/naming
 import ./upkeep { Course, CourseLog, Credential, Hours, Name, RepeatedCourse }
 
 // An unknown field is refused, since a misspelled "minimums" would otherwise excuse them all.
@@ -23,7 +23,7 @@ const columns: List<Text> = csv.column_names<Row>()
 
 pub fn read_log(text: Str) -> CourseLog fails RepeatedCourse | csv.ParseError | csv.RecordError {
   var reader = csv.named_reader(with_other_columns_numbered(text), ','), taken = List<Course>()
-  reader.rename_columns(name => units.key(name))
+  reader.rename_columns(name => naming.key(name))
   check_header(reader)
 
   while reader.next() {
@@ -51,7 +51,7 @@ fn with_other_columns_numbered(text: Str) -> Text {
   if not header.next() { return text }
 
   for at, heading in header.row {
-    if columns.has(units.key(heading)) { continue }
+    if columns.has(naming.key(heading)) { continue }
     changes.push(:set(header.row_number, at, "{at}: {heading}"))
   }
 
@@ -89,9 +89,9 @@ JoinedNames is Shown {
 // Fails if a comma hides one of the requirements' credentials or subjects, since the row would then
 // silently miss it. This is for a log that was typed, and `upkeep.statements` doesn't ask it.
 pub fn check_lists(log: CourseLog, credentials: [Credential]) fails JoinedNames {
-  credential_keys = Set.of(credentials.map(credential => units.key(credential.name)))
+  credential_keys = Set.of(credentials.map(credential => naming.key(credential.name)))
   subjects = credentials.flat_map(credential => credential.subjects_named())
-  subject_keys = Set.of(subjects.map(subject => units.key(subject)))
+  subject_keys = Set.of(subjects.map(subject => naming.key(subject)))
   for row in log.courses {
     joined =
       first_joined(row.subjects, subject_keys) else first_joined(row.credentials, credential_keys)
@@ -103,7 +103,7 @@ pub fn check_lists(log: CourseLog, credentials: [Credential]) fails JoinedNames 
 fn first_joined(names: [Name], known: Set<Text>) -> Name? {
   names.first_where(name => {
     name.has(',')
-      and not known.has(units.key(name))
-      and name.split(',').any(part => known.has(units.key(part)))
+      and not known.has(naming.key(name))
+      and name.split(',').any(part => known.has(naming.key(part)))
   })
 }

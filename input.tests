@@ -178,7 +178,7 @@ test "no other columns change what a log says" (others: List<OtherColumn>) {
   ]
   taken = read_log(as_csv(rows)).courses
   for other in others {
-    if headings.has(units.key(other.heading)) { continue }
+    if headings.has(naming.key(other.heading)) { continue }
 
     for _ in 0..(if other.is_repeated { 2 } else { 1 }) {
       place = Int(other.place) % (rows[0].size + 1)

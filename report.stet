@@ -5,7 +5,7 @@ pub module
 import printf
 import time { Date }
 import ./src/cycles { Warning }
-import ./src/units
+import ./src/naming
 import ./upkeep {
   Amount, Basis, CourseLog, Credit, Cycle, Exclusion, Name, Need, Standing, Statement, Terms,
 }
@@ -66,7 +66,7 @@ fn formats_past_caps(statement: Statement, log: CourseLog) -> List<Name> {
   var found = List<Name>(), seen = Set<Text>()
   for position in positions.sorted() {
     format = log.courses[position].format
-    if seen.add(units.key(format)) { found.push(format) }
+    if seen.add(naming.key(format)) { found.push(format) }
   }
 
   found
@@ -75,10 +75,10 @@ fn formats_past_caps(statement: Statement, log: CourseLog) -> List<Name> {
 fn courses_past_caps(credited: [Credit], terms: Terms, log: CourseLog) -> List<Size> {
   if terms.formats is not none or terms.caps.is_empty() { return [] }
 
-  capped = Set.of(terms.caps.map((format, _) => units.key(format)))
+  capped = Set.of(terms.caps.map((format, _) => naming.key(format)))
   credited
     .map(credit => credit.course)
-    .filter(position => not capped.has(units.key(log.courses[position].format)))
+    .filter(position => not capped.has(naming.key(log.courses[position].format)))
 }
 
 fn cycle_lines(cycle: Cycle, today: Date, shows_terms: Bool) -> List<Text> {
@@ -90,11 +90,11 @@ fn cycle_lines(cycle: Cycle, today: Date, shows_terms: Bool) -> List<Text> {
 
   lines.push("    needs {cycle.needs.map(need => need_words(need, cycle.terms)).join(", ")}")
   if cycle.terms.accepted_subjects() is some(subjects) {
-    lines.push("    subjects accepted: {units.alphabetical(subjects).join(", ")}")
+    lines.push("    subjects accepted: {naming.alphabetical(subjects).join(", ")}")
   }
 
   if cycle.terms.accepted_formats() is some(formats) {
-    lines.push("    formats accepted: {units.alphabetical(formats).join(", ")}")
+    lines.push("    formats accepted: {naming.alphabetical(formats).join(", ")}")
   }
 
   if not cycle.room.is_empty() {

@@ -8,6 +8,7 @@ import ./src/courses
 import ./src/credits
 import ./src/cycles
 import ./src/eligibility
+import ./src/naming
 import ./src/promises
 import ./src/replay
 import ./src/requirements
@@ -22,7 +23,7 @@ pub type Exception = requirements.Exception
 pub type Course = courses.Course
 pub type CourseLog = courses.CourseLog
 pub type RepeatedCourse = courses.RepeatedCourse
-pub type Name = units.Name
+pub type Name = naming.Name
 pub type Amount = units.Amount
 pub type Hours = units.Hours
 pub type Months = requirements.Months
@@ -94,7 +95,7 @@ pub fn statements(credentials: [Credential], log: CourseLog, today: Date) -> Lis
     }
   }
 
-  if units.first_repeat(credentials.map(credential => credential.name)) is some(name) {
+  if naming.first_repeat(credentials.map(credential => credential.name)) is some(name) {
     fail Refusal { credential: name, reason: :repeated_name }
   }
 

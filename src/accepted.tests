@@ -3,7 +3,7 @@ import json
 import random
 import ./courses { Course }
 import ./layout { first_cycles }
-import ./units { Name }
+import ./naming { Name }
 import ./worlds { World, plain, world_count }
 
 const subjects: List<Name> = ["ethics", "law", "tax", "art", "music"]

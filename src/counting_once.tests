@@ -1,8 +1,9 @@
 // Rule 1, Counting once: no two rows of a course serve one credential. The check that no hour is
 // spent twice is tested in credits.tests.
 import ./courses { Course, CourseLog, RepeatedCourse }
+import ./naming { Name }
 import ./samples { course, day, forum_row }
-import ./units { Amount, Name }
+import ./units { Amount }
 
 test "a course that's entered twice is refused, however it's spelled" {
   twice = [course("2020-01-01", 1, "tax"), course("2020-01-01", 1), course("2020-01-01", 2, "TAX")]

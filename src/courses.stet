@@ -1,7 +1,7 @@
 // The log of completed courses.
 import time { Date }
-import ./eligibility { names }
-import ./units { Hours, Name }
+import ./naming { Name, names }
+import ./units { Hours }
 
 // One row of the log. A course that credentials value differently has a row for each.
 pub data Course {
@@ -36,17 +36,17 @@ fn identities_of(rows: [Course]) -> List<Identity> {
   claim are_identities_of(result, rows)
 
   var found = List<Identity>()
-  for row in rows { found.push((row.date, units.key(row.title))) }
+  for row in rows { found.push((row.date, naming.key(row.title))) }
   found
 }
 
 spec fn are_identities_of(identities: [Identity], rows: [Course]) -> Bool {
   identities.size == rows.size
-    and every at, row in rows { identities[at] == (row.date, units.key(row.title)) }
+    and every at, row in rows { identities[at] == (row.date, naming.key(row.title)) }
 }
 
 pub spec fn are_one_course(a: Course, b: Course) -> Bool {
-  a.date == b.date and units.key(a.title) == units.key(b.title)
+  a.date == b.date and naming.key(a.title) == naming.key(b.title)
 }
 
 // They're rows of one course, and some credential would be served by both.
@@ -64,14 +64,14 @@ spec fn has_clash(rows: [Course]) -> Bool {
 
 // Returns the key of the row's first credential in the alphabet. A course's rows never tie in that.
 fn first_name(row: Course) -> Text {
-  claim row.credentials.is_empty() or any name in row.credentials { units.key(name) == result }
+  claim row.credentials.is_empty() or any name in row.credentials { naming.key(name) == result }
 
-  row.credentials.map(name => units.key(name)).min() else ""
+  row.credentials.map(name => naming.key(name)).min() else ""
 }
 
 spec fn comes_before(a: Course, b: Course) -> Bool {
-  (a.date, units.key(a.title), a.hours, first_name(a))
-    < (b.date, units.key(b.title), b.hours, first_name(b))
+  (a.date, naming.key(a.title), a.hours, first_name(a))
+    < (b.date, naming.key(b.title), b.hours, first_name(b))
 }
 
 spec fn is_in_order(courses: [Course]) -> Bool {
@@ -87,7 +87,7 @@ pub fn CourseLog.new(take courses: List<Course>) -> CourseLog fails RepeatedCour
   claim if succeeds { is_in_order(result.courses) }
 
   // A course's rows stay as they were entered for now, so that a refusal names the later one.
-  courses.sort_by(row => (row.date, units.key(row.title)))
+  courses.sort_by(row => (row.date, naming.key(row.title)))
   proof clashes_in_any_order(courses, old courses)
   identities = identities_of(courses)
   if first_clash(courses, identities) is some(at) {
@@ -98,7 +98,7 @@ pub fn CourseLog.new(take courses: List<Course>) -> CourseLog fails RepeatedCour
   if not has_neighbors_alike(identities) { return CourseLog { courses, identities } }
 
   spec by_course = courses
-  courses.sort_by(row => (row.date, units.key(row.title), row.hours, first_name(row)))
+  courses.sort_by(row => (row.date, naming.key(row.title), row.hours, first_name(row)))
   proof clashes_in_any_order(courses, by_course)
   proof no_rows_tie(courses)
   CourseLog { identities: identities_of(courses), courses }
@@ -125,7 +125,7 @@ fn first_clash(rows: [Course], identities: [Identity]) -> Size? {
     invariant every before in first + 1..at { not rows[before].credentials.is_empty() }
     invariant every key: Text {
       named.has(key) == any before in first..at - 1 {
-        any name in rows[before].credentials { units.key(name) == key }
+        any name in rows[before].credentials { naming.key(name) == key }
       }
     }
 
@@ -140,13 +140,13 @@ fn first_clash(rows: [Course], identities: [Identity]) -> Size? {
 
     if rows[first].credentials.is_empty() or row.credentials.is_empty() { return at }
 
-    named.extend(rows[at - 1].credentials.map(name => units.key(name)))
+    named.extend(rows[at - 1].credentials.map(name => naming.key(name)))
     prove every name in row.credentials {
-      named.has(units.key(name))
+      named.has(naming.key(name))
         == any before in first..at { names(rows[before].credentials, name) }
     }
 
-    if row.credentials.any(name => named.has(units.key(name))) { return at }
+    if row.credentials.any(name => named.has(naming.key(name))) { return at }
 
     prove every before in first..at { not overlap(rows[before], row) }
   }

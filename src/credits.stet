@@ -1,8 +1,9 @@
 // Hours that count toward a cycle, and what the cycle still needs after them.
 import ./courses { CourseLog }
+import ./naming { Name, key }
 import ./requirements { Cap, Rules }
 import ./terms { Terms }
-import ./units { Amount, Hours, Name, key }
+import ./units { Amount, Hours }
 
 // Whether the course was taken during the cycle, in the one before, or after it ended short.
 pub type Basis = earned | carried | make_up

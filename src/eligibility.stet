@@ -1,9 +1,9 @@
 // Which courses a cycle accepts, and what each of them can count toward.
 import time { Date }
 import ./courses { Course, CourseLog }
+import ./naming { Name, includes, key, names }
 import ./requirements { Credential, Rules }
 import ./terms { Terms }
-import ./units { Name, key }
 
 pub type Exclusion =
   | in_the_future
@@ -18,11 +18,6 @@ pub data Candidate {
   date: Date,
   cap: Size?,            // the position of its format's cap
   minimums: List<Size>,  // the positions of the minimums that it can serve
-}
-
-// One of the names means the same as `name`.
-pub spec fn names(listed: [Name], name: Name) -> Bool {
-  any other in listed { key(other) == key(name) }
 }
 
 // The course has been taken since the first cycle began, is approved for the credential, and is in
@@ -60,8 +55,6 @@ pub spec fn is_candidate(
 pub spec fn is_by_date(pool: [Candidate]) -> Bool {
   every later in 0..pool.size, earlier in 0..later { pool[earlier].date <= pool[later].date }
 }
-
-fn includes(listed: [Name], name: Str) -> Bool { listed.any(other => key(other) == key(name)) }
 
 pub fn is_approved(row: Course, credential: Str) -> Bool {
   row.credentials.is_empty() or includes(row.credentials, credential)

@@ -1,10 +1,10 @@
 // What a credential's changes and exceptions mean for the cycle that begins on a day. The claims
 // judge schedule.stet by this. None of it runs.
 import time { Date }
-import ./eligibility { names }
+import ./naming { Name, names }
 import ./requirements { Change, Credential, Exception }
 import ./terms { Amendment, Terms }
-import ./units { Hours, Name }
+import ./units { Hours }
 
 pub spec fn by_date(credential: Credential) -> [Change] {
   credential.changes.sorted_by(change => change.from)

@@ -3,9 +3,9 @@
 import ../report
 import ./courses { CourseLog }
 import ./layout { first_cycles }
+import ./naming { Name }
 import ./requirements { Change, Credential, Exception }
 import ./samples { course, cpa, day, limits, reported, studied, yearly }
-import ./units { Name }
 import ./worlds { World, plain, world_count }
 
 test "a format with no cap is named if it's only being carried, and not if it counts nowhere" {

@@ -6,9 +6,10 @@ import ./credits { Credit }
 import ./cycles { Cycle, Standing }
 import ./eligibility { Exclusion }
 import ./layout { Laid, days_after, first_cycles }
+import ./naming { Name }
 import ./replay { Statement }
 import ./requirements { Credential }
-import ./units { Amount, Hours, Name }
+import ./units { Amount, Hours }
 import ./worlds { World, mentions, plain, world_count }
 
 // Judges one credential of a world, by one cycle's terms. It counts hours in the world's unit.

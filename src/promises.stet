@@ -6,6 +6,7 @@ import ./credits { Credit }
 import ./cycles { Cycle }
 import ./eligibility
 import ./entries
+import ./naming
 import ./replay { Statement }
 import ./requirements { Cap, Credential }
 import ./terms { Terms }
@@ -105,7 +106,7 @@ proof fn paid_cycle_meets_demands(
 spec fn meets_demands(cycle: Cycle, log: CourseLog) -> Bool {
   credits.meets(cycle.credits, cycle.terms) and every credit in cycle.credits {
     if credit.subject is some(subject) {
-      log.courses.get(credit.course) is some(course) and eligibility.names(course.subjects, subject)
+      log.courses.get(credit.course) is some(course) and naming.names(course.subjects, subject)
     }
   }
 }
@@ -174,8 +175,8 @@ proof fn cycle_has_no_stray_format(
 spec fn is_in_known_format(credit: Credit, terms: Terms, log: CourseLog) -> Bool {
   log.courses.get(credit.course) is some(course)
     and if terms.formats is some(listed) {
-      eligibility.names(listed + terms.former_formats, course.format)
-        or eligibility.names(terms.caps.keys(), course.format)
+      naming.names(listed + terms.former_formats, course.format)
+        or naming.names(terms.caps.keys(), course.format)
     }
 }
 
@@ -238,7 +239,7 @@ proof fn credit_is_approved(
 
 spec fn is_approved(credit: Credit, credential: Credential, log: CourseLog) -> Bool {
   log.courses.get(credit.course) is some(row)
-    and (row.credentials.is_empty() or eligibility.names(row.credentials, credential.name))
+    and (row.credentials.is_empty() or naming.names(row.credentials, credential.name))
 }
 
 // That's whether it's earned, carried or make-up.
@@ -304,7 +305,7 @@ pub spec fn is_lawful(
 ) -> Bool {
   log.courses.get(credit.course) is some(course)
     and eligibility.accepts(credential, terms, course, today)
-    and (if credit.subject is some(subject) { eligibility.names(course.subjects, subject) })
+    and (if credit.subject is some(subject) { naming.names(course.subjects, subject) })
     and match credit.basis {
       :earned => period.first_day <= course.date <= period.last_day
       :carried => period.first_day <= course.date <= period.last_day and credit.subject is none

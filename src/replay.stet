@@ -9,11 +9,12 @@ import ./cycles { Cycle, Standing }
 import ./eligibility { Candidate, Exclusion }
 import ./entries
 import ./make_up { NextCycle }
+import ./naming { Name }
 import ./promises { carried_out, hours_in_cycles }
 import ./requirements { Credential, Rules }
 import ./schedule { Schedule }
 import ./terms { Terms }
-import ./units { Amount, Hours, Name }
+import ./units { Amount, Hours }
 import ./validation
 
 // Where one credential stands.

@@ -1,8 +1,9 @@
 // What a credential demands in each of its cycles.
 import json { Json }
 import time { Date }
+import ./naming { Name }
 import ./terms { Amendment, Days, Terms }
-import ./units { Amount, Hours, Name }
+import ./units { Amount, Hours }
 
 pub type Months = Int where it >= 1
 
@@ -138,11 +139,11 @@ pub spec fn are_rules_of(rules: Rules, terms: Terms) -> Bool {
 pub fn Rules.new(terms: Terms) -> Rules fails Contradiction {
   claim if succeeds { are_rules_of(result, terms) }
 
-  if units.first_repeat(terms.minimums.keys()) is some(subject) {
+  if naming.first_repeat(terms.minimums.keys()) is some(subject) {
     fail Contradiction.repeated_subject(subject)
   }
 
-  if units.first_repeat(terms.caps.keys()) is some(format) {
+  if naming.first_repeat(terms.caps.keys()) is some(format) {
     fail Contradiction.repeated_format(format)
   }
 
@@ -172,6 +173,6 @@ fn is_unpayable(terms: Terms) -> Bool {
   room: Amount = terms.caps.values().sum()
   if room >= terms.hours { return false }
 
-  capped = Set.of(terms.caps.map((format, _) => units.key(format)))
-  (listed + terms.former_formats).all(format => capped.has(units.key(format)))
+  capped = Set.of(terms.caps.map((format, _) => naming.key(format)))
+  (listed + terms.former_formats).all(format => capped.has(naming.key(format)))
 }

@@ -3,9 +3,10 @@ import time { Date }
 import ../report
 import ../upkeep
 import ./courses { Course, CourseLog }
+import ./naming { Name }
 import ./replay { Statement }
 import ./requirements { Credential }
-import ./units { Hours, Name }
+import ./units { Hours }
 
 // The first row of a log.
 pub const header = "date,title,hours,format,subjects,credentials\n"

@@ -1,6 +1,6 @@
 // What one cycle demands, and which courses it accepts.
-import ./eligibility { names }
-import ./units { Hours, Name, key }
+import ./naming { Name }
+import ./units { Hours }
 
 pub type Days = Int where it >= 0
 
@@ -54,21 +54,12 @@ internal fn Terms.amended(self, amendment: Amendment) -> Terms {
     former_subjects: if @subjects is none or amendment.subjects is not none {
       []
     } else {
-      without(@former_subjects + @minimums.keys(), minimums.keys())
+      naming.without(@former_subjects + @minimums.keys(), minimums.keys())
     },
     former_formats: if @formats is none or amendment.formats is not none {
       []
     } else {
-      without(@former_formats + @caps.keys(), caps.keys())
+      naming.without(@former_formats + @caps.keys(), caps.keys())
     },
   }
-}
-
-fn without(earlier: [Name], current: [Name]) -> List<Name> {
-  claim every name: Name {
-    names(result, name) == (names(earlier, name) and not names(current, name))
-  }
-
-  keys = Set.of(current.map(name => key(name)))
-  earlier.filter(name => not keys.has(key(name)))
 }

@@ -6,9 +6,10 @@ import ./courses { Course, CourseLog }
 import ./credits { Need }
 import ./cycles { Cycle }
 import ./layout { days_after, first_cycles }
+import ./naming { Name }
 import ./requirements { Change, Credential, Exception }
 import ./samples { course, cpa, day, limits, reported, studied, yearly }
-import ./units { Amount, Name }
+import ./units { Amount }
 import ./worlds { World, world_count }
 
 const whenever: Text = "    check again whenever you log more: an older cycle may take it"
@@ -273,8 +274,8 @@ fn subjects_for(need: Need, terms: Credential) -> List<Name> {
 // Returns a format that's accepted and has no cap, if there is one.
 fn free_format(terms: Credential) -> Name? {
   listed = terms.formats else return "live"
-  capped = terms.caps.keys().map(format => units.key(format))
-  listed.first_where(format => not capped.has(units.key(format)))
+  capped = terms.caps.keys().map(format => naming.key(format))
+  listed.first_where(format => not capped.has(naming.key(format)))
 }
 
 // Returns the world on that date, with a course for each need in a format that the terms don't cap.

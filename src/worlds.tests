@@ -5,10 +5,11 @@ import ../report
 import ../upkeep
 import ./courses { Course, CourseLog }
 import ./layout { days_after, first_cycles, first_day }
+import ./naming { Name }
 import ./replay { Statement }
 import ./requirements { Change, Credential, Exception }
 import ./samples { day, yearly }
-import ./units { Amount, Hours, Name }
+import ./units { Amount, Hours }
 
 // There are this many worlds of each kind: plain, varied, and then with terms that change.
 pub const worlds_per_kind = 1500

@@ -3,7 +3,7 @@
 import random
 import ./courses { Course, CourseLog, RepeatedCourse }
 import ./samples { course, replayed, yearly }
-import ./units { Hours, Name }
+import ./units { Hours }
 import ./worlds { World, world_count }
 
 const spaces: List<Text> = [" ", "  ", "\t", "\n", "\u{a0}", "\u{2009}", "\u{202f}", "\u{3000}"]
