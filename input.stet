@@ -6,7 +6,7 @@ import csv
 import json
 import time { Date }
 import unicode
-import ./src/naming
+import ./src/naming { NameSet }
 import ./upkeep { Course, CourseLog, Credential, Hours, Name, RepeatedCourse }
 
 // An unknown field is refused, since a misspelled "minimums" would otherwise excuse them all.
@@ -89,21 +89,18 @@ JoinedNames is Shown {
 // Fails if a comma hides one of the requirements' credentials or subjects, since the row would then
 // silently miss it. This is for a log that was typed, and `upkeep.statements` doesn't ask it.
 pub fn check_lists(log: CourseLog, credentials: [Credential]) fails JoinedNames {
-  credential_keys = Set.of(credentials.map(credential => naming.key(credential.name)))
-  subjects = credentials.flat_map(credential => credential.subjects_named())
-  subject_keys = Set.of(subjects.map(subject => naming.key(subject)))
+  known_credentials = NameSet(credentials.map(credential => credential.name))
+  known_subjects = NameSet(credentials.flat_map(credential => credential.subjects_named()))
   for row in log.courses {
-    joined =
-      first_joined(row.subjects, subject_keys) else first_joined(row.credentials, credential_keys)
+    joined = first_joined(row.subjects, known_subjects)
+      else first_joined(row.credentials, known_credentials)
     if joined is some(name) { fail JoinedNames { title: row.title, date: row.date, name } }
   }
 }
 
 // Returns the first name that isn't known, though a part of it between commas is.
-fn first_joined(names: [Name], known: Set<Text>) -> Name? {
+fn first_joined(names: [Name], known: NameSet) -> Name? {
   names.first_where(name => {
-    name.has(',')
-      and not known.has(naming.key(name))
-      and name.split(',').any(part => known.has(naming.key(part)))
+    name.has(',') and not known.has(name) and name.split(',').any(part => known.has(part))
   })
 }

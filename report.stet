@@ -5,7 +5,7 @@ pub module
 import printf
 import time { Date }
 import ./src/cycles { Warning }
-import ./src/naming
+import ./src/naming { NameSet }
 import ./upkeep {
   Amount, Basis, CourseLog, Credit, Cycle, Exclusion, Name, Need, Standing, Statement, Terms,
 }
@@ -63,22 +63,16 @@ fn formats_past_caps(statement: Statement, log: CourseLog) -> List<Name> {
     positions.append(courses_past_caps(judged, cycle.terms, log))
   }
 
-  var found = List<Name>(), seen = Set<Text>()
-  for position in positions.sorted() {
-    format = log.courses[position].format
-    if seen.add(naming.key(format)) { found.push(format) }
-  }
-
-  found
+  naming.distinct(positions.sorted().map(position => log.courses[position].format))
 }
 
 fn courses_past_caps(credited: [Credit], terms: Terms, log: CourseLog) -> List<Size> {
   if terms.formats is not none or terms.caps.is_empty() { return [] }
 
-  capped = Set.of(terms.caps.map((format, _) => naming.key(format)))
+  capped = NameSet(terms.caps.keys())
   credited
     .map(credit => credit.course)
-    .filter(position => not capped.has(naming.key(log.courses[position].format)))
+    .filter(position => not capped.has(log.courses[position].format))
 }
 
 fn cycle_lines(cycle: Cycle, today: Date, shows_terms: Bool) -> List<Text> {

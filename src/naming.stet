@@ -34,37 +34,55 @@ pub spec fn names(listed: [Name], name: Name) -> Bool {
   any other in listed { key(other) == key(name) }
 }
 
+// The same test, for code that runs. A NameSet is quicker if there are many names to look for.
 pub fn includes(listed: [Name], name: Str) -> Bool { listed.any(other => key(other) == key(name)) }
 
+// Names that are matched once, and can then be looked up under any spelling.
+pub type NameSet { keys: Set<Text> }
+
+pub fn NameSet.new(listed: [Name]) -> NameSet {
+  NameSet { keys: Set.of(listed.map(name => key(name))) }
+}
+
+pub fn NameSet.has(self, name: Str) -> Bool { @keys.has(key(name)) }
+
+// Returns the earlier names that match none of the current ones.
 pub fn without(earlier: [Name], current: [Name]) -> List<Name> {
   claim every name: Name {
     names(result, name) == (names(earlier, name) and not names(current, name))
   }
 
-  keys = Set.of(current.map(name => key(name)))
-  earlier.filter(name => not keys.has(key(name)))
+  kept = NameSet(current)
+  earlier.filter(name => not kept.has(name))
 }
 
 // Returns the first name that means the same as an earlier one.
-pub fn first_repeat(names: [Name]) -> Name? {
+pub fn first_repeat(listed: [Name]) -> Name? {
   var seen = Set<Text>()
-  for name in names {
+  for name in listed {
     if not seen.add(key(name)) { return name }
   }
 
   none
 }
 
-// Returns the names in alphabetical order, whatever their case and accents. Of those that mean the
-// same, only the first is kept.
-pub fn alphabetical(names: [Name]) -> List<Name> {
-  var by_order = Map<(Text, Text), Name>()
-  for name in names {
-    meaning = key(name)
-    _ = by_order.get_or_insert((without_accents(meaning), meaning), name)
-  }
+// Returns the first spelling of each name, in order.
+pub fn distinct(listed: [Name]) -> List<Name> { first_spellings(listed).values() }
 
-  by_order.entry_list().sorted_by(entry => entry.key).map(entry => entry.value)
+// The same, in alphabetical order, whatever their case and accents.
+pub fn alphabetical(listed: [Name]) -> List<Name> {
+  // Each place in the order is worked out once, and not at every comparison.
+  var placed =
+    first_spellings(listed).map((meaning, name) => (without_accents(meaning), meaning, name))
+  placed.sort()
+  placed.map(entry => entry.2)
+}
+
+// Returns the first of the names that has each key.
+fn first_spellings(listed: [Name]) -> Map<Text, Name> {
+  var found = Map<Text, Name>()
+  for name in listed { _ = found.get_or_insert_by(key(name), () => name) }
+  found
 }
 
 fn without_accents(text: Str) -> Text {
@@ -75,16 +93,3 @@ fn without_accents(text: Str) -> Text {
 
   letters
 }
-
-// The claims match names by `key` too, so they couldn't catch a mistake in it.
-test "names match whatever their case and spacing, but must be spelled the same" {
-  expect key(each("éthique", " ÉTHIQUE", "Éthique\t", "e\u{301}thique")) == key("éthique")
-  expect key(each("on-line", "on line", "onlin", "online 2", "ónline")) != key("online")
-  expect key("on line") != key("on-line")
-}
-
-expect first_repeat(["Law", "ethics"]) is none
-expect first_repeat(["Law", "ethics", " LAW"]) == " LAW"
-
-expect alphabetical(["tax", "Ethics", "Économie", "TAX", "audit", "ethics"])
-  == ["audit", "Économie", "Ethics", "tax"]

@@ -1,11 +1,28 @@
-// A name that's pasted from a web page or a certificate often has characters that can't be seen,
-// or that look like others.
+// Which names match.
 import random
 import ./courses { Course, CourseLog, RepeatedCourse }
 import ./samples { course, replayed, yearly }
 import ./units { Hours }
 import ./worlds { World, world_count }
 
+// The claims match names by `key` too, so they couldn't catch a mistake in it.
+test "names match whatever their case and spacing, but must be spelled the same" {
+  expect key(each("éthique", " ÉTHIQUE", "Éthique\t", "e\u{301}thique")) == key("éthique")
+  expect key(each("on-line", "on line", "onlin", "online 2", "ónline")) != key("online")
+  expect key("on line") != key("on-line")
+}
+
+expect first_repeat(["Law", "ethics"]) is none
+expect first_repeat(["Law", "ethics", " LAW"]) == " LAW"
+
+expect distinct(["tax", "Ethics", "TAX", "audit", "ethics"]) == ["tax", "Ethics", "audit"]
+expect NameSet(["Law", "tax"]).has(" LAW") and not NameSet(["Law", "tax"]).has("laws")
+
+expect alphabetical(["tax", "Ethics", "Économie", "TAX", "audit", "ethics"])
+  == ["audit", "Économie", "Ethics", "tax"]
+
+// A name that's pasted from a web page or a certificate often has characters that can't be seen,
+// or that look like others.
 const spaces: List<Text> = [" ", "  ", "\t", "\n", "\u{a0}", "\u{2009}", "\u{202f}", "\u{3000}"]
 const hyphens: List<Text> = ["-", "\u{2010}", "\u{2011}", "\u{2013}"]
 const single_marks: List<Text> = ["'", "‘", "’", "‚", "‛", "ʼ"]

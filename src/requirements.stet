@@ -1,7 +1,7 @@
 // What a credential demands in each of its cycles.
 import json { Json }
 import time { Date }
-import ./naming { Name }
+import ./naming { Name, NameSet }
 import ./terms { Amendment, Days, Terms }
 import ./units { Amount, Hours }
 
@@ -165,14 +165,12 @@ pub fn Rules.new(terms: Terms) -> Rules fails Contradiction {
 // They need some hours, and accept no subject, or only formats whose caps leave them short.
 fn is_unpayable(terms: Terms) -> Bool {
   if terms.hours == 0 { return false }
-  if terms.subjects is some([]) and terms.minimums.is_empty() and terms.former_subjects.is_empty() {
-    return true
-  }
+  if terms.accepted_subjects() is some([]) { return true }
 
-  listed = terms.formats else return false
   room: Amount = terms.caps.values().sum()
   if room >= terms.hours { return false }
 
-  capped = Set.of(terms.caps.map((format, _) => naming.key(format)))
-  (listed + terms.former_formats).all(format => capped.has(naming.key(format)))
+  formats = terms.accepted_formats() else return false
+  capped = NameSet(terms.caps.keys())
+  formats.all(format => capped.has(format))
 }
