@@ -32,9 +32,9 @@ pub type Days = terms.Days
 // A statement, and its parts.
 pub type Statement = replay.Statement
 pub type Standing = cycles.Standing
-pub type Rules = requirements.Rules
-pub type Minimum = requirements.Minimum
-pub type Cap = requirements.Cap
+pub type Rules = terms.Rules
+pub type Minimum = terms.Minimum
+pub type Cap = terms.Cap
 pub type Cycle = cycles.Cycle
 pub type Terms = terms.Terms
 pub type Period = calendar.Period
@@ -47,7 +47,7 @@ pub type Exclusion = eligibility.Exclusion
 // A credential that can't be replayed.
 pub data Refusal { credential: Name, reason: Reason }
 pub type Reason = repeated_name | contradiction(Contradiction) | past_calendar | entries(Mistake)
-pub type Contradiction = requirements.Contradiction
+pub type Contradiction = terms.Contradiction
 pub type Mistake = schedule.Mistake
 
 Refusal is Shown {

@@ -8,7 +8,7 @@
 import graph
 import time { Date }
 import ./eligibility { Candidate }
-import ./requirements { Rules }
+import ./terms { Rules }
 import ./units { Amount, Hours }
 
 // Hours of a course that go to the minimum at that position, or with none, to the elective hours.

@@ -1,7 +1,7 @@
 // The surplus that a cycle passes to the next.
 import ./credits { Credit }
 import ./eligibility { Candidate }
-import ./requirements { Cap, Rules }
+import ./terms { Cap, Rules }
 import ./units { Hours }
 
 // Returns the next cycle's credits from the unspent hours of this cycle's `own` courses. `room` is

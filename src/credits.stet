@@ -1,8 +1,7 @@
 // Hours that count toward a cycle, and what the cycle still needs after them.
 import ./courses { CourseLog }
 import ./naming { Name, key }
-import ./requirements { Cap, Rules }
-import ./terms { Terms }
+import ./terms { Cap, Rules, Terms, are_rules_of }
 import ./units { Amount, Hours }
 
 // Whether the course was taken during the cycle, in the one before, or after it ended short.
@@ -59,7 +58,7 @@ pub spec fn meets(credits: [Credit], terms: Terms) -> Bool {
 }
 
 pub proof fn rules_stand_for_terms(credits: [Credit], rules: Rules, terms: Terms) {
-  require requirements.are_rules_of(rules, terms)
+  require are_rules_of(rules, terms)
   claim satisfies(credits, rules) == meets(credits, terms)
   claim rules.elective + terms.minimums.values().sum() == terms.hours
 }

@@ -2,8 +2,7 @@
 import time { Date }
 import ./calendar { Period }
 import ./credits { Credit, Need }
-import ./requirements { Cap }
-import ./terms { Terms }
+import ./terms { Cap, Terms }
 
 pub data Cycle {
   period: Period,

@@ -2,8 +2,8 @@
 import time { Date }
 import ./courses { Course, CourseLog }
 import ./naming { Name, includes, key, names }
-import ./requirements { Credential, Rules }
-import ./terms { Terms }
+import ./requirements { Credential }
+import ./terms { Rules, Terms }
 
 pub type Exclusion =
   | in_the_future

@@ -8,7 +8,7 @@ import time { Date }
 import ./allocation { Problem }
 import ./eligibility { Candidate }
 import ./flows { Edge, sink, source }
-import ./requirements { Rules }
+import ./terms { Rules }
 import ./units { Amount, Hours }
 
 // The cycle after the short one. Its pool has the courses that it accepts, from its first day

@@ -8,8 +8,8 @@ import ./eligibility
 import ./entries
 import ./naming
 import ./replay { Statement }
-import ./requirements { Cap, Credential }
-import ./terms { Terms }
+import ./requirements { Credential }
+import ./terms { Cap, Terms, are_rules_of }
 import ./units { Amount }
 
 pub spec fn are_kept(
@@ -20,10 +20,7 @@ pub spec fn are_kept(
 ) -> Bool {
   statement.credential == credential.name
     and calendar.are_periods_of(statement.cycles.map(cycle => cycle.period), credential, today)
-    and requirements.are_rules_of(
-      statement.rules,
-      statement.cycles[statement.cycles.size - 1].terms,
-    )
+    and are_rules_of(statement.rules, statement.cycles[statement.cycles.size - 1].terms)
     and counts_no_hour_twice(statement, log)
     and has_true_standing(statement, today)
     and carried_out(statement.cycles, statement.carrying, -1).is_empty()

@@ -11,9 +11,9 @@ import ./entries
 import ./make_up { NextCycle }
 import ./naming { Name }
 import ./promises { carried_out, hours_in_cycles }
-import ./requirements { Credential, Rules }
+import ./requirements { Credential }
 import ./schedule { Schedule }
-import ./terms { Terms }
+import ./terms { Rules, Terms, are_rules_of }
 import ./units { Amount, Hours }
 import ./validation
 
@@ -38,7 +38,7 @@ data Setting { terms: Terms, rules: Rules, candidates: List<Candidate> }
 
 spec fn is_setting(setting: Setting, credential: Credential, log: CourseLog, today: Date) -> Bool {
   opaque
-  requirements.are_rules_of(setting.rules, setting.terms)
+  are_rules_of(setting.rules, setting.terms)
     and eligibility.is_by_date(setting.candidates)
     and every candidate in setting.candidates {
       eligibility.is_candidate(candidate, credential, setting.terms, setting.rules, log, today)

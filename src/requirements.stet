@@ -1,9 +1,9 @@
-// What a credential demands in each of its cycles.
+// A credential and its entries, as the user enters them.
 import json { Json }
 import time { Date }
-import ./naming { Name, NameSet }
+import ./naming { Name }
 import ./terms { Amendment, Days, Terms }
-import ./units { Amount, Hours }
+import ./units { Hours }
 
 pub type Months = Int where it >= 1
 
@@ -106,71 +106,4 @@ internal fn Exception.amendment(self) -> Amendment {
     subjects: @subjects,
     formats: @formats,
   }
-}
-
-pub data Minimum { subject: Name, hours: Hours }
-pub data Cap { format: Name, hours: Hours }
-
-// The hours that a cycle's terms demand, checked to be consistent.
-pub type Rules {
-  pub readonly total: Hours,
-  pub readonly minimums: List<Minimum>,
-  pub readonly elective: Hours,  // the part of the total that any subject can fill
-  pub readonly caps: List<Cap>,
-  pub readonly carryover: Hours,
-  pub readonly lists_formats: Bool,  // if not, a format counts however it's spelled
-}
-  claim @minimums.sum(minimum => minimum.hours) + @elective == @total
-
-pub type Contradiction =
-  | minimums_above_total
-  | repeated_subject(Name)
-  | repeated_format(Name)
-  | unpayable
-
-// The rules have the terms' total, carryover, minimums and caps, and no others.
-pub spec fn are_rules_of(rules: Rules, terms: Terms) -> Bool {
-  rules.total == terms.hours
-    and rules.carryover == terms.carryover
-    and rules.minimums == terms.minimums.map((subject, hours) => Minimum { subject, hours })
-    and rules.caps == terms.caps.map((format, hours) => Cap { format, hours })
-}
-
-pub fn Rules.new(terms: Terms) -> Rules fails Contradiction {
-  claim if succeeds { are_rules_of(result, terms) }
-
-  if naming.first_repeat(terms.minimums.keys()) is some(subject) {
-    fail Contradiction.repeated_subject(subject)
-  }
-
-  if naming.first_repeat(terms.caps.keys()) is some(format) {
-    fail Contradiction.repeated_format(format)
-  }
-
-  minimums = terms.minimums.map((subject, hours) => Minimum { subject, hours })
-  reserved: Amount = minimums.sum(minimum => minimum.hours)
-  if reserved > terms.hours { fail Contradiction.minimums_above_total }
-  if is_unpayable(terms) { fail Contradiction.unpayable }
-
-  Rules {
-    total: terms.hours,
-    minimums,
-    elective: terms.hours - reserved,
-    caps: terms.caps.map((format, hours) => Cap { format, hours }),
-    carryover: terms.carryover,
-    lists_formats: terms.formats is not none,
-  }
-}
-
-// They need some hours, and accept no subject, or only formats whose caps leave them short.
-fn is_unpayable(terms: Terms) -> Bool {
-  if terms.hours == 0 { return false }
-  if terms.accepted_subjects() is some([]) { return true }
-
-  room: Amount = terms.caps.values().sum()
-  if room >= terms.hours { return false }
-
-  formats = terms.accepted_formats() else return false
-  capped = NameSet(terms.caps.keys())
-  formats.all(format => capped.has(format))
 }

@@ -1,8 +1,8 @@
 // Which terms each cycle has, after the credential's changes and exceptions.
 import time { Date }
 import ./entries
-import ./requirements { Change, Contradiction, Credential, Exception, Months }
-import ./terms { Days, Terms }
+import ./requirements { Change, Credential, Exception, Months }
+import ./terms { Contradiction, Days, Terms }
 
 // A credential, with its entries in a form that's quick to look a cycle up in by its first day.
 pub type Schedule {

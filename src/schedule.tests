@@ -1,7 +1,7 @@
 import ./eligibility
 import ./naming { Name }
-import ./requirements { Rules }
 import ./samples { course, day, limits, yearly }
+import ./terms { Rules }
 
 fn terms_in(credential: Credential, year: Int) -> Terms {
   Schedule(credential).terms(day("{year}-01-01"))

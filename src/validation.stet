@@ -2,9 +2,9 @@
 // looks at future cycles too, so that the day of the report makes no difference.
 import time { Date }
 import ./calendar { Start }
-import ./requirements { Months, Rules }
+import ./requirements { Months }
 import ./schedule { Mistake, Schedule }
-import ./terms { Days }
+import ./terms { Days, Rules }
 
 pub fn check_every_cycle(schedule: Schedule) fails Mistake {
   credential = schedule.credential
