@@ -2,12 +2,11 @@
 //
 // Taking courses first come, first served would be wrong. Early general courses could fill a
 // format's cap and shut out a later ethics course, and a course on two subjects could go to the one
-// that another course covers. So this is solved as a flow, in hundredths of an hour:
-//
-//     source -> format (its cap) -> course (its hours) -> minimum or elective (its hours) -> sink
-import graph
+// that another course covers. So this is solved as a flow, with a node for each course.
 import time { Date }
 import ./eligibility { Candidate }
+import ./flows
+import ./network { Network }
 import ./terms { Rules }
 import ./units { Amount, Hours }
 
@@ -36,7 +35,7 @@ spec fn can_serve(candidate: Candidate, minimum: Size?) -> Bool {
 
 pub fn can_meet(problem: Problem) -> Bool {
   wanted: Amount = problem.rules.minimums.sum(minimum => minimum.hours) + problem.elective
-  Network(problem).max_flow().total == wanted.units
+  with_courses(problem).0.max_flow() == wanted.units
 }
 
 // Counts as many hours as possible, and as many of those as possible toward minimums. Which later
@@ -46,38 +45,21 @@ pub fn allocate(problem: Problem) -> List<Share> {
     every share in result { is_from(share, problem.pool) }
   }
 
-  var network = Network(problem)
-  most = network.max_flow().total
-  network.limit_elective(0)
-  toward_minimums = network.max_flow().total
-
-  // With no more elective room than that, every largest flow also does its best for the minimums.
-  network.limit_elective(most - toward_minimums)
+  var (network, outlets) = with_courses(problem)
+  most = network.put_minimums_first()
 
   // The cycle's own hours are placed first, and make-up fills what they leave.
-  var costs = List.filled(network.edges.size, u32(0))
-  for outlet in network.outlets {
+  var costs = List.filled(network.edges.count(), u32(0))
+  for outlet in outlets {
     if problem.pool[outlet.position].date > problem.last_day { costs[outlet.edge] = 1 }
   }
 
-  flow = network.graph().min_cost_flow(source, sink, network.capacities, costs, most)
-  network.outlets.filter(outlet => flow.edge_flows[outlet.edge] > 0).map(outlet => Share {
+  carried = flows.min_cost_flow(network.node_count, network.edges, most, costs)
+  outlets.filter(outlet => carried[outlet.edge] > 0).map(outlet => Share {
     course: problem.pool[outlet.position].course,
     minimum: outlet.minimum,
-    hours: Amount.units(flow.edge_flows[outlet.edge]),
+    hours: Amount.units(carried[outlet.edge]),
   })
-}
-
-const source = 0
-const sink = 1
-const elective_node = 2
-const elective_edge = 0
-
-type Network {
-  node_count: Size = 3,
-  edges: List<(Int, Int)> = [],
-  capacities: List<u32> = [],
-  outlets: List<Outlet> = [],
 }
 
 // An edge that leaves the course at that position in the pool.
@@ -89,59 +71,25 @@ spec fn are_outlets_of(outlets: [Outlet], pool: [Candidate]) -> Bool {
   }
 }
 
-fn Network.new(problem: Problem) -> Network {
-  claim are_outlets_of(result.outlets, problem.pool)
+// Returns the cycle's network, with a node for each course that has hours left.
+fn with_courses(problem: Problem) -> (Network, List<Outlet>) {
+  claim are_outlets_of(result.1, problem.pool)
 
-  var network = Network {}
-  network.add_edge(elective_node, sink, problem.elective)
-
-  var minimum_nodes = List<Size>(), cap_nodes = List<Size>()
-  for minimum in problem.rules.minimums {
-    node = network.add_node()
-    network.add_edge(node, sink, minimum.hours)
-    minimum_nodes.push(node)
-  }
-
-  for cap in problem.rules.caps {
-    node = network.add_node()
-    network.add_edge(source, node, cap.hours)
-    cap_nodes.push(node)
-  }
-
+  var network = Network(problem.rules, problem.elective), outlets = List<Outlet>()
   for position, candidate in problem.pool {
     hours = problem.unspent[candidate.course]
     if hours == 0 { continue }
 
     node = network.add_node()
-    network.add_edge(if candidate.cap is some(cap) { cap_nodes[cap] } else { source }, node, hours)
+    network.add_edge(network.format_node(candidate.cap), node, hours)
     for minimum in candidate.minimums {
-      network.outlets.push(Outlet { edge: network.edges.size, position, minimum })
-      network.add_edge(node, minimum_nodes[minimum], hours)
+      outlets.push(Outlet { edge: network.edges.count(), position, minimum })
+      network.add_edge(node, network.subject_node(minimum), hours)
     }
 
-    network.outlets.push(Outlet { edge: network.edges.size, position, minimum: none })
-    network.add_edge(node, elective_node, hours)
+    outlets.push(Outlet { edge: network.edges.count(), position, minimum: none })
+    network.add_edge(node, network.subject_node(none), hours)
   }
 
-  network
+  (network, outlets)
 }
-
-fn Network.add_node(edit self) -> Size {
-  @node_count += 1
-  @node_count - 1
-}
-
-fn Network.add_edge(edit self, from: Size, to: Size, capacity: Hours) {
-  @edges.push((from, to))
-  @capacities.push(u32(capacity.units))
-}
-
-fn Network.limit_elective(edit self, hundredths: Int) {
-  @capacities[elective_edge] = u32(hundredths)
-}
-
-fn Network.graph(self) -> graph.Network {
-  graph.Network.from_edges(@node_count, @edges) else panic("every edge joins nodes that were added")
-}
-
-fn Network.max_flow(self) -> graph.Flow { @graph().max_flow(source, sink, @capacities) }

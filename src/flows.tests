@@ -7,7 +7,7 @@ fn cost_of(carried: [u32], costs: [u32]) -> Int {
 test "no saving in a later cost outweighs an earlier one" {
   edge = Edge { from: source, to: sink, capacity: 2 }
   rankings: List<List<u32>> = [[1, 0, 0, 0], [0, 9, 1, 9], [0, 2_000_000_000, 0, 1_000_000_000]]
-  expect cheapest(2, [edge; 4], 3, rankings) == [0, 0, 2, 1]
+  expect cheapest(2, Edges([edge; 4]), 3, rankings) == [0, 0, 2, 1]
 }
 
 test "a small network's flow is as cheap as weighting its costs makes it" {
@@ -22,8 +22,8 @@ test "a small network's flow is as cheap as weighting its costs makes it" {
   }
 
   rankings = List.filled_by(3, _ => edges.map(_ => u32(rng.below(3))))
-  total = rng.below(max_flow(6, edges) + 1)
-  carried = cheapest(6, edges, total, rankings)
+  total = rng.below(max_flow(6, Edges(edges)) + 1)
+  carried = cheapest(6, Edges(edges), total, rankings)
 
   var sent = List.filled(6, 0)
   for at, edge in edges {
@@ -38,7 +38,6 @@ test "a small network's flow is as cheap as weighting its costs makes it" {
     edges.size,
     at => (rankings[0][at] * 200 + rankings[1][at]) * 200 + rankings[2][at],
   )
-  capacities = edges.map(edge => edge.capacity)
-  best = network(6, edges).min_cost_flow(source, sink, capacities, weighted, total)
-  expect cost_of(carried, weighted) == cost_of(best.edge_flows, weighted)
+  best = min_cost_flow(6, Edges(edges), total, weighted)
+  expect cost_of(carried, weighted) == cost_of(best, weighted)
 }

@@ -1,13 +1,12 @@
 // Chooses the later hours that a short cycle takes as make-up.
 //
 // The choice depends on how the cycle's own hours are used, so it's a flow like allocation.stet's.
-// But it has a node for each Kind of course and not for each course, which keeps it small:
-//
-//     source -> format (its cap) -> kind (its hours) -> minimum or elective (its hours) -> sink
+// But it has a node for each Kind of course and not for each course, which keeps it small.
 import time { Date }
 import ./allocation { Problem }
 import ./eligibility { Candidate }
-import ./flows { Edge, sink, source }
+import ./flows { sink, source }
+import ./network { Network }
 import ./terms { Rules }
 import ./units { Amount, Hours }
 
@@ -44,12 +43,13 @@ pub fn choose(problem: Problem, next: NextCycle) -> List<Hours> {
   stocks = stocks_by_kind(problem, next)
   spared = spared_hours(problem, next.rules, stocks)
 
-  var network = Network(problem)
+  var choice = Choice(problem)
   for kind, stock in stocks {
-    node = network.add_kind(kind, stock)
+    node = choice.add_kind(kind, stock)
+    format = choice.network.format_node(kind.here?.cap)
     needed = spared.get(kind) else 0
-    network.add_edge(network.format_node(kind), node, stock.hours - needed)
-    network.add_edge(network.format_node(kind), node, needed, Cost { lacking: 1 })
+    choice.network.add_edge(format, node, stock.hours - needed)
+    choice.add_costly_edge(format, node, needed, Cost { lacking: 1 })
   }
 
   var allowed = copy problem.unspent
@@ -57,8 +57,8 @@ pub fn choose(problem: Problem, next: NextCycle) -> List<Hours> {
     if candidate.date > problem.last_day { allowed[candidate.course] = 0 }
   }
 
-  carried = network.best_flow()
-  for course, edge in network.offer_edges { allowed[course] = Amount.units(carried[edge]) }
+  carried = choice.best_flow()
+  for course, edge in choice.offer_edges { allowed[course] = Amount.units(carried[edge]) }
   allowed
 }
 
@@ -75,30 +75,28 @@ fn spared_hours(
     return Map()
   }
 
-  var network = Network(problem), next_nodes = List<Size>(), spare_edges = Map<Kind, Size>()
+  var choice = Choice(problem), next_nodes = List<Size>(), spare_edges = Map<Kind, Size>()
   for minimum in next_rules.minimums {
-    node = network.add_node()
-    network.add_edge(source, node, minimum.hours, Cost { lacking: 1 })
-    network.add_edge(node, sink, minimum.hours)
+    node = choice.network.add_node()
+    choice.add_costly_edge(source, node, minimum.hours, Cost { lacking: 1 })
+    choice.network.add_edge(node, sink, minimum.hours)
     next_nodes.push(node)
   }
 
   for kind, stock in stocks {
-    node = network.add_kind(kind, stock)
-    network.add_edge(
-      if kind.is_later { source } else { network.format_node(kind) },
-      node,
-      stock.hours,
-    )
+    node = choice.add_kind(kind, stock)
+    edit network = choice.network
+    format = if kind.is_later { source } else { network.format_node(kind.here?.cap) }
+    network.add_edge(format, node, stock.hours)
     fit = kind.next else continue
 
     spare = network.add_node()
-    spare_edges[kind] = network.edges.size
+    spare_edges[kind] = network.edges.count()
     network.add_edge(node, spare, most_counted(next_rules, kind.next))
     for minimum in fit.minimums { network.add_edge(spare, next_nodes[minimum], stock.hours) }
   }
 
-  carried = network.best_flow()
+  carried = choice.best_flow()
   Map.of_pairs(spare_edges.map((kind, edge) => (kind, Amount.units(carried[edge]))))
 }
 
@@ -165,79 +163,52 @@ fn stocks_by_kind(problem: Problem, next: NextCycle) -> Map<Kind, Stock> {
   stocks
 }
 
-const elective_node = 2
-const elective_edge = 0
-
-type Network {
-  node_count: Size = 3,
-  edges: List<Edge> = [],
-  costs: List<Cost> = [],  // by edge
-  minimum_nodes: List<Size> = [],
-  cap_nodes: List<Size> = [],
+// The cycle's network, with what it costs to use each edge.
+type Choice {
+  network: Network,
+  costs: List<(Size, Cost)> = [],        // each with its edge, since most edges cost nothing
   offer_edges: Map<Size, Size> = Map(),  // by course
 }
 
-// The cycle's requirements and caps, with no courses yet.
-fn Network.new(problem: Problem) -> Network {
-  var network = Network {}
-  network.add_edge(elective_node, sink, problem.elective)
-  for minimum in problem.rules.minimums {
-    node = network.add_node()
-    network.add_edge(node, sink, minimum.hours)
-    network.minimum_nodes.push(node)
-  }
-
-  for cap in problem.rules.caps {
-    node = network.add_node()
-    network.add_edge(source, node, cap.hours)
-    network.cap_nodes.push(node)
-  }
-
-  network
+fn Choice.new(problem: Problem) -> Choice {
+  Choice { network: Network(problem.rules, problem.elective) }
 }
 
 // Returns a new node, from which the kind's hours go to all that they can serve in this cycle.
-fn Network.add_kind(edit self, kind: Kind, stock: Stock) -> Size {
-  counted = @add_node()
+fn Choice.add_kind(edit self, kind: Kind, stock: Stock) -> Size {
+  counted = @network.add_node()
   fit = kind.here else return counted
-  for minimum in fit.minimums { @add_edge(counted, @minimum_nodes[minimum], stock.hours) }
-  @add_edge(counted, elective_node, stock.hours)
+  for minimum in fit.minimums {
+    @network.add_edge(counted, @network.subject_node(minimum), stock.hours)
+  }
+
+  @network.add_edge(counted, @network.subject_node(none), stock.hours)
   if not kind.is_later { return counted }
 
-  offered = @add_node()
+  offered = @network.add_node()
   for offer in stock.offers {
-    @offer_edges[offer.course] = @edges.size
-    @add_edge(offered, counted, offer.hours, offer.cost)
+    @offer_edges[offer.course] = @network.edges.count()
+    @add_costly_edge(offered, counted, offer.hours, offer.cost)
   }
 
   offered
 }
 
-fn Network.format_node(self, kind: Kind) -> Size {
-  if kind.here?.cap is some(cap) { @cap_nodes[cap] } else { source }
-}
-
-fn Network.add_node(edit self) -> Size {
-  @node_count += 1
-  @node_count - 1
-}
-
-fn Network.add_edge(edit self, from: Size, to: Size, hours: Amount, cost: Cost = Cost {}) {
-  @edges.push(Edge { from, to, capacity: u32(hours.units) })
-  @costs.push(cost)
+fn Choice.add_costly_edge(edit self, from: Size, to: Size, hours: Amount, cost: Cost) {
+  @costs.push((@network.edges.count(), cost))
+  @network.add_edge(from, to, hours)
 }
 
 // Returns what each edge carries in the cheapest of the flows that count the most, minimums first.
-fn Network.best_flow(self) -> List<u32> {
-  var edges = copy @edges
-  most = flows.max_flow(@node_count, edges)
-  edges[elective_edge].capacity = 0
-  edges[elective_edge].capacity = u32(most - flows.max_flow(@node_count, edges))
-  flows.cheapest(@node_count, edges, most, [
-    @costs.map(cost => cost.make_up),
-    @costs.map(cost => cost.lacking),
-    @costs.map(cost => cost.accepted),
-    @costs.map(cost => cost.uncapped),
-    @costs.map(cost => cost.lateness),
+fn Choice.best_flow(edit self) -> List<u32> {
+  most = @network.put_minimums_first()
+  var by_edge = List.filled(@network.edges.count(), Cost {})
+  for (edge, cost) in @costs { by_edge[edge] = cost }
+  flows.cheapest(@network.node_count, @network.edges, most, [
+    by_edge.map(cost => cost.make_up),
+    by_edge.map(cost => cost.lacking),
+    by_edge.map(cost => cost.accepted),
+    by_edge.map(cost => cost.uncapped),
+    by_edge.map(cost => cost.lateness),
   ])
 }

@@ -4,5 +4,5 @@
 pub type Amount = Decimal(2)
 
 // The hours of one course or one requirement. A million is over a century without sleep, and the
-// bound keeps hundredths within the 32 bits that allocation.stet has for them.
+// bound keeps hundredths within the 32 bits that flows.stet has for them.
 pub type Hours = Amount where 0 <= it <= 1_000_000
