@@ -14,6 +14,7 @@ import ./src/replay
 import ./src/requirements
 import ./src/schedule
 import ./src/terms
+import ./src/uncounted
 import ./src/units
 
 // What a caller enters.
@@ -41,7 +42,7 @@ pub type Period = calendar.Period
 pub type Credit = credits.Credit
 pub type Basis = credits.Basis
 pub type Need = credits.Need
-pub type Uncounted = replay.Uncounted
+pub type Uncounted = uncounted.Uncounted
 pub type Exclusion = eligibility.Exclusion
 
 // A credential that can't be replayed.

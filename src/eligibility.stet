@@ -56,6 +56,16 @@ pub spec fn is_by_date(pool: [Candidate]) -> Bool {
   every later in 0..pool.size, earlier in 0..later { pool[earlier].date <= pool[later].date }
 }
 
+// Returns the candidates through that date, from a pool that's by date.
+pub fn through(pool: [Candidate], date: Date) -> [Candidate] {
+  claim result.is_prefix_of(pool)
+  claim if is_by_date(pool) {
+    every candidate in result { candidate.date <= date }
+  }
+
+  pool[..pool.partition_point(candidate => candidate.date <= date)]
+}
+
 pub fn is_approved(row: Course, credential: Str) -> Bool {
   row.credentials.is_empty() or includes(row.credentials, credential)
 }

@@ -4,16 +4,18 @@ import ./allocation { Problem }
 import ./calendar { Period }
 import ./carryover
 import ./courses { CourseLog }
-import ./credits { Basis, Credit }
+import ./credits { Credit }
 import ./cycles { Cycle, Standing }
-import ./eligibility { Candidate, Exclusion }
+import ./eligibility { Candidate, through }
 import ./entries
 import ./make_up { NextCycle }
 import ./naming { Name }
 import ./promises { carried_out, hours_in_cycles }
 import ./requirements { Credential }
 import ./schedule { Schedule }
+import ./settlement
 import ./terms { Rules, Terms, are_rules_of }
+import ./uncounted { Uncounted }
 import ./units { Amount, Hours }
 import ./validation
 
@@ -27,11 +29,6 @@ pub data Statement {
   carrying: List<Credit>,  // what the running cycle has in hand for the next
   uncounted: List<Uncounted>,
 }
-
-// Hours of a course that no cycle has. With no exclusion, the course was accepted, but they were
-// over a cap, or a surplus that couldn't be carried. A row for other credentials has no entry if
-// its course has a row for this one.
-pub data Uncounted { course: Size, hours: Hours, exclusion: Exclusion? }
 
 // A cycle's terms, and the courses that they accept from its first day on.
 data Setting { terms: Terms, rules: Rules, candidates: List<Candidate> }
@@ -126,7 +123,7 @@ pub fn statement(credential: Credential, log: CourseLog, today: Date) -> Stateme
     rules: Rules(history[history.size - 1].terms),
     cycles: history,
     carrying,
-    uncounted: uncounted(credential, history, log, today, unspent),
+    uncounted: uncounted.explain(credential, history, log, today, unspent),
   }
 }
 
@@ -183,7 +180,7 @@ fn replay_cycle(
   problem = Problem { rules, elective, pool, last_day: period.last_day, unspent }
   later = next.candidates[through(next.candidates, period.last_day).size..]
   following = NextCycle { rules: next.rules, pool: later, last_day: next_last_day }
-  chosen = settle(problem, period.last_day_of_grace, following, log)
+  chosen = settlement.settle(problem, period.last_day_of_grace, following, log)
   prove every credit in chosen {
     promises.is_lawful(credit, period, terms, _credential, log, _today)
   }
@@ -212,116 +209,9 @@ fn replay_cycle(
   (Cycle { period, terms, credits: credited, needs, room, made_up_on }, outgoing)
 }
 
-// Each course is judged by the terms of the cycle that it's dated in. One that's in no cycle is
-// excluded for its date, whatever the terms.
-fn uncounted(
-  credential: Credential,
-  history: [Cycle],
-  log: CourseLog,
-  today: Date,
-  unspent: [Hours],
-) -> List<Uncounted> {
-  var found = List<Uncounted>()
-  for course in rows_to_explain(credential.name, log) {
-    hours = unspent[course]
-    if hours == 0 { continue }
-    taken = log.courses[course]
-    number = history[1..].partition_point(cycle => cycle.period.first_day <= taken.date)
-    exclusion = eligibility.exclusion(credential, history[number].terms, taken, today)
-    found.push(Uncounted { course, hours, exclusion })
-  }
-
-  found
-}
-
-// Returns the position of each course's row for the credential, or of all its rows if it has none.
-fn rows_to_explain(credential: Name, log: CourseLog) -> List<Size> {
-  var positions = List<Size>(), first: Size = 0
-  for count in log.row_counts() {
-    rows = log.courses[first..first + count]
-    if count > 1 and rows.find_where(row => eligibility.is_approved(row, credential)) is some(at) {
-      positions.push(first + at)
-    } else {
-      for at in first..first + count { positions.push(at) }
-    }
-
-    first += count
-  }
-
-  positions
-}
-
-// The credit is of a course in the pool, for a minimum that it can serve, and on its date's basis.
-spec fn is_chosen_from(credit: Credit, problem: Problem, log: CourseLog) -> Bool {
-  any candidate in problem.pool {
-    candidate.course == credit.course
-      and log.courses.get(credit.course) is some(course)
-      and credit.basis == (if course.date > problem.last_day { Basis.make_up } else { :earned })
-      and if credit.subject is some(subject) {
-        any at in candidate.minimums { problem.rules.minimums.get(at)?.subject == subject }
-      }
-  }
-}
-
-// Chooses a cycle's credits. If it's short, it looks no further than its closing day, so that later
-// courses never reopen it. That's its last day of grace, or the first on which it can be paid if
-// that's later, so waiting for a better choice adds nothing to a lapse.
-fn settle(
-  problem: Problem,
-  last_day_of_grace: Date,
-  next: NextCycle,
-  log: CourseLog,
-) -> List<Credit> {
-  claim if succeeds {
-    every credit in result { is_chosen_from(credit, problem, log) }
-  }
-
-  on_time = until(problem, problem.last_day)
-  if allocation.can_meet(on_time) { return choose_credits(on_time, log) }
-
-  later = problem.pool[on_time.pool.size..]
-  too_early =
-    later.partition_point(candidate => not allocation.can_meet(until(problem, candidate.date)))
-  closing_day = later.get(too_early).map(completing => max(completing.date, last_day_of_grace))
-  (open, next_pool) = if closing_day is some(date) {
-    (until(problem, date), through(next.pool, date))
-  } else {
-    (problem, next.pool)
-  }
-
-  allowed = make_up.choose(open, NextCycle { ..next, pool: next_pool })
-  choose_credits(Problem { ..open, unspent: allowed }, log)
-}
-
 fn latest_make_up(chosen: [Credit], log: CourseLog) -> Date? {
   chosen
     .filter(credit => credit.basis is :make_up)
     .map(credit => log.courses[credit.course].date)
     .max()
-}
-
-fn through(pool: [Candidate], date: Date) -> [Candidate] {
-  claim result.is_prefix_of(pool)
-  claim if eligibility.is_by_date(pool) {
-    every candidate in result { candidate.date <= date }
-  }
-
-  pool[..pool.partition_point(candidate => candidate.date <= date)]
-}
-
-fn until(problem: Problem, date: Date) -> Problem {
-  Problem { ..problem, pool: through(problem.pool, date) }
-}
-
-fn choose_credits(problem: Problem, log: CourseLog) -> List<Credit> {
-  claim if succeeds {
-    every credit in result { is_chosen_from(credit, problem, log) }
-  }
-
-  allocation.allocate(problem).map(share => Credit {
-    course: share.course,
-    subject: share.minimum.map(at => problem.rules.minimums[at].subject),
-    hours: share.hours,
-    basis: if log.courses[share.course].date > problem.last_day { :make_up } else { :earned },
-  })
 }

@@ -1,7 +1,5 @@
 // Which hours count nowhere, and why.
 import ./courses { Course }
-import ./replay { Uncounted }
-import ./requirements { Credential }
 import ./samples { course, cpa, replayed, reported, yearly }
 
 test "hours that count nowhere are listed, with the reason" {
