@@ -12,6 +12,10 @@ pub data PastCalendar {}
 
 pub fn Period.has(self, date: Date) -> Bool { @first_day <= date <= @last_day }
 
+// Returns the last day whose courses a short cycle chooses among, if it can first be paid on
+// `payable`. It waits out its grace period and no longer, so that waiting adds nothing to a lapse.
+internal fn Period.closing_day(self, payable: Date) -> Date { max(payable, @last_day_of_grace) }
+
 spec fn month_number(date: Date) -> Int { date.year * 12 + date.month }
 
 // The count starts afresh after an `ends`, and with a new length. The days begin two cycles in a

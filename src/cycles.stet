@@ -19,9 +19,12 @@ pub fn Cycle.is_overdue(self, today: Date) -> Bool {
   not @needs.is_empty() and today > @period.last_day
 }
 
-// The last day whose courses the cycle chooses among, if it has been made up. If that was after its
-// grace period, it was on the first day that it could be.
-pub fn Cycle.closing_day(self) -> Date? { max(try @made_up_on, @period.last_day_of_grace) }
+// The last day whose courses the cycle chooses among, if it has been made up.
+//
+// settlement.stet closed it by the first day on which it could be paid, and `made_up_on` gives the
+// same answer. That's no earlier, since the cycle is paid by then, and it's no later than the
+// closing day. So either both are within the grace period, or they're the same day.
+pub fn Cycle.closing_day(self) -> Date? { @period.closing_day(try @made_up_on) }
 
 // For how long an older cycle may take a new course, and so change what a newer one has.
 pub type Warning = until_paid | through(Date)

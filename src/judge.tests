@@ -194,8 +194,15 @@ fn try_one_hour(edit ways: Map<Filling, Cost>, most: Filling, uses: [(Text, Text
   }
 }
 
-// Returns the best score for the cycle, and the positions of the courses that it may choose among.
-fn Judge.best(self, left: [Int], number: Int, carried: Int, grace: Date) -> (Score, List<Int>) {
+// Returns the best score for the cycle, the positions of the courses that it may choose among, and
+// its closing day if it can be made up.
+fn Judge.best(
+  self,
+  left: [Int],
+  number: Int,
+  carried: Int,
+  grace: Date,
+) -> (Score, List<Int>, Date?) {
   start = Filling { other: carried }
   var ways = Map.of_pairs([(start, no_cost)]), best = start.score(no_cost)
   var pool = List<Int>(), closing: Date? = none
@@ -216,7 +223,7 @@ fn Judge.best(self, left: [Int], number: Int, carried: Int, grace: Date) -> (Sco
     if is_late and best.0 == @total() and closing is none { closing = max(grace, course.date) }
   }
 
-  (best, pool)
+  (best, pool, closing)
 }
 
 // No choice among the later courses could run into one of this judge's caps.
@@ -322,7 +329,7 @@ fn Judge.check_terms(self, cycle: Cycle, number: Int) {
 fn Judge.check_cycle(self, cycle: Cycle, number: Int, carried: Int, edit left: List<Int>) -> Int {
   next = @of(number + 1)
   expect @carried_hours(cycle.credits) == carried
-  (best, pool) = @best(left, number, carried, cycle.period.last_day_of_grace)
+  (best, pool, closing) = @best(left, number, carried, cycle.period.last_day_of_grace)
   later = pool.filter(at => @cycle_of(@log[at].date) > number)
   is_exact = @is_free_of_caps(left, number, pool) and next.is_free_of_caps(left, number, later)
     or next.total() == next.elective()
@@ -347,6 +354,7 @@ fn Judge.check_cycle(self, cycle: Cycle, number: Int, carried: Int, edit left: L
   expect (score.0, score.1, score.2) == (best.0, best.1, best.2)
   if is_exact { expect score == best }
   expect cycle.made_up_on == if best.0 == @total() { latest } else { none }
+  expect cycle.closing_day() == closing
   expect cycle.needs.is_empty() == (best.0 == @total())
   @check_remainders(cycle, number, filling)
 

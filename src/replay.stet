@@ -180,7 +180,7 @@ fn replay_cycle(
   problem = Problem { rules, elective, pool, last_day: period.last_day, unspent }
   later = next.candidates[through(next.candidates, period.last_day).size..]
   following = NextCycle { rules: next.rules, pool: later, last_day: next_last_day }
-  chosen = settlement.settle(problem, period.last_day_of_grace, following, log)
+  chosen = settlement.settle(problem, period, following, log)
   prove every credit in chosen {
     promises.is_lawful(credit, period, terms, _credential, log, _today)
   }

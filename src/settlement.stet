@@ -1,6 +1,7 @@
 // Chooses one cycle's credits: from its own courses if those pay it, and otherwise with make-up.
 import time { Date }
 import ./allocation { Problem }
+import ./calendar { Period }
 import ./courses { CourseLog }
 import ./credits { Basis, Credit }
 import ./eligibility { through }
@@ -19,14 +20,8 @@ spec fn is_chosen_from(credit: Credit, problem: Problem, log: CourseLog) -> Bool
 }
 
 // Chooses a cycle's credits. If it's short, it looks no further than its closing day, so that later
-// courses never reopen it. That's its last day of grace, or the first on which it can be paid if
-// that's later, so waiting for a better choice adds nothing to a lapse.
-pub fn settle(
-  problem: Problem,
-  last_day_of_grace: Date,
-  next: NextCycle,
-  log: CourseLog,
-) -> List<Credit> {
+// courses never reopen it. One that can't be paid yet has no such day.
+pub fn settle(problem: Problem, period: Period, next: NextCycle, log: CourseLog) -> List<Credit> {
   claim if succeeds {
     every credit in result { is_chosen_from(credit, problem, log) }
   }
@@ -37,7 +32,7 @@ pub fn settle(
   later = problem.pool[on_time.pool.size..]
   too_early =
     later.partition_point(candidate => not allocation.can_meet(until(problem, candidate.date)))
-  closing_day = later.get(too_early).map(completing => max(completing.date, last_day_of_grace))
+  closing_day = later.get(too_early).map(completing => period.closing_day(completing.date))
   (open, next_pool) = if closing_day is some(date) {
     (until(problem, date), through(next.pool, date))
   } else {
