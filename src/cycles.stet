@@ -1,8 +1,9 @@
 // What became of one cycle, and the standing and warnings that a credential's cycles add up to.
 import time { Date }
 import ./calendar { Period }
+import ./courses { CourseLog }
 import ./credits { Credit, Need }
-import ./terms { Cap, Terms }
+import ./terms { Cap, Rules, Terms, are_rules_of }
 
 pub data Cycle {
   period: Period,
@@ -11,6 +12,43 @@ pub data Cycle {
   needs: List<Need>,
   room: List<Cap>,    // the hours that are left under each cap
   made_up_on: Date?,  // when it was paid in full, if that was after its last day
+}
+
+// Returns what becomes of a cycle with the `incoming` hours that were carried into it, and those
+// that were `chosen` for it.
+pub fn judge(
+  period: Period,
+  terms: Terms,
+  rules: Rules,
+  incoming: List<Credit>,
+  chosen: List<Credit>,
+  log: CourseLog,
+) -> Cycle {
+  proved require are_rules_of(rules, terms)
+  claim result.period == period and identical(result.terms, terms)
+  claim result.credits == incoming + chosen
+  claim result.needs.is_empty() == credits.meets(result.credits, terms)
+  claim result.room.size == rules.caps.size
+  claim every at, cap in rules.caps {
+    result.room[at].format == cap.format
+      and result.room[at].hours == cap.hours - credits.hours_in_format(chosen, log, cap.format)
+  }
+
+  credited = incoming + chosen
+  proof credits.rules_stand_for_terms(credited, rules, terms)
+  needs = credits.needs(rules, credited)
+  made_up_on = if needs.is_empty() { latest_make_up(chosen, log) } else { none }
+
+  // Carried hours use up the caps of the cycle that earned them, and not those of the next.
+  room = credits.room_under_caps(rules.caps, log, chosen)
+  Cycle { period, terms, credits: credited, needs, room, made_up_on }
+}
+
+fn latest_make_up(chosen: [Credit], log: CourseLog) -> Date? {
+  chosen
+    .filter(credit => credit.basis is :make_up)
+    .map(credit => log.courses[credit.course].date)
+    .max()
 }
 
 pub type Standing = current | in_grace | lapsed

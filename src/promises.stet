@@ -264,7 +264,7 @@ spec fn has_true_standing(statement: Statement, today: Date) -> Bool {
 }
 
 // A cycle that's short, or that was made up, carries nothing.
-spec fn may_carry(cycle: Cycle, outgoing: [Credit]) -> Bool {
+pub spec fn may_carry(cycle: Cycle, outgoing: [Credit]) -> Bool {
   outgoing.is_empty() or cycle.needs.is_empty() and cycle.made_up_on is none
 }
 

@@ -30,6 +30,12 @@ pub data Statement {
   uncounted: List<Uncounted>,
 }
 
+// What a statement is asked for.
+data Request { credential: read Credential, log: read CourseLog, today: Date }
+
+// The cycle that's to be replayed, and what it has to know of the next.
+data Turn { period: Period, setting: read Setting, next: read Setting, next_last_day: Date }
+
 // A cycle's terms, and the courses that they accept from its first day on.
 data Setting { terms: Terms, rules: Rules, candidates: List<Candidate> }
 
@@ -54,12 +60,19 @@ fn Setting.new(schedule: Schedule, first_day: Date, log: CourseLog, today: Date)
   Setting { terms, rules, candidates }
 }
 
+// Returns the candidates from that day on. Earlier ones are there if older cycles shared the
+// setting.
+fn Setting.since(self, first_day: Date) -> [Candidate] {
+  @candidates[@candidates.partition_point(candidate => candidate.date < first_day)..]
+}
+
 pub fn statement(credential: Credential, log: CourseLog, today: Date) -> Statement {
   claim if succeeds { promises.are_kept(result, credential, log, today) }
 
   schedule = Schedule(credential)
   validation.check_every_cycle(schedule)
 
+  request = Request { credential, log, today }
   var setting = Setting(schedule, credential.start, log, today)
   var unspent = log.courses.map(course => course.hours)
   var history = List<Cycle>(), carrying = List<Credit>()
@@ -98,19 +111,10 @@ pub fn statement(credential: Credential, log: CourseLog, today: Date) -> Stateme
 
     // The last cycle is still running, so no course comes after it.
     next_last_day = (periods.get(number + 1) else period).last_day
+    turn = Turn { period, setting, next: changed else setting, next_last_day }
 
     // A cycle spends its make-up hours before the next one is looked at, so old debts come first.
-    (cycle, outgoing) = replay_cycle(
-      credential,
-      log,
-      today,
-      period,
-      setting,
-      changed else setting,
-      next_last_day,
-      carrying,
-      edit unspent,
-    )
+    (cycle, outgoing) = replay_cycle(request, turn, carrying, edit unspent)
     history.push(cycle)
     carrying = outgoing
     if take changed is some(next) { setting = next }
@@ -128,24 +132,18 @@ pub fn statement(credential: Credential, log: CourseLog, today: Date) -> Stateme
 }
 
 // Returns the cycle, and what it carries into the next. `incoming` was carried into this one.
-// Only the claims read the credential and the day.
 fn replay_cycle(
-  _credential: Credential,
-  log: CourseLog,
-  _today: Date,
-  period: Period,
-  setting: Setting,
-  next: Setting,
-  next_last_day: Date,
+  request: Request,
+  turn: Turn,
   incoming: List<Credit>,
   edit unspent: List<Hours>,
 ) -> (Cycle, List<Credit>) {
   proved require every credit in incoming { credit.basis is :carried }
-  proved require credits.hours_carried(incoming) <= setting.rules.elective
-  proved require is_setting(setting, _credential, log, _today)
+  proved require credits.hours_carried(incoming) <= turn.setting.rules.elective
+  proved require is_setting(turn.setting, request.credential, request.log, request.today)
 
   claim if succeeds {
-    promises.is_sound(result.0, result.1, _credential, log, _today)
+    promises.is_sound(result.0, result.1, request.credential, request.log, request.today)
   }
 
   claim unspent.size == (old unspent).size
@@ -159,59 +157,73 @@ fn replay_cycle(
 
   claim if succeeds {
     (cycle, outgoing) = result
-    cycle.period == period
-      and identical(cycle.terms, setting.terms)
+    cycle.period == turn.period
+      and identical(cycle.terms, turn.setting.terms)
       and credits.carried(cycle.credits) == incoming
       and credits.hours_carried(cycle.credits) == credits.hours_carried(incoming)
-      and credits.hours_carried(outgoing) <= next.rules.elective
+      and credits.hours_carried(outgoing) <= turn.next.rules.elective
       and every credit in outgoing { credit.basis is :carried }
   }
 
-  Setting { terms, rules, candidates } = setting
-  pool = candidates[candidates.partition_point(candidate => candidate.date < period.first_day)..]
-  prove eligibility.is_by_date(pool)
-  prove every candidate in pool {
-    candidate.date >= period.first_day
-      and eligibility.is_candidate(candidate, _credential, terms, rules, log, _today)
+  chosen = turn.choose(request, incoming, unspent)
+  credits.spend(edit unspent, chosen)
+
+  Setting { terms, rules, .. } = turn.setting
+  cycle = cycles.judge(turn.period, terms, rules, incoming, chosen, request.log)
+  prove credits.carried(cycle.credits) == incoming, credits.not_carried(cycle.credits) == chosen
+  proof credits.rules_stand_for_terms(cycle.credits, rules, terms)
+
+  outgoing = turn.carry_out(request, cycle, unspent)
+  credits.spend(edit unspent, outgoing)
+  _ = credits.room_under_caps(cycle.room, request.log, outgoing)  // This panics if they don't fit.
+  prove every credit in chosen + outgoing {
+    promises.is_lawful(
+      credit, cycle.period, cycle.terms, request.credential, request.log, request.today,
+    )
+  }
+
+  (cycle, outgoing)
+}
+
+spec fn are_lawful(credited: [Credit], turn: Turn, request: Request) -> Bool {
+  Request { credential, log, today } = request
+  every credit in credited {
+    promises.is_lawful(credit, turn.period, turn.setting.terms, credential, log, today)
+  }
+}
+
+// Returns the hours that the cycle earns or takes as make-up, beside those that were carried in.
+fn Turn.choose(self, request: Request, incoming: [Credit], unspent: [Hours]) -> List<Credit> {
+  proved require is_setting(@setting, request.credential, request.log, request.today)
+  claim if succeeds { are_lawful(result, self, request) }
+  claim if succeeds {
+    every credit in result { credit.basis is not :carried }
   }
 
   carried: Amount = incoming.sum(credit => credit.hours)
-  elective: Hours = rules.elective - carried
-  problem = Problem { rules, elective, pool, last_day: period.last_day, unspent }
-  later = next.candidates[through(next.candidates, period.last_day).size..]
-  following = NextCycle { rules: next.rules, pool: later, last_day: next_last_day }
-  chosen = settlement.settle(problem, period, following, log)
-  prove every credit in chosen {
-    promises.is_lawful(credit, period, terms, _credential, log, _today)
+  problem = Problem {
+    rules: @setting.rules,
+    elective: @setting.rules.elective - carried,
+    pool: @setting.since(@period.first_day),
+    last_day: @period.last_day,
+    unspent,
   }
 
-  credits.spend(edit unspent, chosen)
-
-  // Carried hours use up the caps of the cycle that earned them, and not those of the next.
-  credited = incoming + chosen
-  prove credits.carried(credited) == incoming, credits.not_carried(credited) == chosen
-  needs = credits.needs(rules, credited)
-  made_up_on = if needs.is_empty() { latest_make_up(chosen, log) } else { none }
-  room = credits.room_under_caps(rules.caps, log, chosen)
-  outgoing = if needs.is_empty() and made_up_on is none {
-    carryover.surplus(rules, next.rules, through(pool, period.last_day), unspent, room)
-  } else {
-    []
-  }
-
-  prove every credit in outgoing {
-    promises.is_lawful(credit, period, terms, _credential, log, _today)
-  }
-
-  credits.spend(edit unspent, outgoing)
-  _ = credits.room_under_caps(room, log, outgoing)  // This panics if they don't fit.
-  proof credits.rules_stand_for_terms(credited, rules, terms)
-  (Cycle { period, terms, credits: credited, needs, room, made_up_on }, outgoing)
+  later = @next.candidates[through(@next.candidates, @period.last_day).size..]
+  following = NextCycle { rules: @next.rules, pool: later, last_day: @next_last_day }
+  settlement.settle(problem, @period, following, request.log)
 }
 
-fn latest_make_up(chosen: [Credit], log: CourseLog) -> Date? {
-  chosen
-    .filter(credit => credit.basis is :make_up)
-    .map(credit => log.courses[credit.course].date)
-    .max()
+// Returns what the cycle passes to the next, which is nothing unless its own hours met it.
+fn Turn.carry_out(self, _request: Request, cycle: Cycle, unspent: [Hours]) -> List<Credit> {
+  proved require is_setting(@setting, _request.credential, _request.log, _request.today)
+  claim are_lawful(result, self, _request)
+  claim every credit in result { credit.basis is :carried }
+  claim credits.hours_carried(result) <= min(@setting.rules.carryover, @next.rules.elective)
+  claim promises.may_carry(cycle, result)
+
+  if not cycle.needs.is_empty() or cycle.made_up_on is not none { return [] }
+
+  own = through(@setting.since(@period.first_day), @period.last_day)
+  carryover.surplus(@setting.rules, @next.rules, own, unspent, cycle.room)
 }
