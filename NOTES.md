@@ -32,8 +32,6 @@
 - A cycle that would start on a day that its month lacks starts on that month's last day.
 - An `ends` may lengthen its cycle. It starts the count afresh even if it's the usual last day.
 - A format or a subject that only an exception caps or requires is accepted in that cycle alone.
-- A lapse costs no extra hours, and is never final. Cycles keep running through it, each can leave a
-  shortfall of its own, and the credential is current again once all are made up.
 
 ### Carryover
 - A cycle uses the hours carried into it first, so its own hours may then be a surplus in turn.

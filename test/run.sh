@@ -2,7 +2,8 @@
 # Runs the built program, $PROGRAM, on the real clock, the README's examples and very long logs.
 set -e
 
-readme=$(cd "$(dirname "$0")/.." && pwd)/README.md
+project=$(cd "$(dirname "$0")/.." && pwd)
+readme=$project/README.md
 scratch=$(mktemp -d)
 trap 'rm -rf "$scratch"' EXIT
 cd "$scratch"
@@ -27,6 +28,12 @@ status=0
 "$PROGRAM" requirements.json courses.csv --on 1970-06-01 > /dev/full 2> errors || status=$?
 test "$status" = 3
 grep -q '^upkeep: the report is incomplete:' errors
+
+# The README's first command prints what's shown under it.
+sed -n '/^    \$ out\/upkeep /,/^[^ ]/p' "$readme" | sed '$d' | sed '$d; s/^    //' > shown
+arguments=$(sed -n '1s/^\$ out\/upkeep //p' shown)
+(cd "$project" && "$PROGRAM" $arguments) > out
+sed 1d shown | diff - out
 
 # The README's short first cycle and change of rules get the report that it shows.
 block() { sed -n '/^```'"$1"'$/,/^```$/{/^```/!p;}' "$readme"; }
